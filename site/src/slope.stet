@@ -14,7 +14,8 @@ const cliff = 2000
 
 type Fall = Int where 0 <= it <= cliff
 
-pub type Height = Int where -1_000_000_000 <= it <= 1_000_000_000
+// The range has room for any bed with any depth of sand on it.
+pub type Height = Int where -10_000_000_000 <= it <= 10_000_000_000
 pub type Heights = List<Height> where it.size == cell_count
 
 pub fn is_past_starting_angle(heights: Heights, cell: Cell) -> Bool {

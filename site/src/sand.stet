@@ -1,0 +1,104 @@
+// The loose sand that lies on the dune's hard bed. Each grain is either resting or rolling. Other
+// modules can only change a Sand through these methods, so its rules hold whatever they do.
+import ./flow { Layer }
+import ./grid { Cell, cell_count }
+import ./slope { Height, Heights, is_past_starting_angle }
+
+// The height of the hard ground in each cell.
+pub type Bed = List<i32> where it.size == cell_count
+
+pub type Sand {
+  pub readonly bed: Bed,
+  pub readonly resting: Layer,
+  pub readonly rolling: Layer,
+  pub readonly total: Int,
+}
+  // Resting and rolling grains always add up to the same total, and the bed never moves.
+  claim @resting.sum() + @rolling.sum() == @total
+  claim every method { @total == old @total and @bed == old @bed }
+
+pub fn Sand.new(take bed: Bed, take resting: Layer) -> Sand {
+  claim result.bed == bed and result.resting == resting
+  claim every grains in result.rolling { grains == 0 }
+
+  total = count(resting)
+  Sand { bed, resting, rolling: List.filled(cell_count, u32(0)), total }
+}
+
+pub fn count(layer: Layer) -> Int {
+  claim result == layer.sum()
+
+  layer.sum(grains => Int(grains))
+}
+
+// The height of the top of the resting sand.
+pub fn Sand.height(self, cell: Cell) -> Height { Int(@bed[cell]) + @resting[cell] }
+
+pub fn Sand.heights(self) -> Heights {
+  claim every cell in 0..cell_count { result[cell] == @bed[cell] + @resting[cell] }
+  claim never panics
+
+  List.filled_by(cell_count, cell => @height(cell))
+}
+
+pub fn Sand.is_bare(self, cell: Cell) -> Bool { @resting[cell] == 0 and @rolling[cell] == 0 }
+
+// A blow from outside sets up to `force` of one cell's resting grains rolling.
+pub fn Sand.strike(edit self, cell: Cell, force: u32) {
+  claim @resting[cell] == max((old @resting)[cell] - force, 0)
+  claim @resting[cell] + @rolling[cell] == (old @resting)[cell] + (old @rolling)[cell]
+  claim every other in 0..cell_count {
+    other == cell
+      or (@resting[other] == (old @resting)[other] and @rolling[other] == (old @rolling)[other])
+  }
+
+  grains = min(force, @resting[cell])
+  @resting[cell] -= grains
+  @rolling[cell] += grains
+}
+
+// Moves the sand on by one step, and returns whether any of it is still rolling.
+pub fn Sand.step(edit self) -> Bool {
+  spec before = (old self).heights()
+
+  // A resting grain starts moving only when rolling grains strike it, or when its slope has passed
+  // the starting angle.
+  claim every cell in 0..cell_count {
+    if @resting[cell] < (old @resting)[cell] {
+      (old @rolling)[cell] > 0 or is_past_starting_angle(before, cell)
+    }
+  }
+
+  // Sand that is past the starting angle always gives way.
+  claim every cell in 0..cell_count {
+    if (old @resting)[cell] > 0 and is_past_starting_angle(before, cell) {
+      @resting[cell] < (old @resting)[cell]
+    }
+  }
+
+  claim result == any grains in @rolling { grains > 0 }
+
+  // Every cell is judged by the same heights, so it doesn't matter which comes first.
+  heights = @heights()
+  for cell in 0..cell_count {
+    grains = loosened(heights, cell, @resting[cell], @rolling[cell])
+    @resting[cell] = u32(@resting[cell] - grains)
+    @rolling[cell] = u32(@rolling[cell] + grains)
+  }
+
+  @rolling = flow.moved(@rolling, heights)
+  @rolling.any(grains => grains > 0)
+}
+
+// How many of a cell's resting grains start rolling. It's negative if rolling grains settle.
+fn loosened(heights: Heights, cell: Cell, resting: u32, rolling: u32) -> Int {
+  claim -Int(rolling) <= result <= resting
+  claim if result > 0 { rolling > 0 or is_past_starting_angle(heights, cell) }
+  claim if resting > 0 and is_past_starting_angle(heights, cell) { result > 0 }
+
+  if resting > 0 and is_past_starting_angle(heights, cell) {
+    return min(Int(resting), (slope.steepness(heights, cell) - slope.stopping) / 2)
+  }
+
+  if rolling == 0 { 0 } else { flow.scour(resting, rolling, slope.steepness(heights, cell)) }
+}
