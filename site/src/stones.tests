@@ -1,0 +1,41 @@
+const stone = Stone { column: 50, row: 40, radius: 3 }
+const sample = Terrain { seed: 2, ribs: 12, ledges: 180, drifts: 10 }
+
+fn one_grain_at(column: Int, row: Int) -> Sand {
+  grains = List.filled_by(cell_count, cell => u32(if cell == cell_at(column, row) { 1 } else { 0 }))
+  Sand.new(List.filled(cell_count, i32(0)), grains)
+}
+
+test "a stone is a disc" {
+  expect stone.cells().size == 37
+  expect stone.covers(cell_at(53, 41)) and not stone.covers(cell_at(53, 42))
+  expect Stone { column: 0, row: 0, radius: 3 }.cells().size == 13
+}
+
+test "one grain on the very edge keeps a stone from counting" {
+  (column, row) = each((47, 40), (53, 40), (50, 37), (50, 43), (52, 42))
+  expect not stone.is_bare(one_grain_at(column, row))
+  expect stone.bare_share(one_grain_at(column, row)) == 36.0 / 37.0
+}
+
+test "so does a grain that's rolling" {
+  var sand = one_grain_at(50, 40)
+  sand.strike(cell_at(50, 40), 1)
+  expect not stone.is_bare(sand)
+}
+
+test "sand beside a stone doesn't matter" {
+  (column, row) = each((46, 40), (54, 40), (50, 36), (50, 44), (53, 43))
+  expect stone.is_bare(one_grain_at(column, row))
+}
+
+test "stones start out buried, well apart and on the face" {
+  sand = sample.sand()
+  stones = bury(7, sample, sand)
+  expect stones.size == 7
+  for buried in stones {
+    expect buried.bare_share(sand) == 0.0
+    expect 29 <= buried.row <= 102 and 40 <= buried.column < 216
+    expect stones.count(other => (other.center() - buried.center()).length() < 20) == 1
+  }
+}
