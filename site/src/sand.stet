@@ -57,7 +57,7 @@ pub fn Sand.strike(edit self, cell: Cell, force: u32) {
   @rolling[cell] += grains
 }
 
-// Moves the sand on by one step, and returns whether any of it is still rolling.
+// Moves the sand on by one step, and returns false if it was all at rest already.
 pub fn Sand.step(edit self) -> Bool {
   spec before = (old self).heights()
 
@@ -76,18 +76,24 @@ pub fn Sand.step(edit self) -> Bool {
     }
   }
 
-  claim result == any grains in @rolling { grains > 0 }
+  claim if not result { identical(self, old self) }
+  claim result == any cell in 0..cell_count {
+    (old @rolling)[cell] > 0 or ((old @resting)[cell] > 0 and is_past_starting_angle(before, cell))
+  }
 
   // Every cell is judged by the same heights, so it doesn't matter which comes first.
   heights = @heights()
+  var is_moving = false
   for cell in 0..cell_count {
     grains = loosened(heights, cell, @resting[cell], @rolling[cell])
+    if grains == 0 and @rolling[cell] == 0 { continue }
+    is_moving = true
     @resting[cell] = u32(@resting[cell] - grains)
     @rolling[cell] = u32(@rolling[cell] + grains)
   }
 
-  @rolling = flow.moved(@rolling, heights)
-  @rolling.any(grains => grains > 0)
+  if is_moving { @rolling = flow.moved(@rolling, heights) }
+  is_moving
 }
 
 // How many of a cell's resting grains start rolling. It's negative if rolling grains settle.

@@ -1,0 +1,80 @@
+// One try at one dune: its sand, its stones, the wheel, and the count of rolls.
+import ./grid { Cell, cell_count }
+import ./sand { Sand }
+import ./stones { Stone }
+import ./terrain { Terrain, cell_under }
+import ./wheel { Wheel, are_touching }
+import ./slope
+
+// The wheel moves at every step, and the sand at every other one.
+pub const steps_per_second = 60
+
+// `won_in` is how many rolls had been made when the dune first came to rest with every stone bare.
+// The player may go on rolling after that, for the fun of it.
+pub type Game {
+  pub readonly terrain: Terrain,
+  pub readonly sand: Sand,
+  pub readonly stones: List<Stone>,
+  pub readonly wheel: Wheel? = none,
+  pub readonly rolls: Int = 0,
+  pub readonly won_in: Int? = none,
+  is_sliding: Bool = false,
+  is_sands_turn: Bool = false,
+}
+  // Nothing that happens in a game adds a grain, removes one or moves a stone.
+  claim every method { @sand.total == old @sand.total and @stones == old @stones }
+
+pub fn Game.new(terrain: Terrain, stone_count: Size) -> Game {
+  sand = terrain.sand()
+  Game { terrain, stones: stones.bury(stone_count, terrain, sand), sand }
+}
+
+pub fn Game.is_still(self) -> Bool { @wheel is none and not @is_sliding }
+
+// A stone that's buried again stops counting.
+pub fn Game.bare_stones(self) -> Int { @stones.count(stone => stone.is_bare(@sand)) }
+
+// Sets the wheel rolling from a cell, unless it's rolling already.
+pub fn Game.release(edit self, cell: Cell) {
+  claim @rolls == old @rolls + (if old @wheel is none { 1 } else { 0 })
+  claim @sand == old @sand and @won_in == old @won_in
+
+  if @wheel is not none { return }
+
+  // On a still dune the turns start afresh, so that a roll's result doesn't depend on its timing.
+  if not @is_sliding { @is_sands_turn = false }
+  @wheel = Wheel(cell)
+  @rolls += 1
+}
+
+pub fn Game.step(edit self) {
+  // A resting grain starts moving only when the wheel or other grains strike it, or when its slope
+  // has passed the starting angle.
+  claim every cell in 0..cell_count {
+    if @sand.resting[cell] < (old @sand.resting)[cell] {
+      (old @sand.rolling)[cell] > 0
+        or slope.is_past_starting_angle((old @sand).heights(), cell)
+        or (old @wheel is some(wheel) and are_touching(cell, cell_under(wheel.at)))
+    }
+  }
+
+  // The game is won only with every stone bare, and the score is the number of rolls that it took.
+  claim if @won_in != old @won_in {
+    old @won_in is none and @won_in == @rolls and every stone in @stones { stone.is_bare(@sand) }
+  }
+
+  claim @rolls == old @rolls
+
+  if @is_still() { return }
+  if @is_sands_turn { @is_sliding = @sand.step() }
+  @is_sands_turn = not @is_sands_turn
+  if @wheel is some(rolling) {
+    wheel.strike(edit @sand, cell_under(rolling.at), rolling.force())
+    @wheel = rolling.rolled(@sand)
+    @is_sliding = true
+  }
+
+  if @is_still() and @won_in is none and @stones.all(stone => stone.is_bare(@sand)) {
+    @won_in = @rolls
+  }
+}

@@ -1,0 +1,84 @@
+import ./grid { cell_at }
+
+const sample = Terrain { seed: 2, ribs: 12, ledges: 180, drifts: 10 }
+
+// Releases the wheel, and waits for everything to stop, which has to be within a minute.
+pub fn roll(edit game: Game, column: Int, row: Int) {
+  game.release(cell_at(column, row))
+  for _ in 0..60 * steps_per_second { game.step() }
+  expect game.is_still()
+}
+
+// An even slope with a skin of sand, and stones in the given columns of row 60.
+fn plain_game(columns: [Int]) -> Game {
+  bed = List.filled_by(cell_count, cell => i32(max(110 - grid.row_of(cell), 0) * 630))
+  Game {
+    terrain: sample,
+    sand: Sand.new(bed, List.filled(cell_count, u32(80))),
+    stones: columns.map(column => Stone { column, row: 60, radius: 3 }),
+  }
+}
+
+test "nothing happens until the wheel is released" {
+  var game = Game(sample, 5)
+  for _ in 0..10 { game.step() }
+  expect game == Game(sample, 5)
+  expect game.stones.size == 5 and game.bare_stones() == 0 and game.won_in is none
+}
+
+test "the game is won when the last stone is bare, and later rolls don't change the score" {
+  var game = plain_game([60, 190])
+  roll(edit game, 60, 20)
+  expect game.bare_stones() == 1 and game.won_in is none
+  roll(edit game, 190, 20)
+  expect game.bare_stones() == 2 and game.won_in == 2
+  roll(edit game, 125, 20)
+  expect game.rolls == 3 and game.won_in == 2
+}
+
+test "the wheel's own track is too narrow to bare a stone" {
+  var game = plain_game([60])
+  roll(edit game, 60, 57)
+  expect 0 < game.stones[0].bare_share(game.sand) < 1
+  expect game.bare_stones() == 0 and game.won_in is none
+}
+
+test "a bare stone stops counting when a later slide buries it" {
+  var game = plain_game([60])
+  game.stones.push(Stone { column: 190, row: 102, radius: 3 })
+  roll(edit game, 190, 70)
+  expect game.bare_stones() == 1
+  roll(edit game, 190, 3)
+  expect game.bare_stones() == 0
+}
+
+test "a second release is refused while the wheel is rolling" {
+  var game = plain_game([60])
+  game.release(cell_at(60, 20))
+  game.step()
+  game.release(cell_at(190, 20))
+  expect game.rolls == 1 and game.wheel?.at.x == 60.5
+}
+
+test "a slide changes what the same roll does next time" {
+  var game = Game(sample, 5)
+  start = copy game.sand.resting
+  roll(edit game, 140, 30)
+  after_first = copy game.sand.resting
+  roll(edit game, 140, 30)
+  expect changed_cells(start, after_first) > 1000
+  expect changed_cells(after_first, game.sand.resting) < changed_cells(start, after_first) / 2
+}
+
+fn changed_cells(before: [u32], after: [u32]) -> Int {
+  List.filled_by(cell_count, cell => before[cell] != after[cell]).count(differs => differs)
+}
+
+test "a roll from anywhere, even a corner, comes to rest with no slope past the starting angle" {
+  var game = Game(sample, 5)
+  (column, row) = each((0, 0), (255, 143), (3, 40), (252, 40), (100, 5), (120, 135))
+  roll(edit game, column, row)
+  var sand = copy game.sand
+  expect not sand.step()
+  expect sand == game.sand
+}
