@@ -10,7 +10,7 @@ pub fn roll(edit game: Game, column: Int, row: Int) {
 }
 
 // An even slope with a skin of sand, and stones in the given columns of row 60.
-fn plain_game(columns: [Int]) -> Game {
+pub fn plain_game(columns: [Int]) -> Game {
   bed = List.filled_by(cell_count, cell => i32(max(110 - grid.row_of(cell), 0) * 630))
   Game {
     terrain: sample,

@@ -1,6 +1,6 @@
 // How steep the ground is. A slope is the number of grains by which the ground falls over the width
 // of one cell.
-import ./grid { Cell, Offset, beside, cell_count }
+import ./grid { Cell, cell_count, column_of, columns }
 
 // Resting sand gives way when its slope passes the starting angle, which is 36.5 degrees.
 pub const starting = 740
@@ -25,20 +25,22 @@ pub fn is_past_starting_angle(heights: Heights, cell: Cell) -> Bool {
 pub fn steepness(heights: Heights, cell: Cell) -> Int { squared(heights, cell).isqrt() }
 
 // Only the ground that falls away from a cell counts, since a wall beside it holds its sand up.
+// This runs for every cell at every step, so it finds the neighbors by itself, and just once.
 fn squared(heights: Heights, cell: Cell) -> Int {
-  across = fall(heights[cell], heights[beside(cell, -1, 0)], heights[beside(cell, 1, 0)])
-  down = fall(heights[cell], support(heights, cell, -1), support(heights, cell, 1))
+  left = if column_of(cell) > 0 { 1 } else { 0 }
+  right = if column_of(cell) < columns - 1 { 1 } else { 0 }
+  above = if cell >= columns { cell - columns } else { cell }
+  below = if cell < cell_count - columns { cell + columns } else { cell }
+
+  // Sand leans on three cells of the next row. If it leaned on just one, each column would collapse
+  // by itself, and the head of a slide would look like a comb.
+  upper = (heights[above - left] + heights[above] + heights[above + right]) / 3
+  lower = (heights[below - left] + heights[below] + heights[below + right]) / 3
+  down = fall(heights[cell], upper, lower)
+  across = fall(heights[cell], heights[cell - left], heights[cell + right])
   across * across + down * down
 }
 
 fn fall(from: Height, one_side: Height, other_side: Height) -> Fall {
   (from - min(one_side, other_side)).clamp(0, cliff)
-}
-
-// Sand leans on three cells of the next row. If it leaned on just one, each column would collapse
-// by itself, and the head of a slide would look like a comb.
-fn support(heights: Heights, cell: Cell, down: Offset) -> Height {
-  left = heights[beside(cell, -1, down)]
-  right = heights[beside(cell, 1, down)]
-  (left + heights[beside(cell, 0, down)] + right) / 3
 }

@@ -1,4 +1,4 @@
-import ./grid { cell_at, column_of, row_of }
+import ./grid { cell_at, row_of }
 
 const middle = cell_at(100, 70)
 

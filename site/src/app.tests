@@ -1,0 +1,58 @@
+import test_tabs { BrowserTab, TestColor, css, open_blank_tab, wait }
+
+with test_tabs
+
+// In a window of this size, a cell is three pixels wide.
+const pixels_per_cell = 3.0
+
+fn open_dune() -> BrowserTab {
+  tab = open_blank_tab()
+  tab.add_gpu()
+  tab.resize(768, 432)
+  tab.set_frame_rate(10)
+  tab.visit("/")
+  pass_time(tab, 200ms)
+  tab
+}
+
+// Drawing in software is slow, so only the last two frames are drawn.
+fn pass_time(tab: BrowserTab, time: Duration) {
+  tab.set_gpu_drawing(false)
+  wait(time)
+  tab.set_gpu_drawing(true)
+  wait(200ms)
+}
+
+fn point_at_cell(tab: BrowserTab, column: Int, row: Int) {
+  (x, y) = ((F64(column) + 0.5) * pixels_per_cell, (F64(row) + 0.5) * pixels_per_cell)
+  tab.point_at(css("canvas"), x, y)
+}
+
+fn press_cell(tab: BrowserTab, column: Int, row: Int) {
+  point_at_cell(tab, column, row)
+  tab.pointer_down()
+  tab.pointer_up()
+}
+
+fn color_of(tab: BrowserTab, x: F64, y: F64) -> TestColor {
+  tab.color_at(css("canvas"), x * pixels_per_cell, y * pixels_per_cell)
+}
+
+fn brightness(color: TestColor) -> Int { Int(color.r) + color.g + color.b }
+
+fn is_sandy(color: TestColor) -> Bool { color.r > color.g > color.b and brightness(color) > 300 }
+
+fn is_turquoise(color: TestColor) -> Bool { min(color.g, color.b) > Int(color.r) + 40 }
+
+test "a press starts a slide, which lays the dark bed and a stone bare" {
+  set_time_limit(2m)
+  tab = open_dune()
+  before = color_of(tab, 132.0, 60.0)
+  expect is_sandy(before)
+  expect is_sandy(color_of(tab, 148.0, 75.0))
+
+  press_cell(tab, 140, 32)
+  pass_time(tab, 8s)
+  expect brightness(color_of(tab, 132.0, 60.0)) < brightness(before) - 80
+  expect is_turquoise(color_of(tab, 148.0, 75.0))
+}

@@ -1,0 +1,118 @@
+// The look of the ground: rippled sand, the banded red bed under it, and sand on the move.
+import shading { Rgb, Vec2, Vec3, fract, mix, noise, rgb, saturate, sin, smoothstep, vec2 }
+import ./relief { Spot }
+import ./sky { Sky }
+
+const skin = rgb(0.6, 0.215, 0.06)
+const drift = rgb(0.82, 0.39, 0.125)
+const fresh = rgb(0.68, 0.3, 0.09)
+pub const rolling_sand = rgb(1.0, 0.6, 0.22)
+
+pub fn color(spot: Spot, sky: Sky) -> Rgb {
+  floor = bed(spot, sky).mix(clay(spot, sky), panness(spot))
+  resting = floor.mix(loose_sand(spot, sky), resting_opacity(spot))
+  resting.mix(stream(spot, sky), rolling_opacity(spot))
+}
+
+// How much of whatever is set in the bed the sand hides.
+pub fn opacity(spot: Spot) -> F32 {
+  1 - (1 - resting_opacity(spot)) * (1 - rolling_opacity(spot))
+}
+
+// The edge of a scar breaks up into specks.
+fn resting_opacity(spot: Spot) -> F32 {
+  specks = noise(spot.at * 4.3) * 0.6 + noise(spot.at * 0.9) * 0.4
+  smoothstep(0, 0.16, spot.cover - specks * 0.62) * (1 - swept(spot))
+}
+
+// How far this place is out on the pan, from 0.0 at the foot of the dune to 1.0.
+fn panness(spot: Spot) -> F32 { smoothstep(1.8, -0.2, spot.bed) }
+
+// On the pan, the wind keeps a thin skin of sand in the cracks and hollows, and the clay shows.
+fn swept(spot: Spot) -> F32 {
+  streaks = noise(spot.at / vec2(19, 4.5)) * 0.75 + noise(spot.at * 2.3) * 0.15
+  smoothstep(0.05, 0.95, panness(spot) * 1.25 - streaks - smoothstep(95, 260, spot.depth))
+}
+
+fn rolling_opacity(spot: Spot) -> F32 { smoothstep(0.01, 0.42, spot.flow) }
+
+fn normal(downhill: Vec2) -> Vec3 { Vec3.of(downhill, 1).normalize_or_zero() }
+
+// A fine mottling around 1.0, which reads as single grains.
+fn graininess(at: Vec2) -> F32 { 0.88 + 0.24 * noise(at.rotate(vec2(4.4, 2.9))) }
+
+// The bed is an older dune that has turned to rock. Its layers meet the slope at an angle.
+fn bed(spot: Spot, sky: Sky) -> Rgb {
+  sweep = noise(spot.at / vec2(46, 30)) * 11 + noise(spot.at / 7) * 0.7
+  layer = spot.bed + spot.at.x * 0.16 + sweep
+  (broad, fine) = (noise(vec2(layer * 0.42, 3.5)), noise(vec2(layer * 2.3, 9.5)))
+  tint = rgb(0.075, 0.034, 0.03).mix(rgb(0.3, 0.115, 0.045), broad * 0.65 + fine * 0.35)
+  seam = smoothstep(0.7, 0.9, fine) * noise(spot.at / 4) * 0.4
+  ledges = vec2(0.25, 0.7) * (fine - noise(vec2(layer * 2.3 + 0.4, 9.5)))
+  pits = vec2(noise(spot.at * 1.1) - noise(spot.at * 1.1 + 0.4), 0) * 0.3
+  tint.mix(rgb(0.55, 0.3, 0.16), seam) * graininess(spot.at * 0.6)
+    * sky.light(normal(spot.downhill + ledges + pits), spot.sunshine)
+}
+
+// The pan is dried mud, which has cracked into plates.
+fn clay(spot: Spot, sky: Sky) -> Rgb {
+  (from_crack, plate) = plates(spot.at / 3.4 + noise(spot.at * 0.7) * 0.16)
+  tint = rgb(0.46, 0.37, 0.23).mix(rgb(0.56, 0.47, 0.31), plate) * graininess(spot.at)
+  (skin * 0.5).mix(tint, smoothstep(-0.05, 0.09, from_crack))
+    * sky.light(normal(spot.downhill), spot.sunshine)
+}
+
+// Each plate is the ground nearest to one scattered point. This gives about how far a place is from
+// the edge of its plate, and a random number for that plate.
+fn plates(at: Vec2) -> (F32, F32) {
+  var nearest: F32 = 9, second: F32 = 9, plate: F32 = 0
+  for k in 0..9 {
+    square = at.map(shading.floor) + vec2(F32(k % 3 - 1), F32(k / 3 - 1))
+    offset = vec2(noise(square), noise(square + 57))
+    distance = (square + offset - at).length()
+    second = min(second, max(nearest, distance))
+    if distance < nearest { (nearest, plate) = (distance, offset.x) }
+  }
+
+  (second - nearest, plate)
+}
+
+// Drifts are pale and deeply rippled, so that a player can tell where a slide would eat uphill.
+// Sand that has moved is smooth.
+fn loose_sand(spot: Spot, sky: Sky) -> Rgb {
+  deep = saturate((spot.depth - 80) / 380)
+  tint = skin.mix(drift, deep).mix(fresh, spot.stirred * (1 - deep * 0.3))
+  exposure = smoothstep(0.35, 0.1, spot.downhill.y)
+  ripple = ripples(spot.at) * (0.06 + 0.17 * max(deep, exposure)) * (1 - spot.stirred)
+  light = sky.light(normal(spot.downhill + ripple), spot.sunshine)
+  tint * graininess(spot.at) * light + sky.sunlight * (glint(spot.at, sky.time) * spot.sunshine)
+}
+
+// How the wind's ripples tilt the sand. Two sets overlap, and they fork where one takes over.
+fn ripples(at: Vec2) -> Vec2 {
+  facing = vec2(0.9, 0.44)
+  along = at.dot(facing) + noise(at / 15) * 7 + noise(at / 4.5) * 1.1
+  (first, second) = (along * 2.7, along * 3.15)
+  (near, far) = (sin(first + 0.6 * sin(first)), sin(second + 0.6 * sin(second)))
+  facing * mix(near, far, smoothstep(0.4, 0.6, noise(at / 11 + 40)))
+}
+
+// Here and there, a grain catches the light.
+fn glint(at: Vec2, time: F32) -> F32 {
+  rare = smoothstep(0.95, 0.99, noise(at.rotate(vec2(3.1, 1.7))))
+  rare * smoothstep(0.65, 0.9, noise(at * 0.8 + vec2(time * 0.7, 0))) * 0.7
+}
+
+// Two patterns of streaks slide downhill, and each starts over while the other is showing.
+fn stream(spot: Spot, sky: Sky) -> Rgb {
+  phase = fract(sky.time * 2.2)
+  (first, second) = (streaks(spot, phase), streaks(spot, fract(phase + 0.5)))
+  texture = mix(first, second, (phase * 2 - 1).abs())
+  light = sky.light(normal(spot.downhill), spot.sunshine) + sky.sunlight * 0.16
+  fresh.mix(rolling_sand, saturate(spot.flow * 1.3)) * light * (0.7 + texture * 0.6)
+}
+
+fn streaks(spot: Spot, phase: F32) -> F32 {
+  from = spot.at - spot.downhill * ((phase - 0.5) * 11)
+  noise(from * vec2(1.5, 0.3)) * 0.6 + noise(from * vec2(4, 1.6)) * 0.4
+}
