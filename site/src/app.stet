@@ -8,7 +8,19 @@ import ./world { World, step_seconds }
 
 var screen: HTMLCanvasElement? = none
 var has_gpu: Bool? = none
-var touch: Vec2? = none
+var inputs: List<Input> = []
+
+// Handlers leave these for the next frame, which is what has the world.
+type Input = point(Vec2) | nudge(Vec2) | leave | roll
+
+fn apply(edit world: World, input: Input) {
+  match input {
+    :point(point) => world.point_at(point)
+    :nudge(by) => world.nudge_aim(by)
+    :leave => world.stop_aiming()
+    :roll => world.roll()
+  }
+}
 
 // A browser may take its GPU away, as after a long sleep, and then have none for a while.
 task find_gpu {
@@ -37,7 +49,7 @@ task play {
     last_frame = now
     graphics.resize_to_display(canvas, most_pixels: 2_500_000)
     world.resize(F32(max(canvas.width, 1)) / F32(max(canvas.height, 1)))
-    if @touch.take() is some(point) { world.release_at(point) }
+    for input in replace(edit @inputs, []) { apply(edit world, input) }
 
     unspent += seconds
     while unspent >= step_seconds {
@@ -60,7 +72,10 @@ view Page() {
       role="img"
       aria-label="A steep dune, seen from above"
       on.mount={@screen = element}
-      on.pointerup={@touch = point_of(event)}
+      on.pointerdown={@inputs.push(:point(point_of(event)))}
+      on.pointermove={@inputs.push(:point(point_of(event)))}
+      on.pointerup={if event.button == 0 { @inputs += [:point(point_of(event)), :roll] }}
+      on.pointerleave={@inputs.push(:leave)}
     ></canvas>
     if @has_gpu == false { <p>"This page needs WebGPU."</p> }
   </main>

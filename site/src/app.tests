@@ -56,3 +56,30 @@ test "a press starts a slide, which lays the dark bed and a stone bare" {
   expect brightness(color_of(tab, 132.0, 60.0)) < brightness(before) - 80
   expect is_turquoise(color_of(tab, 148.0, 75.0))
 }
+
+fn is_pale(color: TestColor) -> Bool { color.r > 225 and color.g > 200 }
+
+fn darkest(colors: [TestColor]) -> Int { colors.map(brightness).min() else panic("no colors") }
+
+// The colors at even steps along a line, whose ends are given in cells.
+fn colors_along(tab: BrowserTab, from: (F64, F64), to: (F64, F64), count: Int) -> List<TestColor> {
+  List.filled_by(count, k => {
+    share = F64(k) / F64(count - 1)
+    color_of(tab, from.0 + (to.0 - from.0) * share, from.1 + (to.1 - from.1) * share)
+  })
+}
+
+test "the spider comes to the pointer, with its shadow, and dots show where it would roll" {
+  set_time_limit(2m)
+  tab = open_dune()
+  sand = color_of(tab, 180.5, 40.5)
+  unshaded = darkest(colors_along(tab, (174.0, 41.5), (177.0, 41.5), 7))
+  expect is_sandy(sand) and not is_pale(sand)
+  expect not colors_along(tab, (180.0, 50.0), (180.0, 53.0), 7).any(is_pale)
+
+  point_at_cell(tab, 180, 40)
+  pass_time(tab, 3s)
+  expect is_pale(color_of(tab, 180.5, 40.5))
+  expect darkest(colors_along(tab, (174.0, 41.5), (177.0, 41.5), 7)) < unshaded - 40
+  expect colors_along(tab, (180.0, 50.0), (180.0, 53.0), 7).any(is_pale)
+}

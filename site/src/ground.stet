@@ -8,10 +8,12 @@ const drift = rgb(0.82, 0.39, 0.125)
 const fresh = rgb(0.68, 0.3, 0.09)
 pub const rolling_sand = rgb(1.0, 0.6, 0.22)
 
-pub fn color(spot: Spot, sky: Sky) -> Rgb {
+// `shade` is how much of the sun is kept off by things that stand on the sand.
+pub fn color(open_spot: Spot, shade: F32, sky: Sky) -> Rgb {
+  spot = Spot { ..open_spot, sunshine: open_spot.sunshine * (1 - shade * 0.85) }
   floor = bed(spot, sky).mix(clay(spot, sky), panness(spot))
   resting = floor.mix(loose_sand(spot, sky), resting_opacity(spot))
-  resting.mix(stream(spot, sky), rolling_opacity(spot))
+  resting.mix(stream(spot, sky), rolling_opacity(spot)) * (1 - shade * 0.2)
 }
 
 // How much of whatever is set in the bed the sand hides.
@@ -69,7 +71,7 @@ fn plates(at: Vec2) -> (F32, F32) {
   for k in 0..9 {
     square = at.map(shading.floor) + vec2(F32(k % 3 - 1), F32(k / 3 - 1))
     offset = vec2(noise(square), noise(square + 57))
-    distance = (square + offset - at).length()
+    distance = (square + offset * 0.8 - at).length()
     second = min(second, max(nearest, distance))
     if distance < nearest { (nearest, plate) = (distance, offset.x) }
   }

@@ -2,12 +2,14 @@
 // browser takes the GPU away.
 import browser
 import gpu
-import graphics { Frame, RenderPass }
-import shading { Rgb, Vec2, black, exp, transparent }
+import graphics { Frame, RenderPass, Texture }
+import shading { Rgb, Vec2, black, exp, gray, transparent }
 import ./gems
 import ./ground
+import ./guide
 import ./relief { Relief, Survey }
 import ./sky { Sky }
+import ./strokes { Stroke }
 import ./world { World }
 
 pub type Painter { relief: Relief }
@@ -22,9 +24,18 @@ pub fn Painter.draw(edit self, world: World, canvas: HTMLCanvasElement, seconds:
   (sky, framing) = (world.sky(), world.framing)
   survey = @relief.survey(edit frame, sky)
   (long, short) = (max(frame.width, frame.height), min(frame.width, frame.height))
+  standing = gpu.Buffer.of(world.strokes())
+  shadows = frame.render_to_texture(long, short, transparent, format: :r8, (edit pass) => {
+    pass.camera = framing.camera
+    draw_shadows(edit pass, standing, sky)
+  })
+
   scene = frame.render_to_texture(long, short, transparent, (edit pass) => {
     pass.camera = framing.camera
-    draw_scene(edit pass, world, survey, sky)
+    draw_ground(edit pass, shadows, survey, sky)
+    draw_stones(edit pass, world, survey, sky)
+    draw_aim(edit pass, world)
+    draw_strokes(edit pass, standing, framing.camera.size.y / F32(short), survey, sky)
   })
 
   frame.render_to_screen(black, (edit pass) => {
@@ -32,9 +43,19 @@ pub fn Painter.draw(edit self, world: World, canvas: HTMLCanvasElement, seconds:
   })
 }
 
-fn draw_scene(edit pass: RenderPass, world: World, survey: Survey, sky: Sky) {
-  pass.fill(pixel => ground.color(survey.spot(pixel.position_2d()), sky))
-  draw_stones(edit pass, world, survey, sky)
+fn draw_shadows(edit pass: RenderPass, standing: gpu.Buffer<Stroke>, sky: Sky) {
+  pass.draw_quads(
+    standing,
+    :max,
+    stroke => stroke.shadow(sky).quad(),
+    (pixel, stroke) => gray(stroke.shadow(sky).darkness(pixel.position_2d())).opaque(),
+  )
+}
+
+fn draw_ground(edit pass: RenderPass, shadows: Texture, survey: Survey, sky: Sky) {
+  pass.fill(pixel => {
+    ground.color(survey.spot(pixel.position_2d()), pixel.sample(shadows, pixel.uv).r, sky)
+  })
 }
 
 fn draw_stones(edit pass: RenderPass, world: World, survey: Survey, sky: Sky) {
@@ -50,6 +71,30 @@ fn draw_stones(edit pass: RenderPass, world: World, survey: Survey, sky: Sky) {
     :alpha,
     gem => gem.quad(),
     (pixel, gem) => gem.ring_color(pixel.position_2d(), sky),
+  )
+}
+
+fn draw_aim(edit pass: RenderPass, world: World) {
+  pass.draw_quads(
+    gpu.Buffer.of(guide.dots(world)),
+    :alpha,
+    dot => dot.quad(),
+    (pixel, dot) => dot.color_at(pixel.position_2d()),
+  )
+}
+
+fn draw_strokes(
+  edit pass: RenderPass,
+  standing: gpu.Buffer<Stroke>,
+  pixel_size: F32,
+  survey: Survey,
+  sky: Sky,
+) {
+  pass.draw_quads(
+    standing,
+    :alpha,
+    stroke => stroke.quad(),
+    (pixel, stroke) => stroke.color_at(pixel.position_2d(), pixel_size, survey, sky),
   )
 }
 

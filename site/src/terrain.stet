@@ -39,6 +39,12 @@ pub fn cell_under(at: Vec2) -> grid.Cell {
 pub fn Terrain.crest(self, x: F32) -> F32 { 13 + 13 * @noise(1, vec2(x / 70, 0)) }
 pub fn Terrain.foot(self, x: F32) -> F32 { 116 + @ribs * (2 * @noise(2, vec2(x / 34, 0)) - 1) }
 
+// A wheel that's let go on the back or the pan would go nowhere, so a player's aim is kept to this.
+pub fn Terrain.nearest_on_face(self, at: Vec2) -> grid.Cell {
+  x = at.x.clamp(4, columns - 5)
+  cell_under(vec2(x, at.y.clamp(@crest(x) + 3, @foot(x) - 8)))
+}
+
 // Each `feature` of each dune reads a different part of the noise.
 fn Terrain.noise(self, feature: F32, at: Vec2) -> F32 {
   noise(at + vec2(F32(@seed % 256) * 17.3, F32(@seed / 256) * 23.9 + feature * 41.7))

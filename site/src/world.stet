@@ -1,35 +1,98 @@
 // The game and all that surrounds it. It needs no GPU, so a plain test can play it.
-import shading { Vec2 }
+import shading { Vec2, vec2 }
 import ./cheers { Cheers }
 import ./framing { Framing }
 import ./game { Game, steps_per_second }
+import ./grid { Cell }
 import ./sky { Sky }
-import ./terrain { Terrain, cell_under }
+import ./spider { Spider }
+import ./strokes { Stroke }
+import ./terrain { Terrain, center_of }
 
 pub const step_seconds = 1.0 / F64(steps_per_second)
 
+const step: F32 = F32(step_seconds)
+
+// The spider's speeds, in cells a second.
+const stroll: F32 = 70
+const dash: F32 = 260
+
+// `aim` is the cell that the player is pointing at, and `order` is where the spider has been told
+// to roll from.
 pub type World {
   pub readonly game: Game,
-  pub readonly framing: Framing = Framing(16.0 / 9.0),
   pub readonly cheers: Cheers,
+  pub readonly spider: Spider,
+  pub readonly framing: Framing = Framing(16.0 / 9.0),
+  pub readonly aim: Cell? = none,
+  order: Cell? = none,
   seconds: F64 = 0.0,
 }
 
 pub fn World.new() -> World {
   game = Game(Terrain { seed: 2, ribs: 12, ledges: 180, drifts: 10 }, 5)
-  World { cheers: Cheers(game), game }
+  spider = Spider(vec2(128, game.terrain.crest(128) + 2))
+  World { cheers: Cheers(game), spider, game }
 }
 
 pub fn World.sky(self) -> Sky { Sky(@seconds) }
+
+// Everything that stands on the sand, from the lowest to the highest.
+pub fn World.strokes(self) -> List<Stroke> { @spider.strokes(@sky().time) }
+
+// ## Input
 
 // `aspect` is the window's width over its height.
 pub fn World.resize(edit self, aspect: F32) { @framing = Framing(aspect) }
 
 // `point` runs from (0, 0) to (1, 1) across the window.
-pub fn World.release_at(edit self, point: Vec2) { @game.release(cell_under(@framing.place(point))) }
+pub fn World.point_at(edit self, point: Vec2) {
+  @aim = @game.terrain.nearest_on_face(@framing.place(point))
+}
+
+// The arrow keys move the aim by this many cells, in the window's directions.
+pub fn World.nudge_aim(edit self, by: Vec2) {
+  from = @aim.map(cell => center_of(cell)) else @spider.at
+  @aim = @game.terrain.nearest_on_face(from + @framing.turn(by))
+}
+
+pub fn World.stop_aiming(edit self) { @aim = none }
+
+pub fn World.can_roll(self) -> Bool { @order is none and @game.wheel is none }
+
+// Sends the spider to roll from where the player is aiming, or else from where it stands.
+pub fn World.roll(edit self) {
+  if @can_roll() { @order = @aim else @game.terrain.nearest_on_face(@spider.at) }
+}
+
+// ## Moving
 
 pub fn World.step(edit self) {
   @seconds += step_seconds
   @game.step()
   @cheers.step(@game)
+  @move_spider()
+}
+
+fn World.move_spider(edit self) {
+  if @game.wheel is some(wheel) {
+    @spider.ride(wheel)
+  } else if @order is some(cell) {
+    @obey(cell)
+  } else if @aim is some(cell) and @game.is_still() {
+    @spider.run(center_of(cell), stroll, step)
+  } else {
+    @spider.run(copy @spider.at, 0, step)
+  }
+}
+
+fn World.obey(edit self, cell: Cell) {
+  if (@spider.at - center_of(cell)).length() > 0.1 {
+    @spider.run(center_of(cell), dash, step)
+  } else if @spider.fold < 1 {
+    @spider.curl_up(step)
+  } else {
+    @game.release(cell)
+    @order = none
+  }
 }

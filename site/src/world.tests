@@ -1,0 +1,50 @@
+import ./grid { cell_at, column_of, row_of }
+
+fn run_for(edit world: World, seconds: F64) {
+  for _ in 0..(seconds / step_seconds).to_int_clamped() { world.step() }
+}
+
+fn point_at_cell(edit world: World, column: Int, row: Int) {
+  world.point_at(center_of(cell_at(column, row)) / vec2(grid.columns, grid.rows))
+}
+
+test "the spider follows the pointer, and its walking disturbs nothing" {
+  var world = World()
+  point_at_cell(edit world, 60, 70)
+  run_for(edit world, 4.0)
+  expect world.spider.at == vec2(60.5, 70.5)
+  expect world.game == World().game
+}
+
+test "the wheel starts from the cell that was pressed, even if the pointer moves on" {
+  var world = World()
+  point_at_cell(edit world, 60, 70)
+  world.roll()
+  point_at_cell(edit world, 200, 40)
+  world.roll()
+  for _ in 0..90 {
+    if world.game.wheel is none { world.step() }
+  }
+
+  expect world.game.wheel?.at == vec2(60.5, 70.5) and world.spider.fold == 1
+  world.roll()
+  run_for(edit world, 12.0)
+  expect world.game.rolls == 1 and world.spider.fold == 0
+}
+
+test "an aim that's off the face is moved onto it" {
+  var world = World()
+  world.point_at(vec2(each(-1.0, 0.5, 2.0), each(-1.0, 0.02, 0.98, 2.0)))
+  aim = world.aim else panic("there's no aim")
+  expect 4 <= column_of(aim) <= 251 and 15 <= row_of(aim) <= 121
+}
+
+test "the arrow keys move the aim as the window shows it, even on its side" {
+  var world = World()
+  point_at_cell(edit world, 60, 70)
+  world.nudge_aim(vec2(3, 0))
+  expect world.aim == cell_at(63, 70)
+  world.resize(0.5)
+  world.nudge_aim(vec2(3, 0))
+  expect world.aim == cell_at(63, 73)
+}
