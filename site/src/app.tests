@@ -44,18 +44,24 @@ fn is_sandy(color: TestColor) -> Bool { color.r > color.g > color.b and brightne
 
 fn is_turquoise(color: TestColor) -> Bool { min(color.g, color.b) > Int(color.r) + 40 }
 
-test "a press starts a slide, which lays the dark bed and a stone bare" {
-  set_time_limit(2m)
+test "a press starts a slide, which lays the dark bed bare, and two stones, whose rings light up" {
+  set_time_limit(3m)
   tab = open_dune()
-  before = color_of(tab, 132.0, 60.0)
-  expect is_sandy(before)
-  expect is_sandy(color_of(tab, 148.0, 75.0))
+  before = color_of(tab, 80.0, 75.0)
+  expect is_sandy(before) and is_sandy(color_of(tab, 68.0, 57.5))
+  expect colors_along(tab, (74.4, 57.0), (74.4, 60.0), 7).any(is_pale)
 
-  press_cell(tab, 140, 32)
-  pass_time(tab, 8s)
-  expect brightness(color_of(tab, 132.0, 60.0)) < brightness(before) - 80
-  expect is_turquoise(color_of(tab, 148.0, 75.0))
+  press_cell(tab, 94, 27)
+  pass_time(tab, 14s)
+  expect brightness(color_of(tab, 80.0, 75.0)) < brightness(before) - 80
+  expect is_turquoise(color_of(tab, 68.0, 57.5)) and is_blue(color_of(tab, 107.0, 48.0))
+  expect is_turquoise(color_of(tab, 74.4, 58.5))
+
+  // The sand has gone to a heap at the foot, and the stones on the right are still buried.
+  expect is_sandy(color_of(tab, 75.0, 104.0)) and is_sandy(color_of(tab, 143.0, 58.0))
 }
+
+fn is_blue(color: TestColor) -> Bool { color.b > Int(max(color.r, color.g)) + 40 }
 
 fn is_pale(color: TestColor) -> Bool { color.r > 225 and color.g > 200 }
 
@@ -70,16 +76,16 @@ fn colors_along(tab: BrowserTab, from: (F64, F64), to: (F64, F64), count: Int) -
 }
 
 test "the spider comes to the pointer, with its shadow, and dots show where it would roll" {
-  set_time_limit(2m)
+  set_time_limit(3m)
   tab = open_dune()
-  sand = color_of(tab, 180.5, 40.5)
-  unshaded = darkest(colors_along(tab, (174.0, 41.5), (177.0, 41.5), 7))
+  sand = color_of(tab, 94.5, 27.5)
+  unshaded = darkest(colors_along(tab, (89.0, 28.5), (92.0, 28.5), 7))
   expect is_sandy(sand) and not is_pale(sand)
-  expect not colors_along(tab, (180.0, 50.0), (180.0, 53.0), 7).any(is_pale)
+  expect not colors_along(tab, (93.6, 38.0), (93.4, 41.0), 7).any(is_pale)
 
-  point_at_cell(tab, 180, 40)
+  point_at_cell(tab, 94, 27)
   pass_time(tab, 3s)
-  expect is_pale(color_of(tab, 180.5, 40.5))
-  expect darkest(colors_along(tab, (174.0, 41.5), (177.0, 41.5), 7)) < unshaded - 40
-  expect colors_along(tab, (180.0, 50.0), (180.0, 53.0), 7).any(is_pale)
+  expect is_pale(color_of(tab, 94.5, 27.5))
+  expect darkest(colors_along(tab, (89.0, 28.5), (92.0, 28.5), 7)) < unshaded - 40
+  expect colors_along(tab, (93.6, 38.0), (93.4, 41.0), 7).any(is_pale)
 }

@@ -7,7 +7,7 @@ pub type Layer = List<u32> where it.size == cell_count
 
 // A stream feeds itself once its depth, times its slope beyond the stopping angle, reaches this.
 // The thin edges of a slide fall short, which is what keeps it to a tongue.
-const least_force = 3600
+const least_force = 3000
 
 // A film of this few grains can't hold on to a slope, so a slide leaves its bed clean.
 const film = 8

@@ -56,28 +56,32 @@ pub fn Stone.bare_share(self, sand: Sand) -> F32 {
 const margin = 40
 const spacing: F32 = 20
 
-// Picks places on the face for `count` stones, or for as many as it finds room for.
+// Picks a place in each of `count` strips of the face, from left to right. A strip that has no
+// room is left empty.
 pub fn bury(count: Size, terrain: Terrain, sand: Sand) -> List<Stone> {
   bed: Heights = sand.bed.map(height => Int(height))
   var rng = random.new(terrain.seed), stones = List<Stone>()
-  for _ in 0..2000 {
-    if stones.size == count { break }
-    stone = Stone {
-      column: margin + rng.below(grid.columns - 2 * margin),
-      row: rng.below(grid.rows),
-      radius: 3 + rng.below(2),
+  for strip in 0..count {
+    width = (grid.columns - 2 * margin) / count
+    for _ in 0..300 {
+      column = margin + strip * width + rng.below(width)
+      stone = Stone { column, row: rng.below(grid.rows), radius: 3 + rng.below(2) }
+      is_apart = stones.all(other => (other.center() - stone.center()).length() >= spacing)
+      if is_apart and stone.can_be_swept(terrain, bed) {
+        stones.push(stone)
+        break
+      }
     }
-
-    is_apart = stones.all(other => (other.center() - stone.center()).length() >= spacing)
-    if is_apart and stone.can_be_swept(terrain, bed) { stones.push(stone) }
   }
 
-  stones.sorted_by(stone => stone.column)
+  stones
 }
 
-// Sand would never leave a stone on a ledge, and piles up too deep near the foot.
+// Sand would never leave a stone on a ledge or just above one, and piles up too deep near the foot.
 fn Stone.can_be_swept(self, terrain: Terrain, bed: Heights) -> Bool {
   at = @center()
   terrain.crest(at.x) + 16 < at.y < terrain.foot(at.x) - 26
-    and @cells().all(cell => slope.steepness(bed, cell) > slope.stopping + 60)
+    and @cells().all(cell => is_steep(bed, cell) and is_steep(bed, grid.beside(cell, 0, 7)))
 }
+
+fn is_steep(bed: Heights, cell: Cell) -> Bool { slope.steepness(bed, cell) > slope.stopping + 60 }

@@ -5,9 +5,9 @@ import ./grid { Cell, beside, cell_count, cell_width, columns, rows }
 import ./sand { Sand }
 import ./terrain { cell_under, center_of }
 
-const gravity: F32 = 0.02
-const drag: F32 = 0.02
-const friction: F32 = 0.002
+const gravity: F32 = 0.046
+const drag: F32 = 0.036
+const friction: F32 = 0.004
 
 // A wheel that's slower than this falls over, once it has had time to get going.
 const slowest: F32 = 0.04

@@ -1,13 +1,14 @@
 // The game and all that surrounds it. It needs no GPU, so a plain test can play it.
 import shading { Vec2, vec2 }
 import ./cheers { Cheers }
+import ./dunes { Dune }
 import ./framing { Framing }
 import ./game { Game, steps_per_second }
 import ./grid { Cell }
 import ./sky { Sky }
 import ./spider { Spider }
 import ./strokes { Stroke }
-import ./terrain { Terrain, center_of }
+import ./terrain { center_of }
 
 pub const step_seconds = 1.0 / F64(steps_per_second)
 
@@ -20,6 +21,7 @@ const dash: F32 = 260
 // `aim` is the cell that the player is pointing at, and `order` is where the spider has been told
 // to roll from.
 pub type World {
+  pub readonly dune: Dune,
   pub readonly game: Game,
   pub readonly cheers: Cheers,
   pub readonly spider: Spider,
@@ -29,10 +31,10 @@ pub type World {
   seconds: F64 = 0.0,
 }
 
-pub fn World.new() -> World {
-  game = Game(Terrain { seed: 2, ribs: 12, ledges: 180, drifts: 10 }, 5)
-  spider = Spider(vec2(128, game.terrain.crest(128) + 2))
-  World { cheers: Cheers(game), spider, game }
+pub fn World.new(dune: Dune = :first_slip) -> World {
+  game = dune.new_game()
+  spider = Spider(vec2(128, game.terrain.crest(128) + 12))
+  World { dune, cheers: Cheers(game), spider, game }
 }
 
 pub fn World.sky(self) -> Sky { Sky(@seconds) }

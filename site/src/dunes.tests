@@ -1,0 +1,43 @@
+import ./game { roll }
+import ./grid { cell_at }
+import ./terrain { center_of }
+
+// The column and row of each release.
+table solution(dune: Dune) -> List<(Int, Int)> {
+  :first_slip     => [(94, 27), (178, 20)]
+  :gullies        => [(178, 22), (34, 23), (64, 22)]
+  :soft_pillows   => [(52, 56), (70, 23), (190, 38)]
+  :one_blow       => [(76, 24)]
+  :long_wall      => [(118, 37), (34, 26), (178, 21)]
+  :bare_ribs      => [(64, 22), (178, 28), (58, 22), (142, 25)]
+  :seven_sleepers => [(118, 25), (214, 20), (64, 25)]
+  :staircase      => [(82, 55), (154, 26), (190, 25)]
+  :great_fall     => [(118, 27), (208, 41)]
+}
+
+test "every dune starts at rest, with all of its stones buried" {
+  dune = each(Dune.all)
+  game = dune.new_game()
+  expect game.stones.size == dune.stones
+  expect game.stones.all(stone => stone.bare_share(game.sand) == 0)
+
+  var sand = copy game.sand
+  expect not sand.step()
+}
+
+test "every dune can be won in par, from places that a player can aim at" {
+  set_time_limit(2m)
+  dune = each(Dune.all)
+  var game = dune.new_game()
+  for (column, row) in solution(dune) {
+    expect game.terrain.nearest_on_face(center_of(cell_at(column, row))) == cell_at(column, row)
+    roll(edit game, column, row)
+  }
+
+  expect game.won_in == dune.par
+}
+
+test "the dunes go round in order" {
+  expect Dune.first_slip.number() == 1 and Dune.first_slip.next() == :gullies
+  expect Dune.great_fall.next() == :first_slip
+}
