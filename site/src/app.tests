@@ -89,3 +89,25 @@ test "the spider comes to the pointer, with its shadow, and dots show where it w
   expect darkest(colors_along(tab, (89.0, 28.5), (92.0, 28.5), 7)) < unshaded - 40
   expect colors_along(tab, (93.6, 38.0), (93.4, 41.0), 7).any(is_pale)
 }
+
+fn spread(colors: [TestColor]) -> Int {
+  (colors.map(brightness).max() else panic("no colors")) - darkest(colors)
+}
+
+test "the wheel runs ahead of a bright, seething slide, and wind lifts dust off the crest" {
+  set_time_limit(3m)
+  tab = open_dune()
+  calm = colors_along(tab, (89.0, 58.0), (96.0, 58.0), 15)
+  lee = colors_along(tab, (140.0, 25.0), (220.0, 25.0), 21)
+
+  press_cell(tab, 94, 27)
+  pass_time(tab, 2s)
+  expect colors_along(tab, (88.0, 76.5), (93.0, 76.5), 11).count(is_pale) >= 2
+
+  sliding = colors_along(tab, (89.0, 58.0), (96.0, 58.0), 15)
+  expect sliding.sum(brightness) > calm.sum(brightness) + 15 * 80
+  expect spread(sliding) > 2 * spread(calm)
+
+  dusty = colors_along(tab, (140.0, 25.0), (220.0, 25.0), 21)
+  expect dusty.sum(brightness) > lee.sum(brightness) + 200
+}

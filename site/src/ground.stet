@@ -109,12 +109,15 @@ fn glint(at: Vec2, time: F32) -> F32 {
 fn stream(spot: Spot, sky: Sky) -> Rgb {
   phase = fract(sky.time * 2.2)
   (first, second) = (streaks(spot, phase), streaks(spot, fract(phase + 0.5)))
-  texture = mix(first, second, (phase * 2 - 1).abs())
-  light = sky.light(normal(spot.downhill), spot.sunshine) + sky.sunlight * 0.16
-  fresh.mix(rolling_sand, saturate(spot.flow * 1.3)) * light * (0.7 + texture * 0.6)
+  tilt = first.mix(second, (phase * 2 - 1).abs())
+  light = sky.light(normal(spot.downhill + tilt * 0.5), spot.sunshine)
+  tint = fresh.mix(rolling_sand, saturate(spot.flow * 0.75 + tilt.x * 0.7))
+  tint * (light + sky.sunlight * 0.1)
 }
 
-fn streaks(spot: Spot, phase: F32) -> F32 {
-  from = spot.at - spot.downhill * ((phase - 0.5) * 11)
-  noise(from * vec2(1.5, 0.3)) * 0.6 + noise(from * vec2(4, 1.6)) * 0.4
+// How the streaks tilt the stream: long ones run with it, and slower surges lie across it.
+fn streaks(spot: Spot, phase: F32) -> Vec2 {
+  from = spot.at - spot.downhill * ((phase - 0.5) * 13)
+  long = noise(from * vec2(0.9, 0.14)) * 0.6 + noise(from * vec2(2.8, 0.7)) * 0.4
+  vec2(long, noise(from * vec2(0.22, 0.45))) - 0.5
 }

@@ -9,19 +9,23 @@ import ./ground
 import ./guide
 import ./relief { Relief, Survey }
 import ./sky { Sky }
+import ./spray
 import ./strokes { Stroke }
 import ./world { World }
 
-pub type Painter { relief: Relief }
+pub type Painter { relief: Relief, motes: gpu.Buffer<spray.Mote> }
 
-pub fn Painter.new(world: World) -> Painter { Painter { relief: Relief(world.game.sand) } }
+pub fn Painter.new(world: World) -> Painter {
+  Painter { relief: Relief(world.game.sand), motes: spray.new() }
+}
 
 // `seconds` is the time since the last frame.
 pub fn Painter.draw(edit self, world: World, canvas: HTMLCanvasElement, seconds: F32) {
+  (sky, framing) = (world.sky(), world.framing)
   @relief.follow(world.game.sand, 1 - exp(-seconds * 22))
+  spray.step(edit @motes, @relief, sky, seconds)
 
   var frame = Frame.new(canvas)
-  (sky, framing) = (world.sky(), world.framing)
   survey = @relief.survey(edit frame, sky)
   (long, short) = (max(frame.width, frame.height), min(frame.width, frame.height))
   standing = gpu.Buffer.of(world.strokes())
@@ -34,6 +38,12 @@ pub fn Painter.draw(edit self, world: World, canvas: HTMLCanvasElement, seconds:
     pass.camera = framing.camera
     draw_ground(edit pass, shadows, survey, sky)
     draw_stones(edit pass, world, survey, sky)
+    pass.draw_quads(
+      @motes,
+      :alpha,
+      mote => mote.quad(),
+      (pixel, mote) => mote.color_at(pixel.uv, sky),
+    )
     draw_aim(edit pass, world)
     draw_strokes(edit pass, standing, framing.camera.size.y / F32(short), survey, sky)
   })

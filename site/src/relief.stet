@@ -54,6 +54,14 @@ fn Relief.downhill(self, x: Int, y: Int) -> Vec2 {
   vec2(across, down) / 2
 }
 
+pub fn Relief.downhill_at(self, at: Vec2) -> Vec2 {
+  @downhill(at.x.to_int_clamped(1, columns - 2), at.y.to_int_clamped(1, rows - 2))
+}
+
+pub fn Relief.flow_at(self, at: Vec2) -> F32 {
+  @patches.at(at.x.to_int_clamped(0, columns), at.y.to_int_clamped(0, rows)).flow
+}
+
 // How much of the sun a place sees past the ribs of the dune.
 fn Relief.sunshine(self, uv: Vec2, sky: Sky) -> F32 {
   start = @height_at(uv)
