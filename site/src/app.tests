@@ -1,15 +1,21 @@
-import test_tabs { BrowserTab, TestColor, css, open_blank_tab, wait }
+import test_tabs { BrowserTab, TestColor, css, open_blank_tab, role, wait }
 
 with test_tabs
 
 // In a window of this size, a cell is three pixels wide.
 const pixels_per_cell = 3.0
 
-fn open_dune() -> BrowserTab {
+fn new_tab() -> BrowserTab {
   tab = open_blank_tab()
   tab.add_gpu()
   tab.resize(768, 432)
   tab.set_frame_rate(10)
+  tab.set_gpu_drawing(false)
+  tab
+}
+
+fn open_dune() -> BrowserTab {
+  tab = new_tab()
   tab.visit("/")
   pass_time(tab, 200ms)
   tab
@@ -110,4 +116,61 @@ test "the wheel runs ahead of a bright, seething slide, and wind lifts dust off 
 
   dusty = colors_along(tab, (140.0, 25.0), (220.0, 25.0), 21)
   expect dusty.sum(brightness) > lee.sum(brightness) + 200
+}
+
+fn score(tab: BrowserTab) -> List<Text> { tab.texts(css(".scoreboard > *")) }
+
+fn ledger(tab: BrowserTab) -> List<Int> {
+  tab.texts(css(".ledger dd")).map(text => text.replace(",", "").to_int() else panic("{text}"))
+}
+
+// For tests that only read the page's text.
+fn open_without_drawing() -> BrowserTab {
+  tab = new_tab()
+  tab.visit("/")
+  wait(300ms)
+  tab
+}
+
+test "the page keeps the score and the count of grains through a whole dune" {
+  set_time_limit(3m)
+  tab = open_without_drawing()
+  total = ledger(tab)[2]
+  expect score(tab) == ["1. First Slip", "0 of 4 bare", "0 rolls · par 2"]
+  expect ledger(tab) == [total, 0, total] and total > 4_000_000
+  expect tab.has_text(role(:status), "Press the slope")
+
+  press_cell(tab, 94, 27)
+  wait(4s)
+  [resting, rolling, sum] = ledger(tab) else panic("the ledger has three lines")
+  expect rolling > 10_000 and resting + rolling == total and sum == total
+
+  wait(12s)
+  expect score(tab) == ["1. First Slip", "2 of 4 bare", "1 roll · par 2"]
+  expect tab.count(css(".pip.bare")) == 2 and not tab.is_visible("Next dune")
+
+  press_cell(tab, 178, 20)
+  wait(18s)
+  expect tab.texts(css(".won p")) == ["Cleared in 2 rolls. That's par."]
+  expect ledger(tab) == [total, 0, total]
+
+  tab.click("Next dune")
+  wait(200ms)
+  expect score(tab) == ["2. The Gullies", "0 of 4 bare", "0 rolls · par 3"]
+}
+
+test "the game and its picture outlast the loss of the GPU" {
+  set_time_limit(3m)
+  tab = open_without_drawing()
+  press_cell(tab, 94, 27)
+  wait(14s)
+  tab.lose_gpu(missing_for: 3s)
+  pass_time(tab, 5s)
+  expect score(tab) == ["1. First Slip", "2 of 4 bare", "1 roll · par 2"]
+  expect is_turquoise(color_of(tab, 68.0, 57.5))
+}
+
+test "without a GPU, the page says what it needs" {
+  tab = test_tabs.open_tab("/")
+  expect tab.is_visible("This page needs WebGPU.")
 }

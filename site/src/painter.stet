@@ -3,7 +3,7 @@
 import browser
 import gpu
 import graphics { Frame, RenderPass, Texture }
-import shading { Rgb, Vec2, black, exp, gray, transparent }
+import shading { Rgb, Vec2, black, exp, gray, noise, smoothstep, transparent, vec2, vec3 }
 import ./gems
 import ./ground
 import ./guide
@@ -13,14 +13,17 @@ import ./spray
 import ./strokes { Stroke }
 import ./world { World }
 
-pub type Painter { relief: Relief, motes: gpu.Buffer<spray.Mote> }
+// `try_number` is the game that the relief was made for.
+pub type Painter { relief: Relief, try_number: Int, motes: gpu.Buffer<spray.Mote> }
 
 pub fn Painter.new(world: World) -> Painter {
-  Painter { relief: Relief(world.game.sand), motes: spray.new() }
+  Painter { relief: Relief(world.game.sand), try_number: world.tries, motes: spray.new() }
 }
 
 // `seconds` is the time since the last frame.
 pub fn Painter.draw(edit self, world: World, canvas: HTMLCanvasElement, seconds: F32) {
+  if @try_number != world.tries { self = Painter(world) }
+
   (sky, framing) = (world.sky(), world.framing)
   @relief.follow(world.game.sand, 1 - exp(-seconds * 22))
   spray.step(edit @motes, @relief, sky, seconds)
@@ -48,9 +51,11 @@ pub fn Painter.draw(edit self, world: World, canvas: HTMLCanvasElement, seconds:
     draw_strokes(edit pass, standing, framing.camera.size.y / F32(short), survey, sky)
   })
 
-  frame.render_to_screen(black, (edit pass) => {
-    pass.fill(pixel => develop(pixel.sample(scene, framing.turn(pixel.uv)).rgb(), pixel.uv))
-  })
+  age = world.age
+  frame.render_to_screen(black, (edit pass) => pass.fill(pixel => {
+    uv = framing.turn(pixel.uv)
+    develop(sandstorm(pixel.sample(scene, uv).rgb(), uv, age, sky), uv)
+  }))
 }
 
 fn draw_shadows(edit pass: RenderPass, standing: gpu.Buffer<Stroke>, sky: Sky) {
@@ -106,6 +111,15 @@ fn draw_strokes(
     stroke => stroke.quad(),
     (pixel, stroke) => stroke.color_at(pixel.position_2d(), pixel_size, survey, sky),
   )
+}
+
+// A new dune appears out of a cloud of dust, which blows away in its first second.
+fn sandstorm(light: Rgb, uv: Vec2, age: F32, sky: Sky) -> Rgb {
+  if age >= 1 { return light }
+
+  billows = noise(uv * vec2(3, 9) - vec2(age * 6, age * 3))
+  dust = ground.rolling_sand * sky.light(vec3(0, 0, 1), 0.3 + billows * 0.3)
+  light.mix(dust, smoothstep(0, 0.6, uv.x * 0.7 + billows * 0.4 + 0.6 - age * 1.7))
 }
 
 // Darkens the corners, and lets bright colors fade gently to white, as film does.

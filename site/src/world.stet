@@ -19,7 +19,8 @@ const stroll: F32 = 70
 const dash: F32 = 260
 
 // `aim` is the cell that the player is pointing at, and `order` is where the spider has been told
-// to roll from.
+// to roll from. `tries` counts the games that have been started, and `age` is this one's, in
+// seconds.
 pub type World {
   pub readonly dune: Dune,
   pub readonly game: Game,
@@ -27,6 +28,8 @@ pub type World {
   pub readonly spider: Spider,
   pub readonly framing: Framing = Framing(16.0 / 9.0),
   pub readonly aim: Cell? = none,
+  pub readonly tries: Int = 1,
+  pub readonly age: F32 = 1,
   order: Cell? = none,
   seconds: F64 = 0.0,
 }
@@ -35,6 +38,11 @@ pub fn World.new(dune: Dune = :first_slip) -> World {
   game = dune.new_game()
   spider = Spider(vec2(128, game.terrain.crest(128) + 12))
   World { dune, cheers: Cheers(game), spider, game }
+}
+
+// Begins a dune afresh. The day goes on as it was.
+pub fn World.start(edit self, dune: Dune) {
+  self = World { ..World(dune), framing: @framing, seconds: @seconds, tries: @tries + 1, age: 0 }
 }
 
 pub fn World.sky(self) -> Sky { Sky(@seconds) }
@@ -71,6 +79,7 @@ pub fn World.roll(edit self) {
 
 pub fn World.step(edit self) {
   @seconds += step_seconds
+  @age += step
   @game.step()
   @cheers.step(@game)
   @move_spider()

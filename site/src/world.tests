@@ -48,3 +48,13 @@ test "the arrow keys move the aim as the window shows it, even on its side" {
   world.nudge_aim(vec2(3, 0))
   expect world.aim == cell_at(63, 73)
 }
+
+test "starting a dune forgets the last one's rolls, but not the time of day" {
+  var world = World()
+  world.roll()
+  run_for(edit world, 1.0)
+  sky = world.sky()
+  world.start(:gullies)
+  expect world.game == Dune.gullies.new_game() and world.can_roll()
+  expect world.sky() == sky
+}

@@ -1,0 +1,66 @@
+// Runs the world: it passes on input, steps it 60 times a second, and has it painted.
+import browser
+import gpu
+import graphics
+import ./input { Input }
+import ./painter { Painter }
+import ./status { Status }
+import ./world { World, step_seconds }
+
+pub var has_gpu: Bool? = none
+pub var status: Status? = none
+
+// Handlers leave these for the next frame, which is what has the world.
+var inputs: List<Input> = []
+
+// None of this outlives the GPU that it was made on, but the world does.
+var painter: Painter? = none
+
+pub fn send(wish: Input) {
+  if @has_gpu == true { @inputs.push(wish) }
+}
+
+// A browser may take its GPU away, as after a long sleep, and then have none for a while.
+task find_gpu {
+  loop {
+    @has_gpu = await gpu.start()
+    if @has_gpu == true {
+      await gpu.lost()
+      (@has_gpu, @painter) = (none, none)
+    }
+
+    await sleep(2s)
+  }
+}
+
+pub fn play(canvas: HTMLCanvasElement) {
+  var world = World()
+  var last_frame = await Window.next_frame(), unspent = step_seconds / 4.0
+  loop {
+    now = await Window.next_frame()
+
+    // A hidden tab gets no frames, so the gap is limited.
+    seconds = min((now - last_frame) / 1000.0, 6.0 * step_seconds)
+    last_frame = now
+    if @has_gpu != true { continue }
+
+    graphics.resize_to_display(canvas, most_pixels: 2_500_000)
+    world.resize(F32(max(canvas.width, 1)) / F32(max(canvas.height, 1)))
+    for wish in replace(edit @inputs, []) { input.apply(edit world, wish) }
+
+    // Steps are all the same length, so a roll ends the same way on any screen.
+    unspent += seconds
+    while unspent >= step_seconds {
+      world.step()
+      unspent -= step_seconds
+    }
+
+    paint(world, canvas, F32(seconds))
+    @status = Status(world)
+  }
+}
+
+fn paint(world: World, canvas: HTMLCanvasElement, seconds: F32) {
+  if @painter is none { @painter = Painter(world) }
+  if edit @painter is some(ready) { ready.draw(world, canvas, seconds) }
+}
