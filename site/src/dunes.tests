@@ -6,7 +6,7 @@ import ./terrain { center_of }
 table solution(dune: Dune) -> List<(Int, Int)> {
   :first_slip     => [(94, 27), (178, 20)]
   :gullies        => [(178, 22), (34, 23), (64, 22)]
-  :soft_pillows   => [(52, 56), (70, 23), (190, 38)]
+  :soft_pillows   => [(52, 25), (70, 23), (190, 38)]
   :one_blow       => [(76, 24)]
   :long_wall      => [(118, 37), (34, 26), (178, 21)]
   :bare_ribs      => [(64, 22), (178, 28), (58, 22), (142, 25)]

@@ -81,7 +81,8 @@ fn Terrain.slope(self, at: Vec2) -> F32 {
   (face_slope + swell - ledge * @ledges) * smoothstep(12, -8, at.y - @foot(at.x))
 }
 
-// Shaves the ground wherever it's too steep. That can undermine a neighbor, so it's repeated.
+// Shaves the ground wherever it's too steep. That can undermine a neighbor, so it's repeated. Each
+// cut is shallow, since one that went too far would call for a deeper one beside it.
 fn trim(edit heights: Heights) {
   var is_done = false
   while not is_done {
@@ -89,7 +90,7 @@ fn trim(edit heights: Heights) {
     for cell in reverse 0..cell_count {
       excess = slope.steepness(heights, cell) - steepest
       if excess <= 0 { continue }
-      heights[cell] -= excess + 10
+      heights[cell] -= min(excess + 10, 50)
       is_done = false
     }
   }

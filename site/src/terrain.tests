@@ -31,3 +31,14 @@ test "the seed alone decides a dune's shape" {
   expect sample.sand() == sample.sand()
   expect sample.sand().bed != Terrain { ..sample, seed: 3 }.sand().bed
 }
+
+// Trimming too much at a time once dug a trench across this dune.
+test "trimming leaves no trenches in the face" {
+  terrain = Terrain { seed: 12, ribs: 12, ledges: 40, drifts: 10 }
+  heights = terrain.sand().heights()
+  for row in 30..95 {
+    for column in 0..columns {
+      expect heights[cell_at(column, row)] - heights[cell_at(column, row + 1)] > 250
+    }
+  }
+}
