@@ -51,6 +51,14 @@ canvas {
 .pip:last-of-type { margin-right: 0.25rem; }
 .pip.bare { border: none; background: var(--counted); box-shadow: 0 0 0.5rem var(--counted); }
 
+.toolbar { position: fixed; top: var(--edge); right: var(--edge); display: flex; padding: 0.2rem; }
+.toolbar button { color: inherit; }
+
+dialog h2 { font: 600 1.4rem var(--font-heading); }
+.dunes { display: grid; grid-template-columns: repeat(auto-fill, minmax(11rem, 1fr)); gap: 0.5rem; }
+.dunes button { flex-direction: column; align-items: start; gap: 0; height: auto; padding: 0.6rem 0.8rem; }
+.dunes .parred { border-color: var(--counted); }
+
 .ledger {
   position: fixed;
   bottom: var(--edge);

@@ -1,6 +1,8 @@
 // The page: a canvas that fills the window, with the score and the controls over it.
 import browser
 import shading { Vec2, vec2 }
+import widgets/tooltips
+import ./controls
 import ./hud
 import ./stage
 
@@ -17,7 +19,7 @@ fn lift(event: PointerEvent) {
 }
 
 view Page() {
-  <main class="dark">
+  <main class="dark" on.keydown={controls.press(event)}>
     <h1 class="sr-only">"Cartwheel Down the Dune"</h1>
     <canvas
       role="img"
@@ -32,8 +34,10 @@ view Page() {
       <div class="message"><p class="panel" role="alert">"This page needs WebGPU."</p></div>
     } else if stage.status is some(status) {
       <hud.Scoreboard status={status}/>
+      <controls.Toolbar/>
       <hud.Ledger status={status}/>
       <hud.Message status={status}/>
     }
+    <tooltips.Tooltips/>
   </main>
 }

@@ -157,6 +157,14 @@ test "the page keeps the score and the count of grains through a whole dune" {
   tab.click("Next dune")
   wait(200ms)
   expect score(tab) == ["2. The Gullies", "0 of 4 bare", "0 rolls · par 3"]
+
+  // The record is kept, and play picks up after it.
+  tab.reload()
+  wait(300ms)
+  expect score(tab)[0] == "2. The Gullies"
+  tab.click("Choose a dune")
+  expect tab.texts(css(".dunes small"))[..2] == ["4 stones · par 2 · best 2", "4 stones · par 3"]
+  expect tab.count(css(".dunes .parred")) == 1
 }
 
 test "the game and its picture outlast the loss of the GPU" {
@@ -173,4 +181,27 @@ test "the game and its picture outlast the loss of the GPU" {
 test "without a GPU, the page says what it needs" {
   tab = test_tabs.open_tab("/")
   expect tab.is_visible("This page needs WebGPU.")
+}
+
+test "the keys aim, roll, start over and choose a dune" {
+  set_time_limit(3m)
+  tab = open_without_drawing()
+  point_at_cell(tab, 92, 29)
+  for key in ["right", "up", "space"] { tab.press(key) }
+  wait(16s)
+  expect score(tab) == ["1. First Slip", "2 of 4 bare", "1 roll · par 2"]
+
+  tab.press("r")
+  wait(200ms)
+  expect score(tab) == ["1. First Slip", "0 of 4 bare", "0 rolls · par 2"]
+
+  tab.press("d")
+  tab.click(css(".dunes button", showing: "One Blow"))
+  wait(200ms)
+  expect score(tab) == ["4. One Blow", "0 of 5 bare", "0 rolls · par 1"]
+
+  tab.click("How to play")
+  expect tab.has_text(role(:dialog), "Pale, rippled drifts are deep")
+  tab.click("Close")
+  expect tab.count(role(:dialog)) == 0
 }

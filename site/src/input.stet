@@ -3,7 +3,7 @@ import shading { Vec2 }
 import ./dunes { Dune }
 import ./world { World }
 
-pub type Input = point(Vec2) | nudge(Vec2) | leave | roll | start(Dune)
+pub type Input = point(Vec2) | nudge(Vec2) | leave | roll | start(Dune) | start_over
 
 pub fn apply(edit world: World, input: Input) {
   match input {
@@ -12,5 +12,6 @@ pub fn apply(edit world: World, input: Input) {
     :leave => world.stop_aiming()
     :roll => world.roll()
     :start(dune) => world.start(dune)
+    :start_over => world.start(copy world.dune)
   }
 }

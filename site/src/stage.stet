@@ -2,13 +2,16 @@
 import browser
 import gpu
 import graphics
+import storage
 import ./input { Input }
 import ./painter { Painter }
+import ./records { Records }
 import ./status { Status }
 import ./world { World, step_seconds }
 
 pub var has_gpu: Bool? = none
 pub var status: Status? = none
+pub live records = storage.slot("records", Records {})
 
 // Handlers leave these for the next frame, which is what has the world.
 var inputs: List<Input> = []
@@ -34,7 +37,7 @@ task find_gpu {
 }
 
 pub fn play(canvas: HTMLCanvasElement) {
-  var world = World()
+  var world = World(@records.value.first_uncleared())
   var last_frame = await Window.next_frame(), unspent = step_seconds / 4.0
   loop {
     now = await Window.next_frame()
@@ -56,8 +59,17 @@ pub fn play(canvas: HTMLCanvasElement) {
     }
 
     paint(world, canvas, F32(seconds))
-    @status = Status(world)
+    report(Status(world))
   }
+}
+
+fn report(take latest: Status) {
+  if latest.won_in is some(rolls) and @status?.won_in is none {
+    dune = latest.dune
+    @records.change(it => it.note(dune, rolls))
+  }
+
+  @status = latest
 }
 
 fn paint(world: World, canvas: HTMLCanvasElement, seconds: F32) {

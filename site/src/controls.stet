@@ -1,0 +1,110 @@
+// The buttons, the keys and the dialogs that they open.
+import icons { Icon }
+import shading { vec2 }
+import widgets/dialog
+import widgets/shortcuts { Command }
+import ./dunes { Dune }
+import ./stage
+
+type Action = roll | left | right | up | down | start_over | choose_dune | help
+type Popup = dunes | help
+
+const commands: List<Command<Action>> = [
+  Command { id: :left, label: "Aim left", keys: "left" },
+  Command { id: :right, label: "Aim right", keys: "right" },
+  Command { id: :up, label: "Aim up", keys: "up" },
+  Command { id: :down, label: "Aim down", keys: "down" },
+  Command { id: :roll, label: "Roll", keys: "space" },
+  Command { id: :start_over, label: "Start over", keys: "r" },
+  Command { id: :choose_dune, label: "Choose a dune", keys: "d" },
+  Command { id: :help, label: "How to play", keys: "?" },
+]
+
+// How many cells an arrow key moves the aim.
+const nudge: F32 = 2
+
+var listener = shortcuts.Listener()
+var popup: Popup? = none
+
+pub fn press(key: KeyEvent) {
+  if @listener.press(key, commands) is some(action) { run(action) }
+}
+
+fn run(action: Action) {
+  match action {
+    :left => stage.send(:nudge(vec2(-nudge, 0)))
+    :right => stage.send(:nudge(vec2(nudge, 0)))
+    :up => stage.send(:nudge(vec2(0, -nudge)))
+    :down => stage.send(:nudge(vec2(0, nudge)))
+    :roll => stage.send(:roll)
+    :start_over => stage.send(:start_over)
+    :choose_dune => @popup = :dunes
+    :help => @popup = :help
+  }
+}
+
+pub view Toolbar() {
+  <nav class="panel toolbar" aria-label="Game">
+    <Tool action={:start_over}><Icon name={icons.rotate_ccw}/></Tool>
+    <Tool action={:choose_dune}><Icon name={icons.map}/></Tool>
+    <Tool action={:help}><Icon name={icons.info}/></Tool>
+  </nav>
+  if @popup == :dunes { <DuneDialog/> }
+  if @popup == :help { <HelpDialog/> }
+}
+
+view Tool(action: Action, children: view()) {
+  command = commands.first_where(it => it.id == action) else return
+
+  <button
+    class="ghost icon"
+    aria-label={command.label}
+    data-tip={command.label}
+    data-tip-keys={command.keys.upper_ascii()}
+    on.click={run(action)}
+  >
+    children()
+  </button>
+}
+
+fn choose(dune: Dune) {
+  stage.send(:start(dune))
+  @popup = none
+}
+
+view DuneDialog() {
+  <dialog.Dialog aria-label="Dunes" on.close={@popup = none}>
+    <h2>"Choose a dune"</h2>
+    <div class="dunes">
+      for dune in Dune.all {
+        best = stage.records.value.best(dune)
+        <button class.parred={best is some(rolls) and rolls <= dune.par} on.click={choose(dune)}>
+          <strong>"{dune.number()}. {dune.title}"</strong>
+          <small>
+            "{dune.stones} stones · par {dune.par}"
+            if best is some(rolls) { " · best {rolls}" }
+          </small>
+        </button>
+      }
+    </div>
+    <footer><button on.click={@popup = none}>"Close"</button></footer>
+  </dialog.Dialog>
+}
+
+view HelpDialog() {
+  <dialog.Dialog aria-label="How to play" on.close={@popup = none}>
+    <h2>"Cartwheel Down the Dune"</h2>
+    <p>
+      "The golden wheel spider escapes by folding its legs and rolling. Press the slope to choose "
+      "where it starts, and try to uncover every stone in as few rolls as you can."
+    </p>
+    <ul>
+      <li>"A slide widens as it runs, so start well above a stone."</li>
+      <li>"Pale, rippled drifts are deep. A slide eats uphill through them, and spreads."</li>
+      <li>"Sand heaps up on ledges and at the foot, and can bury a stone again."</li>
+      <li>"A stone counts only while there isn't a grain on it."</li>
+    </ul>
+    <shortcuts.Sheet commands={commands}/>
+    <footer><button on.click={@popup = none}>"Close"</button></footer>
+  </dialog.Dialog>
+}
