@@ -53,6 +53,7 @@ canvas {
 
 .toolbar { position: fixed; top: var(--edge); right: var(--edge); display: flex; padding: 0.2rem; }
 .toolbar button { color: inherit; }
+.toolbar [aria-pressed="true"] { color: var(--counted); }
 
 dialog h2 { font: 600 1.4rem var(--font-heading); }
 .dunes { display: grid; grid-template-columns: repeat(auto-fill, minmax(11rem, 1fr)); gap: 0.5rem; }

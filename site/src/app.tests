@@ -205,3 +205,19 @@ test "the keys aim, roll, start over and choose a dune" {
   tab.click("Close")
   expect tab.count(role(:dialog)) == 0
 }
+
+test "the spider's own win sets no record, and a press takes over" {
+  set_time_limit(3m)
+  tab = open_without_drawing()
+  tab.click("Watch the spider play")
+  wait(200ms)
+  expect tab.has_text(role(:status), "playing by itself")
+  expect tab.attribute("Watch the spider play", "aria-pressed") == "true"
+  expect test_tabs.becomes_true(3m, () => score(tab)[0] == "2. The Gullies")
+
+  press_cell(tab, 94, 27)
+  wait(2s)
+  expect score(tab) == ["1. First Slip", "0 of 4 bare", "0 rolls · par 2"]
+  tab.click("Choose a dune")
+  expect tab.texts(css(".dunes small"))[0] == "4 stones · par 2"
+}

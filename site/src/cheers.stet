@@ -5,12 +5,14 @@ import ./game { Game, steps_per_second }
 // finish before another begins.
 const cheer_steps = steps_per_second * 3 / 2
 
-data Cheer { was_bare: Bool = false, steps_left: Int = 0 }
+data Cheer { was_bare: Bool, steps_left: Int = 0 }
 
 // `count` is how many cheers there have been.
 pub type Cheers { by_stone: List<Cheer>, pub readonly count: Int = 0 }
 
-pub fn Cheers.new(game: Game) -> Cheers { Cheers { by_stone: game.stones.map(_ => Cheer {}) } }
+pub fn Cheers.new(game: Game) -> Cheers {
+  Cheers { by_stone: game.stones.map(stone => Cheer { was_bare: stone.is_bare(game.sand) }) }
+}
 
 pub fn Cheers.step(edit self, game: Game) {
   for k, edit cheer in @by_stone {

@@ -6,7 +6,7 @@ import widgets/shortcuts { Command }
 import ./dunes { Dune }
 import ./stage
 
-type Action = roll | left | right | up | down | start_over | choose_dune | help
+type Action = roll | left | right | up | down | start_over | watch | choose_dune | help
 type Popup = dunes | help
 
 const commands: List<Command<Action>> = [
@@ -16,6 +16,7 @@ const commands: List<Command<Action>> = [
   Command { id: :down, label: "Aim down", keys: "down" },
   Command { id: :roll, label: "Roll", keys: "space" },
   Command { id: :start_over, label: "Start over", keys: "r" },
+  Command { id: :watch, label: "Watch the spider play", keys: "w" },
   Command { id: :choose_dune, label: "Choose a dune", keys: "d" },
   Command { id: :help, label: "How to play", keys: "?" },
 ]
@@ -38,6 +39,7 @@ fn run(action: Action) {
     :down => stage.send(:nudge(vec2(0, nudge)))
     :roll => stage.send(:roll)
     :start_over => stage.send(:start_over)
+    :watch => stage.send(:watch)
     :choose_dune => @popup = :dunes
     :help => @popup = :help
   }
@@ -46,6 +48,7 @@ fn run(action: Action) {
 pub view Toolbar() {
   <nav class="panel toolbar" aria-label="Game">
     <Tool action={:start_over}><Icon name={icons.rotate_ccw}/></Tool>
+    <Tool action={:watch} is_on={stage.status?.is_watching}><Icon name={icons.eye}/></Tool>
     <Tool action={:choose_dune}><Icon name={icons.map}/></Tool>
     <Tool action={:help}><Icon name={icons.info}/></Tool>
   </nav>
@@ -53,12 +56,13 @@ pub view Toolbar() {
   if @popup == :help { <HelpDialog/> }
 }
 
-view Tool(action: Action, children: view()) {
+view Tool(action: Action, is_on: Bool? = none, children: view()) {
   command = commands.first_where(it => it.id == action) else return
 
   <button
     class="ghost icon"
     aria-label={command.label}
+    aria-pressed={is_on}
     data-tip={command.label}
     data-tip-keys={command.keys.upper_ascii()}
     on.click={run(action)}

@@ -51,7 +51,7 @@ pub fn Spider.ride(edit self, wheel: Wheel) {
   @at = wheel.at
   @spin = (@spin + wheel.velocity.length() / wheel_radius * 1.6) % tau
   @turn_toward(wheel.velocity, 0.2)
-  @pace = 0
+  (@fold, @pace) = (1, 0)
 }
 
 fn Spider.turn_toward(edit self, heading: Vec2, share: F32) {

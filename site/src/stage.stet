@@ -3,9 +3,9 @@ import browser
 import gpu
 import graphics
 import storage
-import ./input { Input }
 import ./painter { Painter }
 import ./records { Records }
+import ./session { Input, Session }
 import ./status { Status }
 import ./world { World, step_seconds }
 
@@ -19,8 +19,8 @@ var inputs: List<Input> = []
 // None of this outlives the GPU that it was made on, but the world does.
 var painter: Painter? = none
 
-pub fn send(wish: Input) {
-  if @has_gpu == true { @inputs.push(wish) }
+pub fn send(input: Input) {
+  if @has_gpu == true { @inputs.push(input) }
 }
 
 // A browser may take its GPU away, as after a long sleep, and then have none for a while.
@@ -37,7 +37,7 @@ task find_gpu {
 }
 
 pub fn play(canvas: HTMLCanvasElement) {
-  var world = World(@records.value.first_uncleared())
+  var session = Session(@records.value.first_uncleared(), Random.below(1_000_000))
   var last_frame = await Window.next_frame(), unspent = step_seconds / 4.0
   loop {
     now = await Window.next_frame()
@@ -48,23 +48,24 @@ pub fn play(canvas: HTMLCanvasElement) {
     if @has_gpu != true { continue }
 
     graphics.resize_to_display(canvas, most_pixels: 2_500_000)
-    world.resize(F32(max(canvas.width, 1)) / F32(max(canvas.height, 1)))
-    for wish in replace(edit @inputs, []) { input.apply(edit world, wish) }
+    session.resize(F32(max(canvas.width, 1)) / F32(max(canvas.height, 1)))
+    for input in replace(edit @inputs, []) { session.apply(input) }
 
     // Steps are all the same length, so a roll ends the same way on any screen.
     unspent += seconds
     while unspent >= step_seconds {
-      world.step()
+      session.step()
       unspent -= step_seconds
     }
 
-    paint(world, canvas, F32(seconds))
-    report(Status(world))
+    paint(session.world, canvas, F32(seconds))
+    report(Status(session.world, session.is_watching()))
   }
 }
 
+// What the spider scores by itself is never a record.
 fn report(take latest: Status) {
-  if latest.won_in is some(rolls) and @status?.won_in is none {
+  if latest.won_in is some(rolls) and @status?.won_in is none and not latest.is_watching {
     dune = latest.dune
     @records.change(it => it.note(dune, rolls))
   }

@@ -10,11 +10,12 @@ pub data Status {
   rolls: Int,
   won_in: Int?,
   is_still: Bool,
+  is_watching: Bool,
   resting: Int,
   rolling: Int,
 }
 
-pub fn Status.new(world: World) -> Status {
+pub fn Status.new(world: World, is_watching: Bool = false) -> Status {
   claim result.resting + result.rolling == world.game.sand.total
   claim result.stones.size == world.game.stones.size
   claim every k, stone in world.game.stones { result.stones[k] == stone.is_bare(world.game.sand) }
@@ -26,6 +27,7 @@ pub fn Status.new(world: World) -> Status {
     rolls: game.rolls,
     won_in: game.won_in,
     is_still: game.is_still(),
+    is_watching,
     resting: sand.count(game.sand.resting),
     rolling: sand.count(game.sand.rolling),
   }
@@ -35,6 +37,10 @@ pub fn Status.bare_stones(self) -> Int { @stones.count(is_bare => is_bare) }
 
 // A line of advice that suits how far the player has got.
 pub fn Status.hint(self) -> Str? {
+  if @is_watching {
+    return "The spider is playing by itself. Press the slope to take over."
+  }
+
   if @rolls == 0 {
     return "Press the slope to roll the spider from there. Bare every ringed stone."
   }

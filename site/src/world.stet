@@ -34,15 +34,19 @@ pub type World {
   seconds: F64 = 0.0,
 }
 
-pub fn World.new(dune: Dune = :first_slip) -> World {
-  game = dune.new_game()
+pub fn World.new(dune: Dune = :first_slip) -> World { around(dune, dune.new_game()) }
+
+fn around(dune: Dune, take game: Game) -> World {
   spider = Spider(vec2(128, game.terrain.crest(128) + 12))
   World { dune, cheers: Cheers(game), spider, game }
 }
 
-// Begins a dune afresh. The day goes on as it was.
-pub fn World.start(edit self, dune: Dune) {
-  self = World { ..World(dune), framing: @framing, seconds: @seconds, tries: @tries + 1, age: 0 }
+pub fn World.start(edit self, dune: Dune) { @take_up(dune, dune.new_game()) }
+
+// Changes to another game. The day goes on as it was.
+pub fn World.take_up(edit self, dune: Dune, take game: Game) {
+  fresh = around(dune, game)
+  self = World { ..fresh, framing: @framing, seconds: @seconds, tries: @tries + 1, age: 0 }
 }
 
 pub fn World.sky(self) -> Sky { Sky(@seconds) }
@@ -66,7 +70,12 @@ pub fn World.nudge_aim(edit self, by: Vec2) {
   @aim = @game.terrain.nearest_on_face(from + @framing.turn(by))
 }
 
+pub fn World.aim_at(edit self, cell: Cell) { @aim = cell }
 pub fn World.stop_aiming(edit self) { @aim = none }
+
+pub fn World.has_reached_aim(self) -> Bool { @aim is some(cell) and @spider_is_at(cell) }
+
+fn World.spider_is_at(self, cell: Cell) -> Bool { (@spider.at - center_of(cell)).length() < 0.1 }
 
 pub fn World.can_roll(self) -> Bool { @order is none and @game.wheel is none }
 
@@ -98,7 +107,7 @@ fn World.move_spider(edit self) {
 }
 
 fn World.obey(edit self, cell: Cell) {
-  if (@spider.at - center_of(cell)).length() > 0.1 {
+  if not @spider_is_at(cell) {
     @spider.run(center_of(cell), dash, step)
   } else if @spider.fold < 1 {
     @spider.curl_up(step)

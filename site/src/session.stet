@@ -1,0 +1,90 @@
+// Who is playing: the person, or the spider while they watch.
+import random { Rng }
+import shading { Vec2 }
+import ./dunes { Dune }
+import ./game { Game, steps_per_second }
+import ./instinct
+import ./world { World }
+
+// What a person can ask for. A point runs from (0, 0) to (1, 1) across the window.
+pub type Input = point(Vec2) | nudge(Vec2) | leave | roll | start(Dune) | start_over | watch
+
+// If nobody has touched the page after this many steps, the spider begins by itself.
+const patience = 10 * steps_per_second
+
+// The spider takes this many steps to aim, and the same to admire a dune that it has finished.
+const aiming_time = 3 * steps_per_second
+const most_rolls = 12
+
+// The person's game is put aside while they watch, and `waited` is how long the dune has been
+// still.
+type Watch { dune: Dune, game: Game, waited: Int = 0 }
+
+// `untouched_for` counts steps from the opening of the page, and is none after the first input.
+pub type Session {
+  pub readonly world: World,
+  watch: Watch? = none,
+  rng: Rng,
+  untouched_for: Int? = 0,
+}
+
+pub fn Session.new(dune: Dune, seed: Int) -> Session {
+  Session { world: World(dune), rng: random.new(seed) }
+}
+
+pub fn Session.is_watching(self) -> Bool { @watch is not none }
+
+// `aspect` is the window's width over its height.
+pub fn Session.resize(edit self, aspect: F32) { @world.resize(aspect) }
+
+pub fn Session.apply(edit self, input: Input) {
+  @untouched_for = none
+  if @is_watching() { return @interrupt(input) }
+
+  match input {
+    :point(point) => @world.point_at(point)
+    :nudge(by) => @world.nudge_aim(by)
+    :leave => @world.stop_aiming()
+    :roll => @world.roll()
+    :start(dune) => @world.start(dune)
+    :start_over => @world.start(copy @world.dune)
+    :watch => @start_watching()
+  }
+}
+
+fn Session.start_watching(edit self) {
+  @watch = Watch { dune: @world.dune, game: @world.game }
+  @world.stop_aiming()
+}
+
+// Anything but a passing pointer gives the person their game back, and costs them no roll.
+fn Session.interrupt(edit self, input: Input) {
+  if input is :point(_) | :leave { return }
+  watch = @watch.take() else return
+  match input {
+    :start(dune) => @world.start(dune)
+    :start_over => @world.start(watch.dune)
+    else => @world.take_up(watch.dune, watch.game)
+  }
+}
+
+pub fn Session.step(edit self) {
+  @world.step()
+  if edit @untouched_for is some(steps) { steps += 1 }
+  if @untouched_for == patience { @apply(:watch) }
+  if edit @watch is some(watch) {
+    watch.waited = if @world.game.is_still() and @world.can_roll() { watch.waited + 1 } else { 0 }
+    play(edit @world, watch.waited, edit @rng)
+  }
+}
+
+fn play(edit world: World, waited: Int, edit rng: Rng) {
+  if world.game.won_in is not none or world.game.rolls >= most_rolls {
+    if waited >= aiming_time { world.start(world.dune.next()) }
+  } else if waited > 0 and world.aim is none {
+    if instinct.choose(world.game, edit rng) is some(cell) { world.aim_at(cell) }
+  } else if waited >= aiming_time and world.has_reached_aim() {
+    world.roll()
+    world.stop_aiming()
+  }
+}
