@@ -1,4 +1,8 @@
 import test_tabs { BrowserTab, TestColor, css, open_blank_tab, role, wait }
+import ./grass
+import ./insects
+import ./world { World }
+import ./grid
 
 with test_tabs
 
@@ -220,4 +224,41 @@ test "the spider's own win sets no record, and a press takes over" {
   expect score(tab) == ["1. First Slip", "0 of 4 bare", "0 rolls · par 2"]
   tab.click("Choose a dune")
   expect tab.texts(css(".dunes small"))[0] == "4 stones · par 2"
+}
+
+fn is_black(color: TestColor) -> Bool { color.r < 70 and color.g < 70 }
+
+test "the wasp, a beetle and the grass are drawn where the world has them" {
+  set_time_limit(3m)
+  tab = open_dune()
+
+  // The page has been open for about a third of a second.
+  var world = World(), wasp = List<TestColor>()
+  for step in 0..25 {
+    if step >= 12 and step % 2 == 0 { wasp.push(color_of(tab, world.wasp.at.x, world.wasp.at.y)) }
+    world.step()
+  }
+
+  expect wasp.any(is_black)
+
+  beetle = insects.beetle_at(world.game.terrain, 0, 0.3)
+  expect is_black(color_of(tab, beetle.x - 0.4, beetle.y))
+
+  tuft = grass.tuft_at(world.game.terrain, 10).to_f64()
+  leaves = colors_along(tab, (tuft.x - 1.5, tuft.y), (tuft.x + 1.5, tuft.y), 7)
+  expect leaves.any(color => color.g > color.r - 25 and color.g > color.b + 25)
+}
+
+test "the spider leaves footprints" {
+  set_time_limit(3m)
+  var world = World()
+  world.aim_at(grid.cell_at(128, 90))
+  for _ in 0..120 { world.step() }
+  prints = world.tracks.prints.filter(print => print.at.y > 74)[..4].map(print => print.at.to_f64())
+
+  tab = open_dune()
+  before = prints.sum(at => brightness(color_of(tab, at.x, at.y)))
+  point_at_cell(tab, 128, 90)
+  pass_time(tab, 2s)
+  expect prints.sum(at => brightness(color_of(tab, at.x, at.y))) < before - 4 * 25
 }

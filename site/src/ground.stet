@@ -86,17 +86,21 @@ fn loose_sand(spot: Spot, sky: Sky) -> Rgb {
   tint = skin.mix(drift, deep).mix(fresh, spot.stirred * (1 - deep * 0.3))
   exposure = smoothstep(0.35, 0.1, spot.downhill.y)
   ripple = ripples(spot.at) * (0.06 + 0.17 * max(deep, exposure)) * (1 - spot.stirred)
-  light = sky.light(normal(spot.downhill + ripple), spot.sunshine)
-  tint * graininess(spot.at) * light + sky.sunlight * (glint(spot.at, sky.time) * spot.sunshine)
+  light = sky.light(normal(spot.downhill + ripple_facing * ripple), spot.sunshine)
+
+  // Dark grains gather on one side of each ripple, so it shows even when the sun is along it.
+  tint * graininess(spot.at) * (1 + ripple * 0.45) * light
+    + sky.sunlight * (glint(spot.at, sky.time) * spot.sunshine)
 }
 
-// How the wind's ripples tilt the sand. Two sets overlap, and they fork where one takes over.
-fn ripples(at: Vec2) -> Vec2 {
-  facing = vec2(0.9, 0.44)
-  along = at.dot(facing) + noise(at / 15) * 7 + noise(at / 4.5) * 1.1
+const ripple_facing = vec2(0.9, 0.44)
+
+// How far the wind's ripples tilt the sand. Two sets overlap, and they fork where one takes over.
+fn ripples(at: Vec2) -> F32 {
+  along = at.dot(ripple_facing) + noise(at / 15) * 7 + noise(at / 4.5) * 1.1
   (first, second) = (along * 2.7, along * 3.15)
   (near, far) = (sin(first + 0.6 * sin(first)), sin(second + 0.6 * sin(second)))
-  facing * mix(near, far, smoothstep(0.4, 0.6, noise(at / 11 + 40)))
+  mix(near, far, smoothstep(0.4, 0.6, noise(at / 11 + 40)))
 }
 
 // Here and there, a grain catches the light.

@@ -40,6 +40,7 @@ pub fn Painter.draw(edit self, world: World, canvas: HTMLCanvasElement, seconds:
   scene = frame.render_to_texture(long, short, transparent, (edit pass) => {
     pass.camera = framing.camera
     draw_ground(edit pass, shadows, survey, sky)
+    draw_tracks(edit pass, world)
     draw_stones(edit pass, world, survey, sky)
     pass.draw_quads(
       @motes,
@@ -71,6 +72,11 @@ fn draw_ground(edit pass: RenderPass, shadows: Texture, survey: Survey, sky: Sky
   pass.fill(pixel => {
     ground.color(survey.spot(pixel.position_2d()), pixel.sample(shadows, pixel.uv).r, sky)
   })
+}
+
+fn draw_tracks(edit pass: RenderPass, world: World) {
+  prints = gpu.Buffer.of(world.tracks.prints)
+  pass.draw_quads(prints, :multiply, print => print.quad(), (pixel, print) => print.tint_at(pixel.uv))
 }
 
 fn draw_stones(edit pass: RenderPass, world: World, survey: Survey, sky: Sky) {

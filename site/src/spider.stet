@@ -106,6 +106,13 @@ fn Spider.place(self, standing: Vec3, folded: Vec3) -> Vec3 {
   Vec3.of(@at + point.xy().rotate(@facing), point.z)
 }
 
+// Where every other foot is, which are those that it puts down together. A wheel has none.
+pub fn Spider.footholds(self) -> List<Vec2> {
+  if @fold > 0 { return [] }
+  first = if @gait < pi { 0 } else { 1 }
+  List.filled_by(4, k => @at + @standing_leg(k * 2 + first, 0).foot.xy().rotate(@facing))
+}
+
 pub fn Spider.strokes(self, time: F32) -> List<Stroke> {
   var all = List<Stroke>()
   for number in 0..8 { all.append(@leg_strokes(number, time)) }

@@ -4,11 +4,14 @@ import ./cheers { Cheers }
 import ./dunes { Dune }
 import ./framing { Framing }
 import ./game { Game, steps_per_second }
+import ./grass
 import ./grid { Cell }
+import ./insects { Wasp }
 import ./sky { Sky }
 import ./spider { Spider }
 import ./strokes { Stroke }
 import ./terrain { center_of }
+import ./tracks { Tracks }
 
 pub const step_seconds = 1.0 / F64(steps_per_second)
 
@@ -26,6 +29,8 @@ pub type World {
   pub readonly game: Game,
   pub readonly cheers: Cheers,
   pub readonly spider: Spider,
+  pub readonly tracks: Tracks,
+  pub readonly wasp: Wasp = Wasp {},
   pub readonly framing: Framing = Framing(16.0 / 9.0),
   pub readonly aim: Cell? = none,
   pub readonly tries: Int = 1,
@@ -38,7 +43,7 @@ pub fn World.new(dune: Dune = :first_slip) -> World { around(dune, dune.new_game
 
 fn around(dune: Dune, take game: Game) -> World {
   spider = Spider(vec2(128, game.terrain.crest(128) + 12))
-  World { dune, cheers: Cheers(game), spider, game }
+  World { dune, cheers: Cheers(game), tracks: Tracks(spider.at), spider, game }
 }
 
 pub fn World.start(edit self, dune: Dune) { @take_up(dune, dune.new_game()) }
@@ -52,7 +57,15 @@ pub fn World.take_up(edit self, dune: Dune, take game: Game) {
 pub fn World.sky(self) -> Sky { Sky(@seconds) }
 
 // Everything that stands on the sand, from the lowest to the highest.
-pub fn World.strokes(self) -> List<Stroke> { @spider.strokes(@sky().time) }
+pub fn World.strokes(self) -> List<Stroke> {
+  time = @sky().time
+  var all = grass.strokes(@game.terrain, time)
+  for number in 0..insects.beetle_count {
+    all.append(insects.beetle_strokes(@game.terrain, number, time))
+  }
+
+  all + @spider.strokes(time) + @wasp.strokes(time)
+}
 
 // ## Input
 
@@ -92,6 +105,9 @@ pub fn World.step(edit self) {
   @game.step()
   @cheers.step(@game)
   @move_spider()
+  @tracks.tread(@spider.at, @spider.footholds())
+  @tracks.weather(@game.sand, step)
+  @wasp.step(if @can_roll() { none } else { @spider.at }, @sky().time, step)
 }
 
 fn World.move_spider(edit self) {
