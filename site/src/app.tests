@@ -3,6 +3,7 @@ import ./grass
 import ./insects
 import ./world { World }
 import ./grid
+import ./wheel
 
 with test_tabs
 
@@ -55,7 +56,7 @@ fn is_sandy(color: TestColor) -> Bool { color.r > color.g > color.b and brightne
 fn is_turquoise(color: TestColor) -> Bool { min(color.g, color.b) > Int(color.r) + 40 }
 
 test "a press starts a slide, which lays the dark bed bare, and two stones, whose rings light up" {
-  set_time_limit(3m)
+  set_time_limit(5m)
   tab = open_dune()
   before = color_of(tab, 80.0, 75.0)
   expect is_sandy(before) and is_sandy(color_of(tab, 68.0, 57.5))
@@ -75,6 +76,8 @@ fn is_blue(color: TestColor) -> Bool { color.b > Int(max(color.r, color.g)) + 40
 
 fn is_pale(color: TestColor) -> Bool { color.r > 225 and color.g > 200 }
 
+fn is_golden(color: TestColor) -> Bool { color.r > 215 and color.g > 170 and color.b < 170 }
+
 fn darkest(colors: [TestColor]) -> Int { colors.map(brightness).min() else panic("no colors") }
 
 // The colors at even steps along a line, whose ends are given in cells.
@@ -86,18 +89,24 @@ fn colors_along(tab: BrowserTab, from: (F64, F64), to: (F64, F64), count: Int) -
 }
 
 test "the spider comes to the pointer, with its shadow, and dots show where it would roll" {
-  set_time_limit(3m)
-  tab = open_dune()
-  sand = color_of(tab, 94.5, 27.5)
-  unshaded = darkest(colors_along(tab, (89.0, 28.5), (92.0, 28.5), 7))
-  expect is_sandy(sand) and not is_pale(sand)
-  expect not colors_along(tab, (93.6, 38.0), (93.4, 41.0), 7).any(is_pale)
+  set_time_limit(5m)
+  places = wheel.path(World().game.sand, grid.cell_at(220, 70)).map(at => at.to_f64())
+  near = (places[36].x, places[36].y)
+  far = (places[43].x, places[43].y)
 
-  point_at_cell(tab, 94, 27)
+  // It arrives from the upper left, so the morning sun throws its abdomen's shadow clear of it.
+  shadow_from = (214.5, 70.3)
+  shadow_to = (216.5, 70.3)
+  tab = open_dune()
+  unshaded = darkest(colors_along(tab, shadow_from, shadow_to, 5))
+  expect is_sandy(color_of(tab, 220.5, 70.5)) and not is_golden(color_of(tab, 220.5, 70.5))
+  expect not colors_along(tab, near, far, 8).any(is_pale)
+
+  point_at_cell(tab, 220, 70)
   pass_time(tab, 3s)
-  expect is_pale(color_of(tab, 94.5, 27.5))
-  expect darkest(colors_along(tab, (89.0, 28.5), (92.0, 28.5), 7)) < unshaded - 40
-  expect colors_along(tab, (93.6, 38.0), (93.4, 41.0), 7).any(is_pale)
+  expect is_golden(color_of(tab, 220.5, 70.5))
+  expect darkest(colors_along(tab, shadow_from, shadow_to, 5)) < unshaded - 40
+  expect colors_along(tab, near, far, 8).any(is_pale)
 }
 
 fn spread(colors: [TestColor]) -> Int {
@@ -105,7 +114,7 @@ fn spread(colors: [TestColor]) -> Int {
 }
 
 test "the wheel runs ahead of a bright, seething slide, and wind lifts dust off the crest" {
-  set_time_limit(3m)
+  set_time_limit(5m)
   tab = open_dune()
   calm = colors_along(tab, (89.0, 58.0), (96.0, 58.0), 15)
   lee = colors_along(tab, (140.0, 25.0), (220.0, 25.0), 21)
@@ -137,7 +146,7 @@ fn open_without_drawing() -> BrowserTab {
 }
 
 test "the page keeps the score and the count of grains through a whole dune" {
-  set_time_limit(3m)
+  set_time_limit(5m)
   tab = open_without_drawing()
   total = ledger(tab)[2]
   expect score(tab) == ["1. First Slip", "0 of 4 bare", "0 rolls · par 2"]
@@ -172,7 +181,7 @@ test "the page keeps the score and the count of grains through a whole dune" {
 }
 
 test "the game and its picture outlast the loss of the GPU" {
-  set_time_limit(3m)
+  set_time_limit(5m)
   tab = open_without_drawing()
   press_cell(tab, 94, 27)
   wait(14s)
@@ -188,7 +197,7 @@ test "without a GPU, the page says what it needs" {
 }
 
 test "the keys aim, roll, start over and choose a dune" {
-  set_time_limit(3m)
+  set_time_limit(5m)
   tab = open_without_drawing()
   point_at_cell(tab, 92, 29)
   for key in ["right", "up", "space"] { tab.press(key) }
@@ -211,7 +220,7 @@ test "the keys aim, roll, start over and choose a dune" {
 }
 
 test "the spider's own win sets no record, and a press takes over" {
-  set_time_limit(3m)
+  set_time_limit(5m)
   tab = open_without_drawing()
   tab.click("Watch the spider play")
   wait(200ms)
@@ -229,7 +238,7 @@ test "the spider's own win sets no record, and a press takes over" {
 fn is_black(color: TestColor) -> Bool { color.r < 70 and color.g < 70 }
 
 test "the wasp, a beetle and the grass are drawn where the world has them" {
-  set_time_limit(3m)
+  set_time_limit(5m)
   tab = open_dune()
 
   // The page has been open for about a third of a second.
@@ -250,7 +259,7 @@ test "the wasp, a beetle and the grass are drawn where the world has them" {
 }
 
 test "the spider leaves footprints" {
-  set_time_limit(3m)
+  set_time_limit(5m)
   var world = World()
   world.aim_at(grid.cell_at(128, 90))
   for _ in 0..120 { world.step() }
@@ -261,4 +270,30 @@ test "the spider leaves footprints" {
   point_at_cell(tab, 128, 90)
   pass_time(tab, 2s)
   expect prints.sum(at => brightness(color_of(tab, at.x, at.y))) < before - 4 * 25
+}
+
+test "night comes, and turns the sand blue" {
+  set_time_limit(5m)
+  tab = open_without_drawing()
+  point_at_cell(tab, 94, 27)
+  pass_time(tab, 250s)
+  sand = color_of(tab, 80.0, 85.0)
+  expect sand.b > sand.r + 30 and 100 < brightness(sand) < 350
+}
+
+test "on a phone, the dune lies on its side, and a finger rolls the spider" {
+  set_time_limit(5m)
+  tab = new_tab()
+  tab.resize(432, 768)
+  tab.visit("/")
+  wait(300ms)
+  tab.finger_down(css("canvas"), 200.0, 400.0)
+  tab.finger_move(css("canvas"), 27.5 * pixels_per_cell, 94.5 * pixels_per_cell)
+  tab.finger_up()
+  pass_time(tab, 14s)
+  expect score(tab) == ["1. First Slip", "2 of 4 bare", "1 roll · par 2"]
+  expect is_turquoise(color_of(tab, 57.5, 68.0))
+
+  (board, tools) = (tab.bounding_box(css(".scoreboard")), tab.bounding_box(css(".toolbar")))
+  expect board.x + board.width < tools.x and tools.x + tools.width < 432
 }

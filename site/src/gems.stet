@@ -46,7 +46,7 @@ pub fn Gem.stone_color(self, at: Vec2, survey: Survey, sky: Sky) -> Rgba? {
   normal = Vec3.of(offset, dome * 1.1).normalize_or_zero()
   rings = (offset + shading.vec2(0.3, -0.2)).length() * 13 + noise(at * 0.6) * 6
   tint = @color.mix(rgb(0.7, 0.8, 0.8), smoothstep(0.5, 1, sin(rings)) * 0.3)
-  inner_glow = tint * (dome * (0.3 + sky.night * 0.8))
+  inner_glow = tint * (dome * (0.3 + sky.night * 2.2))
   lit = tint * sky.light(normal, spot.sunshine) + inner_glow + sky.gleam(normal) * 0.8
 
   coverage = smoothstep(1, 0.93, offset.length())
@@ -77,6 +77,10 @@ pub fn Gem.ring_color(self, at: Vec2, sky: Sky) -> Rgba {
 
   // A stone with one grain left on it must still show a gap in its ring.
   filled = if turn < @bare * 0.88 { F32(1) } else { dashes * 0.8 }
-  heart = smoothstep(0.85, 0.55, offset.length()) * (1 - saturate(@bare * 4))
-  chalk.mix(@color * 1.6, heart).with_alpha(max(line * filled, heart))
+  heart = smoothstep(1.05, 0.75, offset.length()) * (1 - saturate(@bare * 4))
+  if heart > 0 {
+    (@color * (1.6 + sky.night)).with_alpha(heart)
+  } else {
+    chalk.with_alpha(line * filled)
+  }
 }

@@ -3,7 +3,8 @@
 import browser
 import gpu
 import graphics { Frame, RenderPass, Texture }
-import shading { Rgb, Vec2, black, exp, gray, noise, smoothstep, transparent, vec2, vec3 }
+import shading { black, exp, gray, transparent }
+import ./film
 import ./gems
 import ./ground
 import ./guide
@@ -55,7 +56,7 @@ pub fn Painter.draw(edit self, world: World, canvas: HTMLCanvasElement, seconds:
   age = world.age
   frame.render_to_screen(black, (edit pass) => pass.fill(pixel => {
     uv = framing.turn(pixel.uv)
-    develop(sandstorm(pixel.sample(scene, uv).rgb(), uv, age, sky), uv)
+    film.develop(pixel.sample(scene, uv).rgb(), uv, age, sky)
   }))
 }
 
@@ -76,7 +77,12 @@ fn draw_ground(edit pass: RenderPass, shadows: Texture, survey: Survey, sky: Sky
 
 fn draw_tracks(edit pass: RenderPass, world: World) {
   prints = gpu.Buffer.of(world.tracks.prints)
-  pass.draw_quads(prints, :multiply, print => print.quad(), (pixel, print) => print.tint_at(pixel.uv))
+  pass.draw_quads(
+    prints,
+    :multiply,
+    print => print.quad(),
+    (pixel, print) => print.tint_at(pixel.uv),
+  )
 }
 
 fn draw_stones(edit pass: RenderPass, world: World, survey: Survey, sky: Sky) {
@@ -117,19 +123,4 @@ fn draw_strokes(
     stroke => stroke.quad(),
     (pixel, stroke) => stroke.color_at(pixel.position_2d(), pixel_size, survey, sky),
   )
-}
-
-// A new dune appears out of a cloud of dust, which blows away in its first second.
-fn sandstorm(light: Rgb, uv: Vec2, age: F32, sky: Sky) -> Rgb {
-  if age >= 1 { return light }
-
-  billows = noise(uv * vec2(3, 9) - vec2(age * 6, age * 3))
-  dust = ground.rolling_sand * sky.light(vec3(0, 0, 1), 0.3 + billows * 0.3)
-  light.mix(dust, smoothstep(0, 0.6, uv.x * 0.7 + billows * 0.4 + 0.6 - age * 1.7))
-}
-
-// Darkens the corners, and lets bright colors fade gently to white, as film does.
-fn develop(light: Rgb, uv: Vec2) -> Rgb {
-  vignette = 1.08 - (uv - 0.5).length_squared() * 0.7
-  (light * vignette).map(amount => (1 - exp(-max(amount, 0) * 1.7)).pow(1.25))
 }

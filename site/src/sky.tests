@@ -1,4 +1,4 @@
-// As the eye weighs it. Moonlight is very blue, which orange sand hardly reflects.
+// As the eye weighs it.
 fn brightness(seconds: F64) -> F32 {
   light = Sky(seconds).light(vec3(0, 0.53, 0.85), 1)
   3 * (0.21 * light.r + 0.72 * light.g + 0.07 * light.b)

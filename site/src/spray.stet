@@ -4,7 +4,7 @@
 import gpu
 import math { pi }
 import shading {
-  Quad, Rgba, Vec2, direction, gray, rgb, mix, noise, random, saturate, sin, smoothstep, vec2, vec3,
+  Quad, Rgba, Vec2, direction, rgb, mix, noise, random, saturate, sin, smoothstep, vec2, vec3,
 }
 import ./grid { columns, rows }
 import ./ground
@@ -106,11 +106,12 @@ pub fn Mote.color_at(self, uv: Vec2, sky: Sky) -> Rgba {
   fullness = smoothstep(0.5, 0.05, (uv - 0.5).length()) * sin(saturate(@age) * pi)
   lit = ground.rolling_sand * sky.light(vec3(0, 0, 1), 1)
 
-  // Some grains catch the sun and some are in each other's shade, which makes the slide seethe.
+  // Some grains catch the light and some are in each other's shade, which makes the slide seethe.
+  // At night the bright ones are sparks.
+  spark = rgb(2.6, 1.3, 0.3) * sky.night
+  grain = if @chance < 0.45 { lit * rgb(0.2, 0.1, 0.1) } else { lit * 1.6 + spark }
   match @kind {
-    :grain => (lit * (if @chance < 0.45 { rgb(0.2, 0.1, 0.1) } else { gray(1.6) })).with_alpha(
-      saturate(fullness * 1.6)
-    )
+    :grain => grain.with_alpha(saturate(fullness * 1.6))
     :dust => lit.with_alpha(fullness * 0.04)
     :wisp => lit.with_alpha(fullness * 0.07)
   }
