@@ -297,3 +297,18 @@ test "on a phone, the dune lies on its side, and a finger rolls the spider" {
   (board, tools) = (tab.bounding_box(css(".scoreboard")), tab.bounding_box(css(".toolbar")))
   expect board.x + board.width < tools.x and tools.x + tools.width < 432
 }
+
+// No test can hear it, but this one does run every part of it.
+test "sound is off until it's asked for, and the game goes on with it" {
+  set_time_limit(5m)
+  tab = open_without_drawing()
+  expect tab.attribute("Sound", "aria-pressed") == "false"
+  tab.click("Sound")
+  expect tab.attribute("Sound", "aria-pressed") == "true"
+
+  press_cell(tab, 94, 27)
+  wait(14s)
+  expect score(tab)[1] == "2 of 4 bare"
+  tab.press("s")
+  expect tab.attribute("Sound", "aria-pressed") == "false"
+}

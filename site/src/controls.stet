@@ -4,9 +4,10 @@ import shading { vec2 }
 import widgets/dialog
 import widgets/shortcuts { Command }
 import ./dunes { Dune }
+import ./sound
 import ./stage
 
-type Action = roll | left | right | up | down | start_over | watch | choose_dune | help
+type Action = roll | left | right | up | down | start_over | watch | choose_dune | sound | help
 type Popup = dunes | help
 
 const commands: List<Command<Action>> = [
@@ -18,6 +19,7 @@ const commands: List<Command<Action>> = [
   Command { id: :start_over, label: "Start over", keys: "r" },
   Command { id: :watch, label: "Watch the spider play", keys: "w" },
   Command { id: :choose_dune, label: "Choose a dune", keys: "d" },
+  Command { id: :sound, label: "Sound", keys: "s" },
   Command { id: :help, label: "How to play", keys: "?" },
 ]
 
@@ -41,6 +43,7 @@ fn run(action: Action) {
     :start_over => stage.send(:start_over)
     :watch => stage.send(:watch)
     :choose_dune => @popup = :dunes
+    :sound => sound.toggle()
     :help => @popup = :help
   }
 }
@@ -50,6 +53,9 @@ pub view Toolbar() {
     <Tool action={:start_over}><Icon name={icons.rotate_ccw}/></Tool>
     <Tool action={:watch} is_on={stage.status?.is_watching}><Icon name={icons.eye}/></Tool>
     <Tool action={:choose_dune}><Icon name={icons.map}/></Tool>
+    <Tool action={:sound} is_on={sound.is_on}>
+      <Icon name={if sound.is_on { icons.volume_2 } else { icons.volume_x }}/>
+    </Tool>
     <Tool action={:help}><Icon name={icons.info}/></Tool>
   </nav>
   if @popup == :dunes { <DuneDialog/> }

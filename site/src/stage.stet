@@ -6,6 +6,7 @@ import storage
 import ./painter { Painter }
 import ./records { Records }
 import ./session { Input, Session }
+import ./sound
 import ./status { Status }
 import ./world { World, step_seconds }
 
@@ -70,6 +71,7 @@ fn report(take latest: Status) {
     @records.change(it => it.note(dune, rolls))
   }
 
+  if @status is some(before) { sound.follow(before, latest) }
   @status = latest
 }
 

@@ -7,6 +7,7 @@ import ./world { World }
 pub data Status {
   dune: Dune,
   stones: List<Bool>,
+  cheers: Int,
   rolls: Int,
   won_in: Int?,
   is_still: Bool,
@@ -24,6 +25,7 @@ pub fn Status.new(world: World, is_watching: Bool = false) -> Status {
   Status {
     dune: world.dune,
     stones: game.stones.map(stone => stone.is_bare(game.sand)),
+    cheers: world.cheers.count,
     rolls: game.rolls,
     won_in: game.won_in,
     is_still: game.is_still(),
