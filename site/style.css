@@ -93,3 +93,8 @@ dialog h2 { font: 600 1.4rem var(--font-heading); }
   .ledger { display: none; }
   .message { inset-inline: var(--edge); font-size: 0.85rem; }
 }
+
+/* With the dune on its side, the pan is along the right edge, and the buttons lie over that. */
+@media (max-width: 760px) and (orientation: portrait) {
+  .toolbar { flex-direction: column; }
+}

@@ -109,10 +109,6 @@ test "the spider comes to the pointer, with its shadow, and dots show where it w
   expect colors_along(tab, near, far, 8).any(is_pale)
 }
 
-fn spread(colors: [TestColor]) -> Int {
-  (colors.map(brightness).max() else panic("no colors")) - darkest(colors)
-}
-
 test "the wheel runs ahead of a bright, seething slide, and wind lifts dust off the crest" {
   set_time_limit(5m)
   tab = open_dune()
@@ -125,7 +121,10 @@ test "the wheel runs ahead of a bright, seething slide, and wind lifts dust off 
 
   sliding = colors_along(tab, (89.0, 58.0), (96.0, 58.0), 15)
   expect sliding.sum(brightness) > calm.sum(brightness) + 15 * 80
-  expect spread(sliding) > 2 * spread(calm)
+
+  // Skipping grains are brighter than the stream under them ever is.
+  stream = [56.0, 61.0, 64.0].flat_map(y => colors_along(tab, (89.0, y), (95.0, y), 19))
+  expect stream.count(color => brightness(color) > 570) >= 2
 
   dusty = colors_along(tab, (140.0, 25.0), (220.0, 25.0), 21)
   expect dusty.sum(brightness) > lee.sum(brightness) + 200

@@ -9,11 +9,16 @@ const fresh = rgb(0.68, 0.3, 0.09)
 pub const rolling_sand = rgb(1.0, 0.6, 0.22)
 
 // `shade` is how much of the sun is kept off by things that stand on the sand.
+// Most pixels show just one layer, so the others aren't worked out there.
 pub fn color(open_spot: Spot, shade: F32, sky: Sky) -> Rgb {
   spot = Spot { ..open_spot, sunshine: open_spot.sunshine * (1 - shade * 0.85) }
-  floor = bed(spot, sky).mix(clay(spot, sky), panness(spot))
-  resting = floor.mix(loose_sand(spot, sky), resting_opacity(spot))
-  resting.mix(stream(spot, sky), rolling_opacity(spot)) * (1 - shade * 0.2)
+  (pan, resting, rolling) = (panness(spot), resting_opacity(spot), rolling_opacity(spot))
+  var seen = shading.black
+  if resting < 1 and pan < 1 { seen = bed(spot, sky) }
+  if resting < 1 and pan > 0 { seen = seen.mix(clay(spot, sky), pan) }
+  if resting > 0 { seen = seen.mix(loose_sand(spot, sky), resting) }
+  if rolling > 0 { seen = seen.mix(stream(spot, sky), rolling) }
+  seen * (1 - shade * 0.2)
 }
 
 // How much of whatever is set in the bed the sand hides.

@@ -25,39 +25,38 @@ pub fn Painter.new(world: World) -> Painter {
 pub fn Painter.draw(edit self, world: World, canvas: HTMLCanvasElement, seconds: F32) {
   if @try_number != world.tries { self = Painter(world) }
 
-  (sky, framing) = (world.sky(), world.framing)
+  (sky, framing, age) = (world.sky(), world.framing, world.age)
   @relief.follow(world.game.sand, 1 - exp(-seconds * 22))
   spray.step(edit @motes, @relief, sky, seconds)
 
   var frame = Frame.new(canvas)
-  survey = @relief.survey(edit frame, sky)
-  (long, short) = (max(frame.width, frame.height), min(frame.width, frame.height))
-  standing = gpu.Buffer.of(world.strokes())
-  shadows = frame.render_to_texture(long, short, transparent, format: :r8, (edit pass) => {
-    pass.camera = framing.camera
-    draw_shadows(edit pass, standing, sky)
-  })
-
-  scene = frame.render_to_texture(long, short, transparent, (edit pass) => {
-    pass.camera = framing.camera
-    draw_ground(edit pass, shadows, survey, sky)
-    draw_tracks(edit pass, world)
-    draw_stones(edit pass, world, survey, sky)
-    pass.draw_quads(
-      @motes,
-      :alpha,
-      mote => mote.quad(),
-      (pixel, mote) => mote.color_at(pixel.uv, sky),
-    )
-    draw_aim(edit pass, world)
-    draw_strokes(edit pass, standing, framing.camera.size.y / F32(short), survey, sky)
-  })
-
-  age = world.age
+  scene = @draw_scene(edit frame, world, sky)
   frame.render_to_screen(black, (edit pass) => pass.fill(pixel => {
     uv = framing.turn(pixel.uv)
     film.develop(pixel.sample(scene, uv).rgb(), uv, age, sky)
   }))
+}
+
+// The scene is always drawn with its long side across, whichever way up the window is.
+fn Painter.draw_scene(self, edit frame: Frame, world: World, sky: Sky) -> Texture {
+  (long, short) = (max(frame.width, frame.height), min(frame.width, frame.height))
+  camera = world.framing.camera
+  survey = @relief.survey(edit frame, sky)
+  standing = gpu.Buffer.of(world.strokes())
+  shadows = frame.render_to_texture(long, short, transparent, format: :r8, (edit pass) => {
+    pass.camera = camera
+    draw_shadows(edit pass, standing, sky)
+  })
+
+  frame.render_to_texture(long, short, transparent, (edit pass) => {
+    pass.camera = camera
+    draw_ground(edit pass, shadows, survey, sky)
+    draw_tracks(edit pass, world)
+    draw_stones(edit pass, world, survey, sky)
+    draw_spray(edit pass, @motes, sky)
+    draw_aim(edit pass, world)
+    draw_strokes(edit pass, standing, camera.size.y / F32(short), survey, sky)
+  })
 }
 
 fn draw_shadows(edit pass: RenderPass, standing: gpu.Buffer<Stroke>, sky: Sky) {
@@ -99,6 +98,10 @@ fn draw_stones(edit pass: RenderPass, world: World, survey: Survey, sky: Sky) {
     gem => gem.quad(),
     (pixel, gem) => gem.ring_color(pixel.position_2d(), sky),
   )
+}
+
+fn draw_spray(edit pass: RenderPass, motes: gpu.Buffer<spray.Mote>, sky: Sky) {
+  pass.draw_quads(motes, :alpha, mote => mote.quad(), (pixel, mote) => mote.color_at(pixel.uv, sky))
 }
 
 fn draw_aim(edit pass: RenderPass, world: World) {

@@ -8,7 +8,7 @@ import ./records { Records }
 import ./session { Input, Session }
 import ./sound
 import ./status { Status }
-import ./world { World, step_seconds }
+import ./world { step_seconds }
 
 pub var has_gpu: Bool? = none
 pub var status: Status? = none
@@ -17,8 +17,8 @@ pub live records = storage.slot("records", Records {})
 // Handlers leave these for the next frame, which is what has the world.
 var inputs: List<Input> = []
 
-// None of this outlives the GPU that it was made on, but the world does.
-var painter: Painter? = none
+// How many times the GPU has been lost. A Painter doesn't outlive the one that it was made on.
+var gpus_lost = 0
 
 pub fn send(input: Input) {
   if @has_gpu == true { @inputs.push(input) }
@@ -30,7 +30,8 @@ task find_gpu {
     @has_gpu = await gpu.start()
     if @has_gpu == true {
       await gpu.lost()
-      (@has_gpu, @painter) = (none, none)
+      @has_gpu = none
+      @gpus_lost += 1
     }
 
     await sleep(2s)
@@ -39,15 +40,23 @@ task find_gpu {
 
 pub fn play(canvas: HTMLCanvasElement) {
   var session = Session(@records.value.first_uncleared(), Random.below(1_000_000))
+  loop {
+    while @has_gpu != true { _ = await Window.next_frame() }
+    await play_while_gpu_lasts(edit session, canvas)
+  }
+}
+
+fn play_while_gpu_lasts(edit session: Session, canvas: HTMLCanvasElement) {
+  lost_before = @gpus_lost
+  var painter = Painter(session.world)
   var last_frame = await Window.next_frame(), unspent = step_seconds / 4.0
   loop {
     now = await Window.next_frame()
+    if @gpus_lost != lost_before { return }
 
     // A hidden tab gets no frames, so the gap is limited.
     seconds = min((now - last_frame) / 1000.0, 6.0 * step_seconds)
     last_frame = now
-    if @has_gpu != true { continue }
-
     graphics.resize_to_display(canvas, most_pixels: 2_500_000)
     session.resize(F32(max(canvas.width, 1)) / F32(max(canvas.height, 1)))
     for input in replace(edit @inputs, []) { session.apply(input) }
@@ -59,7 +68,7 @@ pub fn play(canvas: HTMLCanvasElement) {
       unspent -= step_seconds
     }
 
-    paint(session.world, canvas, F32(seconds))
+    painter.draw(session.world, canvas, F32(seconds))
     report(Status(session.world, session.is_watching()))
   }
 }
@@ -73,9 +82,4 @@ fn report(take latest: Status) {
 
   if @status is some(before) { sound.follow(before, latest) }
   @status = latest
-}
-
-fn paint(world: World, canvas: HTMLCanvasElement, seconds: F32) {
-  if @painter is none { @painter = Painter(world) }
-  if edit @painter is some(ready) { ready.draw(world, canvas, seconds) }
 }
