@@ -1,10 +1,10 @@
-import ./game { plain_game }
+import ./game { bare_stones, plain_game }
 import ./grid { cell_at }
 
 test "a stone is cheered as it's bared, and the cheer fades" {
   var game = plain_game([60, 190]), cheers = Cheers(game)
   game.release(cell_at(190, 20))
-  while game.bare_stones() == 0 {
+  while bare_stones(game) == 0 {
     expect cheers.count == 0 and not game.is_still()
     game.step()
     cheers.step(game)

@@ -1,9 +1,9 @@
 // One try at one dune: its sand, its stones, the wheel, and the count of rolls.
-import ./grid { Cell, cell_count }
+import ./grid { Cell, are_touching, cell_count }
 import ./sand { Sand }
 import ./stones { Stone }
 import ./terrain { Terrain, cell_under }
-import ./wheel { Wheel, are_touching }
+import ./wheel { Wheel }
 import ./slope
 
 // The wheel moves at every step, and the sand at every other one.
@@ -30,9 +30,6 @@ pub fn Game.new(terrain: Terrain, stone_count: Size) -> Game {
 }
 
 pub fn Game.is_still(self) -> Bool { @wheel is none and not @is_sliding }
-
-// A stone that's buried again stops counting.
-pub fn Game.bare_stones(self) -> Int { @stones.count(stone => stone.is_bare(@sand)) }
 
 // Sets the wheel rolling from a cell, unless it's rolling already.
 pub fn Game.release(edit self, cell: Cell) {
@@ -61,6 +58,13 @@ pub fn Game.step(edit self) {
   // The game is won only with every stone bare, and the score is the number of rolls that it took.
   claim if @won_in != old @won_in {
     old @won_in is none and @won_in == @rolls and every stone in @stones { stone.is_bare(@sand) }
+  }
+
+  // A slide isn't over while a grain is rolling, or any sand is past the starting angle. Once it
+  // is, the game is won if every stone is bare.
+  claim if @is_still() and not (old self).is_still() {
+    @sand.is_at_rest()
+      and (@won_in is not none or not every stone in @stones { stone.is_bare(@sand) })
   }
 
   claim @rolls == old @rolls

@@ -9,6 +9,8 @@ pub fn roll(edit game: Game, column: Int, row: Int) {
   expect game.is_still()
 }
 
+pub fn bare_stones(game: Game) -> Int { game.stones.count(stone => stone.is_bare(game.sand)) }
+
 // An even slope with a skin of sand, and stones in the given columns of row 60.
 pub fn plain_game(columns: [Int]) -> Game {
   bed = List.filled_by(cell_count, cell => i32(max(110 - grid.row_of(cell), 0) * 630))
@@ -23,15 +25,15 @@ test "nothing happens until the wheel is released" {
   var game = Game(sample, 5)
   for _ in 0..10 { game.step() }
   expect game == Game(sample, 5)
-  expect game.stones.size == 5 and game.bare_stones() == 0 and game.won_in is none
+  expect game.stones.size == 5 and bare_stones(game) == 0 and game.won_in is none
 }
 
 test "the game is won when the last stone is bare, and later rolls don't change the score" {
   var game = plain_game([60, 190])
   roll(edit game, 60, 20)
-  expect game.bare_stones() == 1 and game.won_in is none
+  expect bare_stones(game) == 1 and game.won_in is none
   roll(edit game, 190, 20)
-  expect game.bare_stones() == 2 and game.won_in == 2
+  expect bare_stones(game) == 2 and game.won_in == 2
   roll(edit game, 125, 20)
   expect game.rolls == 3 and game.won_in == 2
 }
@@ -40,16 +42,16 @@ test "the wheel's own track is too narrow to bare a stone" {
   var game = plain_game([60])
   roll(edit game, 60, 57)
   expect 0 < game.stones[0].bare_share(game.sand) < 1
-  expect game.bare_stones() == 0 and game.won_in is none
+  expect bare_stones(game) == 0 and game.won_in is none
 }
 
 test "a bare stone stops counting when a later slide buries it" {
   var game = plain_game([60])
   game.stones.push(Stone { column: 190, row: 102, radius: 3 })
   roll(edit game, 190, 70)
-  expect game.bare_stones() == 1
+  expect bare_stones(game) == 1
   roll(edit game, 190, 3)
-  expect game.bare_stones() == 0
+  expect bare_stones(game) == 0
 }
 
 test "a second release is refused while the wheel is rolling" {

@@ -30,3 +30,8 @@ pub fn beside(cell: Cell, across: Offset, down: Offset) -> Cell {
 
   cell_at(column_of(cell) + across, row_of(cell) + down)
 }
+
+// Whether two cells are the same or meet, even at a corner.
+pub spec fn are_touching(a: Cell, b: Cell) -> Bool {
+  -1 <= column_of(a) - column_of(b) <= 1 and -1 <= row_of(a) - row_of(b) <= 1
+}

@@ -43,6 +43,12 @@ pub fn Sand.heights(self) -> Heights {
 
 pub fn Sand.is_bare(self, cell: Cell) -> Bool { @resting[cell] == 0 and @rolling[cell] == 0 }
 
+pub spec fn Sand.is_at_rest(self) -> Bool {
+  every cell in 0..cell_count {
+    @rolling[cell] == 0 and (@resting[cell] == 0 or not is_past_starting_angle(@heights(), cell))
+  }
+}
+
 // A blow from outside sets up to `force` of one cell's resting grains rolling.
 pub fn Sand.strike(edit self, cell: Cell, force: u32) {
   claim @resting[cell] == max((old @resting)[cell] - force, 0)
@@ -77,9 +83,7 @@ pub fn Sand.step(edit self) -> Bool {
   }
 
   claim if not result { identical(self, old self) }
-  claim result == any cell in 0..cell_count {
-    (old @rolling)[cell] > 0 or ((old @resting)[cell] > 0 and is_past_starting_angle(before, cell))
-  }
+  claim result == not (old self).is_at_rest()
 
   // Every cell is judged by the same heights, so it doesn't matter which comes first.
   heights = @heights()

@@ -19,6 +19,13 @@ pub type Height = Int where -10_000_000_000 <= it <= 10_000_000_000
 pub type Heights = List<Height> where it.size == cell_count
 
 pub fn is_past_starting_angle(heights: Heights, cell: Cell) -> Bool {
+  // Gentle ground never gives way: some neighbor has to be lower by more than the stopping angle.
+  claim if result {
+    any other in 0..cell_count {
+      grid.are_touching(cell, other) and heights[cell] - heights[other] > stopping
+    }
+  }
+
   squared(heights, cell) > starting * starting
 }
 

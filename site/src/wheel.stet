@@ -1,7 +1,7 @@
 // The folded spider, as the sand feels it: a small wheel that rolls downhill and strikes the grains
 // under it. Speeds are in cells a step.
 import shading { Vec2, vec2 }
-import ./grid { Cell, beside, cell_count, cell_width, columns, rows }
+import ./grid { Cell, are_touching, beside, cell_count, cell_width, columns, rows }
 import ./sand { Sand }
 import ./terrain { cell_under, center_of }
 
@@ -37,11 +37,6 @@ fn downhill(sand: Sand, cell: Cell) -> Vec2 {
   across = sand.height(beside(cell, -2, 0)) - sand.height(beside(cell, 2, 0))
   down = sand.height(beside(cell, 0, -2)) - sand.height(beside(cell, 0, 2))
   vec2(F32(across), F32(down)) / (4 * cell_width)
-}
-
-// Whether two cells are the same or meet, even at a corner.
-pub spec fn are_touching(a: Cell, b: Cell) -> Bool {
-  -1 <= grid.column_of(a) - grid.column_of(b) <= 1 and -1 <= grid.row_of(a) - grid.row_of(b) <= 1
 }
 
 // How hard the wheel strikes the cell under its middle.
