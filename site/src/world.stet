@@ -80,7 +80,7 @@ pub fn World.point_at(edit self, point: Vec2) {
 // The arrow keys move the aim by this many cells, in the window's directions.
 pub fn World.nudge_aim(edit self, by: Vec2) {
   from = @aim.map(cell => center_of(cell)) else @spider.at
-  @aim = @game.terrain.nearest_on_face(from + @framing.turn(by))
+  @aim = @game.terrain.nearest_on_face(@framing.nearest_in_view(from + @framing.turn(by)))
 }
 
 pub fn World.aim_at(edit self, cell: Cell) { @aim = cell }

@@ -58,3 +58,10 @@ test "starting a dune forgets the last one's rolls, but not the time of day" {
   expect world.game == Dune.gullies.new_game() and world.can_roll()
   expect world.sky() == sky
 }
+
+test "the arrow keys can't take the aim out of a narrow window" {
+  var world = World()
+  world.resize(1)
+  for _ in 0..100 { world.nudge_aim(vec2(-2, 0)) }
+  expect world.aim.map(cell => column_of(cell)) == 31
+}
