@@ -311,3 +311,45 @@ test "sound is off until it's asked for, and the game goes on with it" {
   tab.press("s")
   expect tab.attribute("Sound", "aria-pressed") == "false"
 }
+
+fn mean(colors: [TestColor]) -> TestColor {
+  TestColor {
+    r: colors.sum(color => color.r) / colors.size,
+    g: colors.sum(color => color.g) / colors.size,
+    b: colors.sum(color => color.b) / colors.size,
+  }
+}
+
+fn color_around(tab: BrowserTab, x: F64, y: F64) -> TestColor {
+  mean(colors_along(tab, (x - 1.5, y), (x + 1.5, y), 5))
+}
+
+test "a drift, the back and the pan can be told from the face, and dust hides a change of dune" {
+  set_time_limit(5m)
+  tab = open_dune()
+  face = color_around(tab, 50.0, 90.0)
+  expect color_around(tab, 68.0, 76.0).g > face.g + 25
+  expect brightness(color_around(tab, 66.0, 18.0)) > brightness(face) + 40
+  expect color_around(tab, 100.0, 123.0).b > face.b + 60
+
+  clear = color_around(tab, 230.0, 90.0)
+  tab.click("Start over")
+  wait(200ms)
+  expect color_around(tab, 230.0, 90.0).g > clear.g + 40
+}
+
+test "a stone that's only partly bare shows through the sand, but its ring doesn't light" {
+  set_time_limit(5m)
+  tab = open_without_drawing()
+  press_cell(tab, 179, 29)
+  point_at_cell(tab, 220, 70)
+  pass_time(tab, 14s)
+
+  // The slide spreads to the third stone, and leaves a quarter of the fourth covered.
+  expect score(tab)[1] == "1 of 4 bare" and tab.count(css(".pip.bare:nth-child(3)")) == 1
+  expect is_blue(color_of(tab, 179.0, 38.5))
+
+  // The ring fills clockwise from its top, in chalk.
+  arc = [color_of(tab, 183.0, 34.0), color_of(tab, 184.4, 37.5), color_of(tab, 183.1, 40.8)]
+  expect arc.all(color => is_pale(color) and not is_turquoise(color))
+}

@@ -1,10 +1,10 @@
 // One try at one dune: its sand, its stones, the wheel, and the count of rolls.
 import ./grid { Cell, are_touching, cell_count }
 import ./sand { Sand }
+import ./slope
 import ./stones { Stone }
 import ./terrain { Terrain, cell_under }
 import ./wheel { Wheel }
-import ./slope
 
 // The wheel moves at every step, and the sand at every other one.
 pub const steps_per_second = 60

@@ -40,7 +40,7 @@ pub fn Status.bare_stones(self) -> Int { @stones.count(is_bare => is_bare) }
 // A line of advice that suits how far the player has got.
 pub fn Status.hint(self) -> Str? {
   if @is_watching {
-    return "The spider is playing by itself. Press the slope to take over."
+    return "The spider is playing by itself. Press the slope to play."
   }
 
   if @rolls == 0 {

@@ -13,8 +13,8 @@ const steepest = 700
 
 // The face has a thin skin of loose sand, in which a slide only runs downhill. Drifts are deep
 // enough that it eats uphill too.
-pub const skin_depth: F32 = 80
-pub const drift_depth: F32 = 400
+const skin_depth: F32 = 80
+const drift_depth: F32 = 400
 
 // `ribs` is how many cells the foot of the face wanders by, which raises ribs and gullies above it.
 // `ledges` is how much less steep the ledges are than the rest.

@@ -12,7 +12,7 @@ const friction: F32 = 0.004
 // A wheel that's slower than this falls over, once it has had time to get going.
 const slowest: F32 = 0.04
 const run_up_steps = 30
-pub const most_steps = 900
+const most_steps = 900
 
 // It loosens about this many grains from a cell for each cell's width that it travels.
 const bite: F32 = 180
