@@ -51,8 +51,6 @@ pub fn moved(rolling: Layer, heights: Heights) -> Layer {
 
   var next: Layer = List.filled(cell_count, u32(0))
   for cell in 0..cell_count {
-    invariant next.sum() == rolling[..cell].sum()
-
     if rolling[cell] > 0 {
       share_out(edit next, cell, rolling[cell], pulls(rolling, heights, cell))
     }

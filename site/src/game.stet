@@ -21,8 +21,9 @@ pub type Game {
   is_sliding: Bool = false,
   is_sands_turn: Bool = false,
 }
-  // Nothing that happens in a game adds a grain, removes one or moves a stone.
-  claim every method { @sand.total == old @sand.total and @stones == old @stones }
+  // Nothing that happens in a game adds a grain, removes one or moves a stone or the bed.
+  claim every method { @sand.total == old @sand.total }
+  claim every method { @stones == old @stones and @sand.bed == old @sand.bed }
 
 pub fn Game.new(terrain: Terrain, stone_count: Size) -> Game {
   sand = terrain.sand()
@@ -55,9 +56,12 @@ pub fn Game.step(edit self) {
     }
   }
 
-  // The game is won only with every stone bare, and the score is the number of rolls that it took.
+  // The game is won only at rest with every stone bare, and the score is the number of rolls.
   claim if @won_in != old @won_in {
-    old @won_in is none and @won_in == @rolls and every stone in @stones { stone.is_bare(@sand) }
+    old @won_in is none
+      and @won_in == @rolls
+      and @is_still()
+      and every stone in @stones { stone.is_bare(@sand) }
   }
 
   // A slide isn't over while a grain is rolling, or any sand is past the starting angle. Once it

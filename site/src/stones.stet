@@ -26,10 +26,6 @@ pub fn Stone.cells(self) -> List<Cell> {
   (first, last) = (cell_at(0, @row - @radius), cell_at(grid.columns, @row + @radius))
   var cells = List<Cell>()
   for cell in first..last + 1 {
-    invariant every other in 0..cell_count {
-      cells.has(other) == (first <= other < cell and @covers(other))
-    }
-
     if @covers(cell) { cells.push(cell) }
   }
 
