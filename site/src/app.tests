@@ -333,9 +333,15 @@ test "a drift, the back and the pan can be told from the face, and dust hides a 
   expect color_around(tab, 100.0, 123.0).b > face.b + 60
 
   clear = color_around(tab, 230.0, 90.0)
-  tab.click("Start over")
+  pan = color_around(tab, 47.0, 121.0)
+  tab.press("d")
+  tab.click(css(".dunes button", showing: "The Gullies"))
   wait(200ms)
   expect color_around(tab, 230.0, 90.0).g > clear.g + 40
+
+  // The second dune has a rib where the first had its pan.
+  pass_time(tab, 1s)
+  expect color_around(tab, 47.0, 121.0).b < pan.b - 40
 }
 
 test "a stone that's only partly bare shows through the sand, but its ring doesn't light" {
