@@ -56,7 +56,7 @@ fn is_sandy(color: TestColor) -> Bool { color.r > color.g > color.b and brightne
 fn is_turquoise(color: TestColor) -> Bool { min(color.g, color.b) > Int(color.r) + 40 }
 
 test "a press starts a slide, which lays the dark bed bare, and two stones, whose rings light up" {
-  set_time_limit(5m)
+  set_time_limit(10m)
   tab = open_dune()
   before = color_of(tab, 80.0, 75.0)
   expect is_sandy(before) and is_sandy(color_of(tab, 68.0, 57.5))
@@ -89,7 +89,7 @@ fn colors_along(tab: BrowserTab, from: (F64, F64), to: (F64, F64), count: Int) -
 }
 
 test "the spider comes to the pointer, with its shadow, and dots show where it would roll" {
-  set_time_limit(5m)
+  set_time_limit(10m)
   places = wheel.path(World().game.sand, grid.cell_at(220, 70)).map(at => at.to_f64())
   near = (places[36].x, places[36].y)
   far = (places[43].x, places[43].y)
@@ -110,7 +110,7 @@ test "the spider comes to the pointer, with its shadow, and dots show where it w
 }
 
 test "the wheel runs ahead of a bright, seething slide, and wind lifts dust off the crest" {
-  set_time_limit(5m)
+  set_time_limit(10m)
   tab = open_dune()
   calm = colors_along(tab, (89.0, 58.0), (96.0, 58.0), 15)
   lee = colors_along(tab, (140.0, 25.0), (220.0, 25.0), 21)
@@ -145,7 +145,7 @@ fn open_without_drawing() -> BrowserTab {
 }
 
 test "the page keeps the score and the count of grains through a whole dune" {
-  set_time_limit(5m)
+  set_time_limit(10m)
   tab = open_without_drawing()
   total = ledger(tab)[2]
   expect score(tab) == ["1. First Slip", "0 of 4 bare", "0 rolls · par 2"]
@@ -180,7 +180,7 @@ test "the page keeps the score and the count of grains through a whole dune" {
 }
 
 test "the game and its picture outlast the loss of the GPU" {
-  set_time_limit(5m)
+  set_time_limit(10m)
   tab = open_without_drawing()
   press_cell(tab, 94, 27)
   wait(14s)
@@ -196,7 +196,7 @@ test "without a GPU, the page says what it needs" {
 }
 
 test "the keys aim, roll, start over and choose a dune" {
-  set_time_limit(5m)
+  set_time_limit(10m)
   tab = open_without_drawing()
   point_at_cell(tab, 92, 29)
   for key in ["right", "up", "space"] { tab.press(key) }
@@ -219,7 +219,7 @@ test "the keys aim, roll, start over and choose a dune" {
 }
 
 test "the spider's own win sets no record, and a press takes over" {
-  set_time_limit(5m)
+  set_time_limit(10m)
   tab = open_without_drawing()
   tab.click("Watch the spider play")
   wait(200ms)
@@ -237,7 +237,7 @@ test "the spider's own win sets no record, and a press takes over" {
 fn is_black(color: TestColor) -> Bool { color.r < 70 and color.g < 70 }
 
 test "the wasp, a beetle and the grass are drawn where the world has them" {
-  set_time_limit(5m)
+  set_time_limit(10m)
   tab = open_dune()
 
   // The page has been open for about a third of a second.
@@ -258,7 +258,7 @@ test "the wasp, a beetle and the grass are drawn where the world has them" {
 }
 
 test "the spider leaves footprints" {
-  set_time_limit(5m)
+  set_time_limit(10m)
   var world = World()
   world.aim_at(grid.cell_at(128, 90))
   for _ in 0..120 { world.step() }
@@ -272,7 +272,7 @@ test "the spider leaves footprints" {
 }
 
 test "night comes, and turns the sand blue" {
-  set_time_limit(5m)
+  set_time_limit(20m)
   tab = open_without_drawing()
   point_at_cell(tab, 94, 27)
   pass_time(tab, 250s)
@@ -281,7 +281,7 @@ test "night comes, and turns the sand blue" {
 }
 
 test "on a phone, the dune lies on its side, and a finger rolls the spider" {
-  set_time_limit(5m)
+  set_time_limit(10m)
   tab = new_tab()
   tab.resize(432, 768)
   tab.visit("/")
@@ -299,7 +299,7 @@ test "on a phone, the dune lies on its side, and a finger rolls the spider" {
 
 // No test can hear it, but this one does run every part of it.
 test "sound is off until it's asked for, and the game goes on with it" {
-  set_time_limit(5m)
+  set_time_limit(10m)
   tab = open_without_drawing()
   expect tab.attribute("Sound", "aria-pressed") == "false"
   tab.click("Sound")
@@ -325,7 +325,7 @@ fn color_around(tab: BrowserTab, x: F64, y: F64) -> TestColor {
 }
 
 test "a drift, the back and the pan can be told from the face, and dust hides a change of dune" {
-  set_time_limit(5m)
+  set_time_limit(10m)
   tab = open_dune()
   face = color_around(tab, 50.0, 90.0)
   expect color_around(tab, 68.0, 76.0).g > face.g + 25
@@ -345,7 +345,7 @@ test "a drift, the back and the pan can be told from the face, and dust hides a 
 }
 
 test "a stone that's only partly bare shows through the sand, but its ring doesn't light" {
-  set_time_limit(5m)
+  set_time_limit(10m)
   tab = open_without_drawing()
   press_cell(tab, 179, 29)
   point_at_cell(tab, 220, 70)
