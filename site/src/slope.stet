@@ -1,6 +1,6 @@
 // How steep the ground is. A slope is the number of grains by which the ground falls over the width
 // of one cell.
-import ./grid { Cell, cell_count, column_of, columns }
+import ./grid { Cell, Offset, beside, cell_count, column_of, columns, row_of, rows }
 
 // Resting sand gives way when its slope passes the starting angle, which is 36.5 degrees.
 pub const starting = 740
@@ -19,6 +19,10 @@ pub type Height = Int where -10_000_000_000 <= it <= 10_000_000_000
 pub type Heights = List<Height> where it.size == cell_count
 
 pub fn is_past_starting_angle(heights: Heights, cell: Cell) -> Bool {
+  // On any ground, it agrees with the exact slope. Rounding is worth under a grain either way.
+  claim if result { passes_740(heights, cell, slack: 2) }
+  claim if passes_740(heights, cell, slack: -2) { result }
+
   // Gentle ground never gives way: some neighbor has to be lower by more than the stopping angle.
   claim if result {
     any other in 0..cell_count {
@@ -34,6 +38,9 @@ pub fn steepness(heights: Heights, cell: Cell) -> Int { squared(heights, cell).i
 // Only the ground that falls away from a cell counts, since a wall beside it holds its sand up.
 // This runs for every cell at every step, so it finds the neighbors by itself, and just once.
 fn squared(heights: Heights, cell: Cell) -> Int {
+  claim if result > 740 * 740 { passes_740(heights, cell, slack: 2) }
+  claim if passes_740(heights, cell, slack: -2) { result > 740 * 740 }
+
   left = if column_of(cell) > 0 { 1 } else { 0 }
   right = if column_of(cell) < columns - 1 { 1 } else { 0 }
   above = if cell >= columns { cell - columns } else { cell }
@@ -45,9 +52,59 @@ fn squared(heights: Heights, cell: Cell) -> Int {
   lower = (heights[below - left] + heights[below] + heights[below + right]) / 3
   down = fall(heights[cell], upper, lower)
   across = fall(heights[cell], heights[cell - left], heights[cell + right])
+
+  spec (to_side, to_row) = (drop_to_side(heights, cell), thirds_to_row(heights, cell))
+  prove across == min(to_side, cliff)
+  prove min(to_row - 2, 3 * cliff) <= 3 * down <= to_row + 2
+  proof squares_keep_order(3 * across, 3 * to_side)
+  proof squares_keep_order(3 * down, max(to_row + 2, 0))
+  proof squares_keep_order(min(max(to_row - 2, 0), 3 * cliff), 3 * down)
   across * across + down * down
 }
 
 fn fall(from: Height, one_side: Height, other_side: Height) -> Fall {
   (from - min(one_side, other_side)).clamp(0, cliff)
+}
+
+// ## What the measure has to mean
+// None of this shares a number or a sum with the code above, so that a slip there can't hide here.
+
+// Whether the slope is more than 740 grains a cell. It has a part along the row and a part along
+// the column, and `slack` adds so many thirds of a grain to the second.
+pub spec fn passes_740(heights: Heights, cell: Cell, slack: Int) -> Bool {
+  (across, down) = (3 * drop_to_side(heights, cell), max(thirds_to_row(heights, cell) + slack, 0))
+  across * across + down * down > (3 * 740) * (3 * 740)
+}
+
+// The drop to the lower of the cells on either side.
+pub spec fn drop_to_side(heights: Heights, cell: Cell) -> Int {
+  max(max(drop(heights, cell, -1, 0), drop(heights, cell, 1, 0)), 0)
+}
+
+// The mean drop to the three cells above or the three below, whichever are lower, in thirds.
+pub spec fn thirds_to_row(heights: Heights, cell: Cell) -> Int {
+  up = drop(heights, cell, -1, -1) + drop(heights, cell, 0, -1) + drop(heights, cell, 1, -1)
+  down = drop(heights, cell, -1, 1) + drop(heights, cell, 0, 1) + drop(heights, cell, 1, 1)
+  max(max(up, down), 0)
+}
+
+pub spec fn drop(heights: Heights, cell: Cell, across: Offset, down: Offset) -> Int {
+  heights[cell] - heights[beside(cell, across, down)]
+}
+
+// Where the ground is a plane, whichever way it faces, it's the plane's own gradient that counts.
+pub proof fn planes_give_way_past_740(heights: Heights, cell: Cell, across: Int, down: Int) {
+  require 0 < column_of(cell) < columns - 1 and 0 < row_of(cell) < rows - 1
+  require every x in -1..2 {
+    every y in -1..2 {
+      heights[cell + y * columns + x] == heights[cell] - x * across - y * down
+    }
+  }
+
+  claim is_past_starting_angle(heights, cell) == (across * across + down * down > 740 * 740)
+}
+
+proof fn squares_keep_order(a: Int, b: Int) {
+  require 0 <= a <= b
+  claim a * a <= b * b
 }

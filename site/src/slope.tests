@@ -1,4 +1,5 @@
-import ./grid { cell_at, row_of }
+import math { pi }
+import ./grid { cell_at }
 
 const middle = cell_at(100, 70)
 
@@ -33,4 +34,20 @@ test "the edge of the grid is a wall, and not a drop or a way round to the other
   expect steepness(plane(0, 900), cell_at(100, 143)) == 0
   expect steepness(plane(900, 0), cell_at(255, 70)) == 0
   expect steepness(plane(-900, 0), cell_at(0, 70)) == 0
+}
+
+fn degrees(slope: Int) -> Text {
+  ((F64(slope) / F64(grid.cell_width)).atan() * 180.0 / pi).to_fixed(1)
+}
+
+expect degrees(starting) == "36.5" and degrees(stopping) == "26.6"
+
+test "one low neighbor counts in full beside a cell, and for a third in the next row" {
+  (across, down, most) = each((-1, 0, 740), (1, 0, 740), (0, 1, 2220), (-1, 1, 2220), (1, -1, 2220))
+  var heights: Heights = List.filled(cell_count, 10_000)
+  heights[beside(middle, across, down)] -= most
+  expect not is_past_starting_angle(heights, middle)
+
+  heights[beside(middle, across, down)] -= 1
+  expect is_past_starting_angle(heights, middle)
 }
