@@ -14,6 +14,10 @@ pub fn Stone.center(self) -> Vec2 { terrain.center_of(cell_at(@column, @row)) }
 
 // A stone takes up every cell whose middle is within half a cell of its circle.
 pub fn Stone.covers(self, cell: Cell) -> Bool {
+  // Distances here are in half cells.
+  spec x = 2 * (column_of(cell) - @column)
+  spec y = 2 * (row_of(cell) - @row)
+  claim result == (x * x + y * y <= (2 * @radius + 1) * (2 * @radius + 1))
   claim if result { @row - @radius <= row_of(cell) <= @row + @radius }
 
   (across, down) = (column_of(cell) - @column, row_of(cell) - @row)
@@ -22,6 +26,7 @@ pub fn Stone.covers(self, cell: Cell) -> Bool {
 
 pub fn Stone.cells(self) -> List<Cell> {
   claim every cell in 0..cell_count { result.has(cell) == @covers(cell) }
+  claim result.has(cell_at(@column, @row))
 
   (first, last) = (cell_at(0, @row - @radius), cell_at(grid.columns, @row + @radius))
   var cells = List<Cell>()
@@ -37,6 +42,13 @@ pub fn Stone.cells(self) -> List<Cell> {
 pub fn Stone.is_bare(self, sand: Sand) -> Bool {
   claim result == every cell in 0..cell_count {
     if @covers(cell) { sand.resting[cell] == 0 and sand.rolling[cell] == 0 }
+  }
+
+  // No stone is bare for want of cells: sand on its middle, or next to that, always hides it.
+  claim every cell in 0..cell_count {
+    if result and grid.are_touching(cell, cell_at(@column, @row)) {
+      sand.resting[cell] == 0 and sand.rolling[cell] == 0
+    }
   }
 
   @cells().all(cell => sand.is_bare(cell))
