@@ -1,5 +1,5 @@
 // What rolling grains do in one step: they knock others loose or settle, and then move downhill.
-import ./grid { Cell, Offset, beside, cell_count }
+import ./grid { Cell, Offset, are_touching, beside, cell_count }
 import ./slope { Heights }
 
 // A number of grains for each cell.
@@ -49,6 +49,13 @@ const ways: [Way; 8] = [
 pub fn moved(rolling: Layer, heights: Heights) -> Layer {
   claim result.sum() == rolling.sum()
 
+  // Grains reach a cell only from that cell or a neighbor.
+  claim every cell in 0..cell_count {
+    if result[cell] > 0 {
+      any from in 0..cell_count { are_touching(cell, from) and rolling[from] > 0 }
+    }
+  }
+
   var next: Layer = List.filled(cell_count, u32(0))
   for cell in 0..cell_count {
     if rolling[cell] > 0 {
@@ -74,6 +81,9 @@ fn pulls(rolling: Layer, heights: Heights, cell: Cell) -> [u16; 8] {
 // Three fifths of the grains move on, shared among the ways in proportion to their pulls.
 fn share_out(edit next: Layer, cell: Cell, grains: u32, pulls: [u16; 8]) {
   claim next.sum() == (old next).sum() + grains
+  claim every other in 0..cell_count {
+    are_touching(other, cell) or next[other] == (old next)[other]
+  }
 
   var leaving = u32((Int(grains) * 3).ceil_div(5)), pull_left = pulls.sum(pull => Int(pull))
   staying = grains - leaving

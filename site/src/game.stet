@@ -32,6 +32,10 @@ pub fn Game.new(terrain: Terrain, stone_count: Size) -> Game {
 
 pub fn Game.is_still(self) -> Bool { @wheel is none and not @is_sliding }
 
+pub spec fn Game.is_under_wheel(self, cell: Cell) -> Bool {
+  @wheel is some(wheel) and are_touching(cell, cell_under(wheel.at))
+}
+
 // Sets the wheel rolling from a cell, unless it's rolling already.
 pub fn Game.release(edit self, cell: Cell) {
   claim @rolls == old @rolls + (if old @wheel is none { 1 } else { 0 })
@@ -52,7 +56,16 @@ pub fn Game.step(edit self) {
     if @sand.resting[cell] < (old @sand.resting)[cell] {
       (old @sand.rolling)[cell] > 0
         or slope.is_past_starting_angle((old @sand).heights(), cell)
-        or (old @wheel is some(wheel) and are_touching(cell, cell_under(wheel.at)))
+        or (old self).is_under_wheel(cell)
+    }
+  }
+
+  // Nothing else can put rolling grains in a cell, so every slide leads back to the wheel or to
+  // the starting angle, one neighbor at a time.
+  claim every cell in 0..cell_count {
+    if @sand.rolling[cell] > 0 {
+      (old self).is_under_wheel(cell)
+        or any from in 0..cell_count { are_touching(cell, from) and (old @sand).is_stirring(from) }
     }
   }
 

@@ -1,7 +1,7 @@
 // The loose sand that lies on the dune's hard bed. Each grain is either resting or rolling. Other
 // modules can only change a Sand through these methods, so its rules hold whatever they do.
 import ./flow { Layer }
-import ./grid { Cell, cell_count }
+import ./grid { Cell, are_touching, cell_count }
 import ./slope { Height, Heights, is_past_starting_angle }
 
 // The height of the hard ground in each cell.
@@ -49,6 +49,11 @@ pub spec fn Sand.is_at_rest(self) -> Bool {
   }
 }
 
+// Whether a cell has grains that are rolling, or are about to give way.
+pub spec fn Sand.is_stirring(self, cell: Cell) -> Bool {
+  @rolling[cell] > 0 or (@resting[cell] > 0 and is_past_starting_angle(@heights(), cell))
+}
+
 // A blow from outside sets up to `force` of one cell's resting grains rolling.
 pub fn Sand.strike(edit self, cell: Cell, force: u32) {
   claim @resting[cell] == max((old @resting)[cell] - force, 0)
@@ -75,6 +80,19 @@ pub fn Sand.step(edit self) -> Bool {
     }
   }
 
+  // The grains that strike a cell come from that cell or a neighbor, where they were rolling
+  // already or have just given way.
+  claim every cell in 0..cell_count {
+    if @rolling[cell] > 0 {
+      any from in 0..cell_count { are_touching(cell, from) and (old self).is_stirring(from) }
+    }
+  }
+
+  // Grains come to rest only in the cell that they're rolling through.
+  claim every cell in 0..cell_count {
+    @resting[cell] <= (old @resting)[cell] + (old @rolling)[cell]
+  }
+
   // Sand that is past the starting angle always gives way.
   claim every cell in 0..cell_count {
     if (old @resting)[cell] > 0 and is_past_starting_angle(before, cell) {
@@ -94,6 +112,10 @@ pub fn Sand.step(edit self) -> Bool {
     is_moving = true
     @resting[cell] = u32(@resting[cell] - grains)
     @rolling[cell] = u32(@rolling[cell] + grains)
+  }
+
+  prove every cell in 0..cell_count {
+    if @rolling[cell] > 0 { (old self).is_stirring(cell) }
   }
 
   if is_moving { @rolling = flow.moved(@rolling, heights) }

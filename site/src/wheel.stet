@@ -48,7 +48,9 @@ pub fn Wheel.force(self) -> u32 {
 pub fn strike(edit sand: Sand, middle: Cell, force: u32) {
   claim sand.total == old sand.total
   claim every cell in 0..cell_count {
-    are_touching(cell, middle) or sand.resting[cell] == (old sand.resting)[cell]
+    are_touching(cell, middle)
+      or (sand.resting[cell] == (old sand.resting)[cell]
+        and sand.rolling[cell] == (old sand.rolling)[cell])
   }
 
   for down in -1..2 {
