@@ -1,4 +1,5 @@
 // One try at one dune: its sand, its stones, the wheel, and the count of rolls.
+import shading { Vec2 }
 import ./grid { Cell, are_touching, cell_count }
 import ./sand { Sand }
 import ./slope
@@ -24,8 +25,14 @@ pub type Game {
   // Nothing that happens in a game adds a grain, removes one or moves a stone or the bed.
   claim every method { @sand.total == old @sand.total }
   claim every method { @stones == old @stones and @sand.bed == old @sand.bed }
+  // Only a release brings out the wheel or counts as a roll.
+  claim every method except [release] {
+    @rolls == old @rolls and if old @wheel is none { @wheel is none }
+  }
 
 pub fn Game.new(terrain: Terrain, stone_count: Size) -> Game {
+  claim result.wheel is none and result.rolls == 0 and result.won_in is none
+
   sand = terrain.sand()
   Game { terrain, stones: stones.bury(stone_count, terrain, sand), sand }
 }
@@ -36,10 +43,19 @@ pub spec fn Game.is_under_wheel(self, cell: Cell) -> Bool {
   @wheel is some(wheel) and are_touching(cell, cell_under(wheel.at))
 }
 
+// Whether the wheel is standing on a cell, and has yet to move.
+pub spec fn Game.has_wheel_poised_on(self, cell: Cell) -> Bool {
+  @wheel is some(wheel)
+    and cell_under(wheel.at) == cell
+    and wheel.velocity == Vec2.zero()
+    and wheel.steps == 0
+}
+
 // Sets the wheel rolling from a cell, unless it's rolling already.
 pub fn Game.release(edit self, cell: Cell) {
   claim @rolls == old @rolls + (if old @wheel is none { 1 } else { 0 })
   claim @sand == old @sand and @won_in == old @won_in
+  claim if old @wheel is none { @has_wheel_poised_on(cell) } else { identical(self, old self) }
 
   if @wheel is not none { return }
 
@@ -85,6 +101,13 @@ pub fn Game.step(edit self) {
   }
 
   claim @rolls == old @rolls
+
+  // The wheel strikes the sand under it, and goes on from there until it stops by itself.
+  claim if old @wheel is some(wheel) {
+    middle = cell_under(wheel.at)
+    (@sand.rolling[middle] >= wheel.force() or @sand.resting[middle] == 0)
+      and identical(@wheel, wheel.rolled(@sand))
+  }
 
   if @is_still() { return }
   if @is_sands_turn { @is_sliding = @sand.step() }

@@ -29,7 +29,16 @@ pub fn Terrain.sand(self) -> Sand {
 }
 
 // Places on the dune are measured in cells from its top left corner.
-pub fn center_of(cell: grid.Cell) -> Vec2 { vec2(F32(column_of(cell)), F32(row_of(cell))) + 0.5 }
+pub fn center_of(cell: grid.Cell) -> Vec2 {
+  claim cell_under(result) == cell
+
+  at = vec2(F32(column_of(cell)), F32(row_of(cell))) + 0.5
+  prove at.x == F32(column_of(cell)) + 0.5
+  prove F32(column_of(cell)) <= at.x < F32(column_of(cell)) + 1
+  prove at.x.to_int_clamped(0, columns - 1) == column_of(cell)
+  prove at.y.to_int_clamped(0, rows - 1) == row_of(cell)
+  at
+}
 
 pub fn cell_under(at: Vec2) -> grid.Cell {
   cell_at(at.x.to_int_clamped(0, columns - 1), at.y.to_int_clamped(0, rows - 1))

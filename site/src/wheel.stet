@@ -19,10 +19,19 @@ const bite: F32 = 180
 
 pub data Wheel { at: Vec2, velocity: Vec2 = Vec2.zero(), steps: Int = 0 }
 
-pub fn Wheel.new(cell: Cell) -> Wheel { Wheel { at: center_of(cell) } }
+pub fn Wheel.new(cell: Cell) -> Wheel {
+  claim cell_under(result.at) == cell and result.velocity == Vec2.zero() and result.steps == 0
+
+  Wheel { at: center_of(cell) }
+}
 
 // The wheel one step later, or none if it has stopped.
 pub fn Wheel.rolled(self, sand: Sand) -> Wheel? {
+  // It moves only by its own velocity, and stops within 15 seconds.
+  claim if result is some(next) {
+    identical(next.at, @at + next.velocity) and next.steps == @steps + 1 and next.steps <= 900
+  }
+
   pushed = @velocity * (1 - drag) + downhill(sand, cell_under(@at)) * gravity
   velocity = pushed.normalize_or_zero() * max(pushed.length() - friction, 0)
   at = @at + velocity
@@ -47,6 +56,7 @@ pub fn Wheel.force(self) -> u32 {
 // Strikes a cell, and the eight around it more lightly.
 pub fn strike(edit sand: Sand, middle: Cell, force: u32) {
   claim sand.total == old sand.total
+  claim sand.rolling[middle] >= force or sand.resting[middle] == 0
   claim every cell in 0..cell_count {
     are_touching(cell, middle)
       or (sand.resting[cell] == (old sand.resting)[cell]
