@@ -47,6 +47,9 @@ const ways: [Way; 8] = [
 
 // Where the rolling grains are one step later.
 pub fn moved(rolling: Layer, heights: Heights) -> Layer {
+  proved require rolling.sum() <= u32.max_value()
+
+  claim never panics
   claim result.sum() == rolling.sum()
 
   // Grains reach a cell only from that cell or a neighbor.
@@ -80,18 +83,25 @@ fn pulls(rolling: Layer, heights: Heights, cell: Cell) -> [u16; 8] {
 
 // Three fifths of the grains move on, shared among the ways in proportion to their pulls.
 fn share_out(edit next: Layer, cell: Cell, grains: u32, pulls: [u16; 8]) {
+  proved require next.sum() + grains <= u32.max_value()
+
+  claim never panics
   claim next.sum() == (old next).sum() + grains
   claim every other in 0..cell_count {
     are_touching(other, cell) or next[other] == (old next)[other]
   }
 
+  prove every k in 0..=8 { pulls[..k].sum(pull => Int(pull)) <= k * 65_535 }
   var leaving = u32((Int(grains) * 3).ceil_div(5)), pull_left = pulls.sum(pull => Int(pull))
   staying = grains - leaving
   for k, way in ways {
     invariant next.sum() + leaving + staying == (old next).sum() + grains
+    invariant pull_left == pulls[k..].sum(pull => Int(pull))
 
     if pulls[k] == 0 { continue }
     share = u32(Int(leaving) * pulls[k] / pull_left)
+    prove share <= leaving
+    prove next[beside(cell, way.across, way.down)] <= next.sum()
     next[beside(cell, way.across, way.down)] += share
     leaving -= share
     pull_left -= pulls[k]

@@ -101,6 +101,8 @@ pub fn Game.step(edit self) {
   }
 
   claim @rolls == old @rolls
+  claim never panics
+  claim terminates
 
   // The wheel strikes the sand under it, and goes on from there until it stops by itself.
   claim if old @wheel is some(wheel) {

@@ -7,6 +7,9 @@ import ./slope { Height, Heights, is_past_starting_angle }
 // The height of the hard ground in each cell.
 pub type Bed = List<i32> where it.size == cell_count
 
+// All of a dune's grains would fit in one cell's count, so no heap can overflow it.
+pub const most_grains = Int(u32.max_value())
+
 pub type Sand {
   pub readonly bed: Bed,
   pub readonly resting: Layer,
@@ -15,9 +18,12 @@ pub type Sand {
 }
   // Resting and rolling grains always add up to the same total, and the bed never moves.
   claim @resting.sum() + @rolling.sum() == @total
+  claim @total <= most_grains
   claim every method { @total == old @total and @bed == old @bed }
 
 pub fn Sand.new(take bed: Bed, take resting: Layer) -> Sand {
+  proved require resting.sum() <= most_grains
+
   claim result.bed == bed and result.resting == resting
   claim every grains in result.rolling { grains == 0 }
 
@@ -56,6 +62,7 @@ pub spec fn Sand.is_stirring(self, cell: Cell) -> Bool {
 
 // A blow from outside sets up to `force` of one cell's resting grains rolling.
 pub fn Sand.strike(edit self, cell: Cell, force: u32) {
+  claim never panics
   claim @resting[cell] == max((old @resting)[cell] - force, 0)
   claim @resting[cell] + @rolling[cell] == (old @resting)[cell] + (old @rolling)[cell]
   claim every other in 0..cell_count {
@@ -100,6 +107,7 @@ pub fn Sand.step(edit self) -> Bool {
     }
   }
 
+  claim never panics
   claim if not result { identical(self, old self) }
   claim result == not (old self).is_at_rest()
 
