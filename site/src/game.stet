@@ -25,6 +25,8 @@ pub type Game {
   // Nothing that happens in a game adds a grain, removes one or moves a stone or the bed.
   claim every method { @sand.total == old @sand.total }
   claim every method { @stones == old @stones and @sand.bed == old @sand.bed }
+  // A game is never still while a grain is rolling, or any sand is past the starting angle.
+  claim if @is_still() { @sand.is_at_rest() }
   // Only a release brings out the wheel or counts as a roll.
   claim every method except [release] {
     @rolls == old @rolls and if old @wheel is none { @wheel is none }

@@ -33,7 +33,14 @@ pub fn is_past_starting_angle(heights: Heights, cell: Cell) -> Bool {
   squared(heights, cell) > starting * starting
 }
 
-pub fn steepness(heights: Heights, cell: Cell) -> Int { squared(heights, cell).isqrt() }
+pub fn steepness(heights: Heights, cell: Cell) -> Int {
+  claim if result < starting { not is_past_starting_angle(heights, cell) }
+  claim if result > stopping {
+    any other in 0..cell_count { heights[cell] - heights[other] > stopping / 2 }
+  }
+
+  squared(heights, cell).isqrt()
+}
 
 // Only the ground that falls away from a cell counts, since a wall beside it holds its sand up.
 // This runs for every cell at every step, so it finds the neighbors by itself, and just once.

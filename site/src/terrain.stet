@@ -21,6 +21,10 @@ const drift_depth: F32 = 400
 pub data Terrain { seed: u16, ribs: F32, ledges: F32, drifts: u8 }
 
 pub fn Terrain.sand(self) -> Sand {
+  claim result.is_at_rest()
+  claim never panics
+  claim terminates
+
   var heights: Heights = @heights()
   trim(edit heights)
   drifts = List.filled_by(@drifts, k => @drift(k))
@@ -61,6 +65,8 @@ fn Terrain.noise(self, feature: F32, at: Vec2) -> F32 {
 
 // Each row is built on the one below it, so that every cell gets the slope that's wanted there.
 fn Terrain.heights(self) -> Heights {
+  claim every height in result { 0 <= height <= 1_000_000 }
+
   var smooth = List.filled(cell_count, F32(0))
   for row in reverse 0..rows - 1 {
     for column in 0..columns {
@@ -93,10 +99,29 @@ fn Terrain.slope(self, at: Vec2) -> F32 {
 // Shaves the ground wherever it's too steep. That can undermine a neighbor, so it's repeated. Each
 // cut is shallow, since one that went too far would call for a deeper one beside it.
 fn trim(edit heights: Heights) {
+  proved require every height in heights { 0 <= height <= 1_000_000 }
+
+  claim every height in heights { 0 <= height <= 1_000_000 }
+  claim every cell in 0..cell_count { slope.steepness(heights, cell) <= steepest }
+
   var is_done = false
   while not is_done {
+    invariant every height in heights { 0 <= height <= 1_000_000 }
+    invariant if is_done {
+      every cell in 0..cell_count { slope.steepness(heights, cell) <= steepest }
+    }
+
+    decreases heights.sum() + (if is_done { 0 } else { 1 })
+
+    spec before = heights
     is_done = true
     for cell in reverse 0..cell_count {
+      invariant every height in heights { 0 <= height <= 1_000_000 }
+      invariant if is_done { heights == before } else { heights.sum() < before.sum() }
+      invariant if is_done {
+        every seen in cell..cell_count { slope.steepness(heights, seen) <= steepest }
+      }
+
       excess = slope.steepness(heights, cell) - steepest
       if excess <= 0 { continue }
       heights[cell] -= min(excess + 10, 50)
