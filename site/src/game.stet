@@ -4,6 +4,7 @@ import ./grid { Cell, are_touching, cell_count }
 import ./sand { Sand }
 import ./slope
 import ./stones { Stone }
+import ./tally { one_more }
 import ./terrain { Terrain, cell_under }
 import ./wheel { Wheel }
 
@@ -64,7 +65,7 @@ pub fn Game.release(edit self, cell: Cell) {
   // On a still dune the turns start afresh, so that a roll's result doesn't depend on its timing.
   if not @is_sliding { @is_sands_turn = false }
   @wheel = Wheel(cell)
-  @rolls += 1
+  @rolls = one_more(@rolls)
 }
 
 pub fn Game.step(edit self) {

@@ -4,6 +4,7 @@ import shading { Vec2 }
 import ./dunes { Dune }
 import ./game { Game, steps_per_second }
 import ./instinct
+import ./tally { one_more }
 import ./world { World }
 
 // What a person can ask for. A point runs from (0, 0) to (1, 1) across the window.
@@ -29,15 +30,24 @@ pub type Session {
 }
 
 pub fn Session.new(dune: Dune, seed: Int) -> Session {
+  claim never panics
+
   Session { world: World(dune), rng: random.new(seed) }
 }
 
 pub fn Session.is_watching(self) -> Bool { @watch is not none }
 
 // `aspect` is the window's width over its height.
-pub fn Session.resize(edit self, aspect: F32) { @world.resize(aspect) }
+pub fn Session.resize(edit self, aspect: F32) {
+  claim never panics
+
+  @world.resize(aspect)
+}
 
 pub fn Session.apply(edit self, input: Input) {
+  claim never panics except [one_more]
+  claim terminates
+
   @untouched_for = none
   if @is_watching() { return @interrupt(input) }
 
@@ -69,11 +79,15 @@ fn Session.interrupt(edit self, input: Input) {
 }
 
 pub fn Session.step(edit self) {
+  claim never panics except [one_more]
+  claim terminates
+
   @world.step()
-  if edit @untouched_for is some(steps) { steps += 1 }
+  if edit @untouched_for is some(steps) { steps = one_more(steps) }
   if @untouched_for == patience { @apply(:watch) }
   if edit @watch is some(watch) {
-    watch.waited = if @world.game.is_still() and @world.can_roll() { watch.waited + 1 } else { 0 }
+    is_idle = @world.game.is_still() and @world.can_roll()
+    watch.waited = if is_idle { one_more(watch.waited) } else { 0 }
     play(edit @world, watch.waited, edit @rng)
   }
 }

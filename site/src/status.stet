@@ -20,6 +20,7 @@ pub fn Status.new(world: World, is_watching: Bool = false) -> Status {
   claim result.resting + result.rolling == world.game.sand.total
   claim result.stones.size == world.game.stones.size
   claim every k, stone in world.game.stones { result.stones[k] == stone.is_bare(world.game.sand) }
+  claim never panics
 
   game = world.game
   Status {

@@ -10,6 +10,7 @@ import ./insects { Wasp }
 import ./sky { Sky }
 import ./spider { Spider }
 import ./strokes { Stroke }
+import ./tally { one_more }
 import ./terrain { center_of }
 import ./tracks { Tracks }
 
@@ -38,6 +39,7 @@ pub type World {
   order: Cell? = none,
   seconds: F64 = 0.0,
 }
+  claim @cheers.stone_count() == @game.stones.size
 
 pub fn World.new(dune: Dune = :first_slip) -> World { around(dune, dune.new_game()) }
 
@@ -51,7 +53,7 @@ pub fn World.start(edit self, dune: Dune) { @take_up(dune, dune.new_game()) }
 // Changes to another game. The day goes on as it was.
 pub fn World.take_up(edit self, dune: Dune, take game: Game) {
   fresh = around(dune, game)
-  self = World { ..fresh, framing: @framing, seconds: @seconds, tries: @tries + 1, age: 0 }
+  self = World { ..fresh, framing: @framing, seconds: @seconds, tries: one_more(@tries), age: 0 }
 }
 
 pub fn World.sky(self) -> Sky { Sky(@seconds) }
