@@ -127,3 +127,12 @@ pub fn Game.step(edit self) {
     @won_in = @rolls
   }
 }
+
+// Whether `after` is this game one step later, with the wheel then released from `cell` if there
+// is one. It lets the claims of other modules say that nothing else has been done to a game.
+pub spec fn Game.leads_to(self, after: Game, cell: Cell?) -> Bool {
+  var game = copy self
+  game.step()
+  if cell is some(from) { game.release(from) }
+  identical(game, after)
+}

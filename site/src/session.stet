@@ -3,6 +3,7 @@ import random { Rng }
 import shading { Vec2 }
 import ./dunes { Dune }
 import ./game { Game, steps_per_second }
+import ./grid { Cell }
 import ./instinct
 import ./tally { one_more }
 import ./world { World }
@@ -28,8 +29,37 @@ pub type Session {
   rng: Rng,
   untouched_for: Int? = 0,
 }
+  claim @watch is none or @untouched_for is none
+  // Only the person's input and the passing of time can touch their game.
+  claim every pub method except [apply, step] {
+    @own_dune() == (old self).own_dune()
+      and identical(@own_game(), (old self).own_game())
+      and @own_order() == (old self).own_order()
+  }
+
+// The dune and the game that are the person's, whoever is playing just now.
+pub spec fn Session.own_dune(self) -> Dune {
+  if @watch is some(watch) { watch.dune } else { @world.dune }
+}
+
+pub spec fn Session.own_game(self) -> Game {
+  if @watch is some(watch) { watch.game } else { @world.game }
+}
+
+// Where the person has asked to roll from, until the spider gets there.
+pub spec fn Session.own_order(self) -> Cell? {
+  if @watch is none { @world.order } else { none }
+}
+
+pub spec fn Session.has_just_begun(self, dune: Dune) -> Bool {
+  @watch is none
+    and @world.order is none
+    and @world.dune == dune
+    and identical(@world.game, dune.new_game())
+}
 
 pub fn Session.new(dune: Dune, seed: Int) -> Session {
+  claim result.has_just_begun(dune)
   claim never panics
 
   Session { world: World(dune), rng: random.new(seed) }
@@ -45,6 +75,24 @@ pub fn Session.resize(edit self, aspect: F32) {
 }
 
 pub fn Session.apply(edit self, input: Input) {
+  spec before = old self
+
+  // Nothing but starting a dune replaces the person's game, and no other input changes it.
+  claim match input {
+    :start(dune) => @has_just_begun(dune)
+    :start_over => @has_just_begun(before.own_dune())
+    else => @own_dune() == before.own_dune() and identical(@own_game(), before.own_game())
+  }
+
+  // The person has an order only by asking to roll in their own game, and it's where they aimed.
+  claim if input is :roll and not before.is_watching() and before.world.can_roll() {
+    @own_order() is not none and (before.world.aim is none or @own_order() == before.world.aim)
+  } else {
+    @own_order() is none or @own_order() == before.own_order()
+  }
+
+  // They can always have their game back.
+  claim if before.is_watching() { @is_watching() == (input is :point(_) | :leave) }
   claim never panics except [one_more]
   claim terminates
 
@@ -63,6 +111,8 @@ pub fn Session.apply(edit self, input: Input) {
 }
 
 fn Session.start_watching(edit self) {
+  proved require @untouched_for is none
+
   @watch = Watch { dune: @world.dune, game: @world.game }
   @world.stop_aiming()
 }
@@ -79,6 +129,19 @@ fn Session.interrupt(edit self, input: Input) {
 }
 
 pub fn Session.step(edit self) {
+  spec before = old self
+
+  // While they watch, the person's game stands still. Otherwise it takes one step, and the only
+  // release that it gets is one that they ordered, which is then used up.
+  claim if before.is_watching() {
+    @is_watching() and identical(@own_game(), before.own_game())
+  } else {
+    before.own_game().leads_to(@own_game(), none)
+      or (@own_order() is none and before.own_game().leads_to(@own_game(), before.own_order()))
+  }
+
+  claim @own_order() is none or @own_order() == before.own_order()
+  claim @own_dune() == before.own_dune()
   claim never panics except [one_more]
   claim terminates
 

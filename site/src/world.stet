@@ -36,10 +36,17 @@ pub type World {
   pub readonly aim: Cell? = none,
   pub readonly tries: Int = 1,
   pub readonly age: F32 = 1,
-  order: Cell? = none,
+  pub readonly order: Cell? = none,
   seconds: F64 = 0.0,
 }
   claim @cheers.stone_count() == @game.stones.size
+  // Pointing, aiming and giving an order leave the game alone.
+  claim every pub method except [start, take_up, step] {
+    @dune == old @dune and identical(@game, old @game)
+  }
+
+  // An order comes only from `roll`, and stands wherever the pointer goes afterward.
+  claim every pub method except [start, take_up, step, roll] { @order == old @order }
 
 pub fn World.new(dune: Dune = :first_slip) -> World { around(dune, dune.new_game()) }
 
@@ -96,12 +103,27 @@ pub fn World.can_roll(self) -> Bool { @order is none and @game.wheel is none }
 
 // Sends the spider to roll from where the player is aiming, or else from where it stands.
 pub fn World.roll(edit self) {
+  claim if old @order is not none or old @game.wheel is not none { @order == old @order }
+  claim if old @order is none and old @game.wheel is none {
+    @order is not none and (old @aim is none or @order == old @aim)
+  }
+
   if @can_roll() { @order = @aim else @game.terrain.nearest_on_face(@spider.at) }
 }
 
 // ## Moving
 
 pub fn World.step(edit self) {
+  // However the spider walks, the game only takes its own step. If the spider has carried out an
+  // order, the wheel is then released from that very cell.
+  claim if @order == old @order {
+    (old @game).leads_to(@game, none)
+  } else {
+    @order is none and (old @game).leads_to(@game, old @order)
+  }
+
+  claim @dune == old @dune
+
   @seconds += step_seconds
   @age += step
   @game.step()
