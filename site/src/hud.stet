@@ -25,7 +25,7 @@ pub view Ledger(status: Status) {
 
 pub view Message(status: Status) {
   <div class="message" role="status">
-    if status.won_in is some(rolls) and not status.is_watching {
+    if status.score is some(rolls) {
       <div class="panel won">
         <p>
           <strong>"Cleared in {rolls.with_noun("roll", "rolls")}."</strong>

@@ -69,13 +69,12 @@ fn play_while_gpu_lasts(edit session: Session, canvas: HTMLCanvasElement) {
     }
 
     painter.draw(session.world, canvas, F32(seconds))
-    report(Status(session.world, session.is_watching()))
+    report(Status(session))
   }
 }
 
-// What the spider scores by itself is never a record.
 fn report(take latest: Status) {
-  if latest.won_in is some(rolls) and @status?.won_in is none and not latest.is_watching {
+  if latest.new_score(@status) is some(rolls) {
     dune = latest.dune
     @records.change(it => it.note(dune, rolls))
   }

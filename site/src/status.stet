@@ -1,39 +1,59 @@
 // The figures that the page shows, as they stand at one moment.
 import ./dunes { Dune }
 import ./sand
-import ./world { World }
+import ./session { Session }
 
-// `stones` says which of them count, from left to right.
+// `stones` says which of them count, from left to right. `score` is the number of rolls that the
+// person has won in, and is none while they watch, since the spider's wins aren't theirs.
 pub data Status {
   dune: Dune,
   stones: List<Bool>,
   cheers: Int,
   rolls: Int,
-  won_in: Int?,
+  score: Int?,
   is_still: Bool,
   is_watching: Bool,
   resting: Int,
   rolling: Int,
 }
 
-pub fn Status.new(world: World, is_watching: Bool = false) -> Status {
-  claim result.resting + result.rolling == world.game.sand.total
-  claim result.stones.size == world.game.stones.size
-  claim every k, stone in world.game.stones { result.stones[k] == stone.is_bare(world.game.sand) }
+pub fn Status.new(session: Session) -> Status {
+  spec shown = session.world.game
+  claim result.resting + result.rolling == shown.sand.total
+  claim result.resting == shown.sand.resting.sum() and result.rolls == shown.rolls
+  claim result.stones.size == shown.stones.size
+  claim every k, stone in shown.stones { result.stones[k] == stone.is_bare(shown.sand) }
+  claim if session.is_watching() {
+    result.score is none
+  } else {
+    result.score == session.own_game().won_in and result.dune == session.own_dune()
+  }
+
   claim never panics
 
+  world = session.world
   game = world.game
   Status {
     dune: world.dune,
     stones: game.stones.map(stone => stone.is_bare(game.sand)),
     cheers: world.cheers.count,
     rolls: game.rolls,
-    won_in: game.won_in,
+    score: if session.is_watching() { none } else { game.won_in },
     is_still: game.is_still(),
-    is_watching,
+    is_watching: session.is_watching(),
     resting: sand.count(game.sand.resting),
     rolling: sand.count(game.sand.rolling),
   }
+}
+
+// The score to note in the records, if the last frame didn't have it already.
+pub fn Status.new_score(self, last: Status?) -> Int? {
+  claim result is none or result == @score
+
+  // No win is missed.
+  claim result == @score or (last is some(it) and it.dune == @dune and it.score == @score)
+
+  if last?.dune == @dune and last?.score == @score { none } else { @score }
 }
 
 pub fn Status.bare_stones(self) -> Int { @stones.count(is_bare => is_bare) }
