@@ -4,7 +4,19 @@ import shading { Vec2, vec2 }
 import widgets/tooltips
 import ./controls
 import ./hud
+import ./records { Records }
 import ./stage
+import ./status { Status }
+
+// A score is noted only if the person won it, in their own game, and under that game's dune.
+claim before Records.note(_, dune, rolls) {
+  any Status.new(session) returned _ {
+    session.own_dune() == dune and session.own_game().won_in == rolls
+  }
+}
+
+// Nothing else on the page saves anything.
+claim never uses Storage.set except [stage.report]
 
 // Where the pointer is, from (0, 0) to (1, 1) across the window.
 fn point_of(event: PointerEvent) -> Vec2 {

@@ -234,6 +234,32 @@ test "the spider's own win sets no record, and a press takes over" {
   expect tab.texts(css(".dunes small"))[0] == "4 stones · par 2"
 }
 
+fn best_scores(tab: BrowserTab) -> List<Text> {
+  tab.click("Choose a dune")
+  lines = tab.texts(css(".dunes small"))
+  tab.click("Close")
+  lines
+}
+
+test "a slide that the spider finishes sets no record, until the person has finished it too" {
+  set_time_limit(10m)
+  tab = open_without_drawing()
+  tab.press("d")
+  tab.click(css(".dunes button", showing: "One Blow"))
+  press_cell(tab, 76, 24)
+  wait(20s)
+  tab.press("w")
+  wait(3s)
+  expect ledger(tab)[1] == 0 and score(tab)[1] == "5 of 5 bare" and not tab.is_visible("Next dune")
+  expect best_scores(tab)[3] == "5 stones · par 1"
+
+  tab.press("w")
+  expect ledger(tab)[1] > 0
+  wait(3s)
+  expect tab.texts(css(".won p")) == ["Cleared in 1 roll. That's par."]
+  expect best_scores(tab)[2..4] == ["5 stones · par 3", "5 stones · par 1 · best 1"]
+}
+
 fn is_black(color: TestColor) -> Bool { color.r < 70 and color.g < 70 }
 
 test "the wasp, a beetle and the grass are drawn where the world has them" {

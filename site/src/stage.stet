@@ -69,11 +69,12 @@ fn play_while_gpu_lasts(edit session: Session, canvas: HTMLCanvasElement) {
     }
 
     painter.draw(session.world, canvas, F32(seconds))
-    report(Status(session))
+    report(session)
   }
 }
 
-fn report(take latest: Status) {
+fn report(session: Session) {
+  latest = Status(session)
   if latest.new_score(@status) is some(rolls) {
     dune = latest.dune
     @records.change(it => it.note(dune, rolls))
