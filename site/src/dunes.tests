@@ -1,5 +1,7 @@
-import ./game { roll }
+import random
+import ./game { come_to_rest, roll }
 import ./grid { cell_at }
+import ./sand
 import ./terrain { center_of }
 
 // The column and row of each release.
@@ -35,6 +37,30 @@ test "every dune can be won in par, from places that a player can aim at" {
   }
 
   expect game.won_in == dune.par
+}
+
+// The claims can't show that slides end, least of all when several run into each other.
+test "rolls from anywhere at any time all come to rest, and are all counted" (
+  dune: Dune,
+  seed: u16,
+) {
+  set_time_limit(5m)
+  var game = dune.new_game(), rng = random.new(seed), rolls = 0
+  grains = sand.count(game.sand.resting)
+  for _ in 0..4 {
+    if game.wheel is none { rolls += 1 }
+    game.release(rng.below(grid.cell_count))
+    for _ in 0..rng.below(400) {
+      was = game.wheel?.at
+      game.step()
+
+      // It strikes three cells across, so at this speed it skips none.
+      if was is some(from) and game.wheel is some(wheel) { expect (wheel.at - from).length() < 2 }
+    }
+  }
+
+  come_to_rest(edit game)
+  expect game.rolls == rolls and sand.count(game.sand.resting) == grains
 }
 
 test "the dunes go round in order" {

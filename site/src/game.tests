@@ -5,6 +5,10 @@ const sample = Terrain { seed: 2, ribs: 12, ledges: 180, drifts: 10 }
 // Releases the wheel, and waits for everything to stop, which has to be within a minute.
 pub fn roll(edit game: Game, column: Int, row: Int) {
   game.release(cell_at(column, row))
+  come_to_rest(edit game)
+}
+
+pub fn come_to_rest(edit game: Game) {
   for _ in 0..60 * steps_per_second { game.step() }
   expect game.is_still()
 }
@@ -60,6 +64,45 @@ test "a second release is refused while the wheel is rolling" {
   game.step()
   game.release(cell_at(190, 20))
   expect game.rolls == 1 and game.wheel?.at.x == 60.5
+}
+
+// Releases the wheel, and waits only until it has stopped, which leaves the sand still sliding.
+fn roll_in_haste(edit game: Game, column: Int, row: Int) {
+  game.release(cell_at(column, row))
+  while game.wheel is not none { game.step() }
+  expect sand.count(game.sand.rolling) > 0 and not game.is_still()
+}
+
+test "a roll made during a slide counts, and the dune is won when both have ended" {
+  var game = plain_game([60, 190])
+  roll_in_haste(edit game, 60, 20)
+  roll_in_haste(edit game, 190, 20)
+  expect game.rolls == 2 and game.won_in is none
+  come_to_rest(edit game)
+  expect bare_stones(game) == 2 and game.won_in == 2
+}
+
+test "it counts even if the first slide would have been enough" {
+  var hasty = plain_game([60])
+  roll_in_haste(edit hasty, 60, 20)
+  expect bare_stones(hasty) == 1 and hasty.won_in is none
+
+  var patient = copy hasty
+  come_to_rest(edit patient)
+  roll(edit hasty, 190, 20)
+  expect patient.won_in == 1 and hasty.won_in == 2
+}
+
+test "it can bury the last stone again, and then the dune was never won" {
+  var hasty = plain_game([])
+  hasty.stones.push(Stone { column: 190, row: 102, radius: 3 })
+  roll_in_haste(edit hasty, 190, 70)
+
+  var patient = copy hasty
+  come_to_rest(edit patient)
+  roll(edit hasty, 190, 3)
+  expect patient.won_in == 1
+  expect bare_stones(hasty) == 0 and hasty.rolls == 2 and hasty.won_in is none
 }
 
 test "a slide changes what the same roll does next time" {
