@@ -1,4 +1,6 @@
 import shading { vec2 }
+import ./grid { cell_at }
+import ./terrain { center_of }
 
 fn run_for(edit session: Session, seconds: Int) {
   for _ in 0..seconds * steps_per_second { session.step() }
@@ -36,4 +38,64 @@ test "the person gets their own game back after watching" {
 
   session.apply(each(Input.roll, :watch))
   expect not session.is_watching() and session.world.game == theirs and theirs.rolls == 1
+}
+
+fn press(edit session: Session, cell: Cell) {
+  session.apply(:point(center_of(cell) / vec2(grid.columns, grid.rows)))
+  session.apply(:roll)
+}
+
+// The claims say that no other roll is made. This says that the one that was asked for is.
+test "a press becomes a roll from that cell within two seconds, even from the far side" {
+  (from, to) = each((cell_at(4, 30), cell_at(251, 90)), (cell_at(251, 90), cell_at(4, 30)))
+  var session = Session(:first_slip, 1)
+  session.apply(:point(center_of(from) / vec2(grid.columns, grid.rows)))
+  run_for(edit session, 4)
+  expect session.world.spider.at == center_of(from)
+
+  press(edit session, to)
+  session.apply(each(Input.leave, :nudge(vec2(0, 2)), :roll))
+  for _ in 0..2 * steps_per_second {
+    if session.world.game.rolls == 0 { session.step() }
+  }
+
+  expect session.world.game.rolls == 1 and session.world.game.wheel?.at == center_of(to)
+}
+
+test "a press is ignored while the wheel rolls, but not while only the sand does" {
+  set_time_limit(3m)
+  var session = Session(:first_slip, 1)
+  press(edit session, cell_at(94, 27))
+  run_for(edit session, 2)
+  press(edit session, cell_at(30, 60))
+  while session.world.game.wheel is not none { session.step() }
+
+  press(edit session, cell_at(178, 20))
+  while session.world.game.rolls == 1 { session.step() }
+  expect session.world.game.wheel?.at == vec2(178.5, 20.5)
+  expect session.world.game.sand.rolling.any(grains => grains > 0)
+
+  run_for(edit session, 30)
+  expect session.world.game.rolls == 2 and session.world.game.won_in == 2
+}
+
+test "a press that the spider hasn't carried out yet costs nothing if the person stops to watch" {
+  var session = Session(:first_slip, 1)
+  press(edit session, cell_at(20, 60))
+  session.apply(:watch)
+  run_for(edit session, 2)
+  expect session.world.game.rolls == 1
+
+  session.apply(:watch)
+  run_for(edit session, 3)
+  expect session.world.game == Dune.first_slip.new_game()
+}
+
+test "starting over while the spider is on a later dune goes back to the person's" {
+  set_time_limit(3m)
+  var session = Session(:one_blow, 1)
+  session.apply(:watch)
+  while session.world.dune == :one_blow { session.step() }
+  session.apply(:start_over)
+  expect session.world.dune == :one_blow and session.world.game == Dune.one_blow.new_game()
 }
