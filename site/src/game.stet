@@ -28,6 +28,8 @@ pub type Game {
   claim every method { @stones == old @stones and @sand.bed == old @sand.bed }
   // A game is never still while a grain is rolling, or any sand is past the starting angle.
   claim if @is_still() { @sand.is_at_rest() }
+  // Only a step moves sand or wins, so a method that's added later can't go around its claims.
+  claim every method except [step] { @sand == old @sand and @won_in == old @won_in }
   // Only a release brings out the wheel or counts as a roll.
   claim every method except [release] {
     @rolls == old @rolls and if old @wheel is none { @wheel is none }
@@ -57,7 +59,6 @@ pub spec fn Game.has_wheel_poised_on(self, cell: Cell) -> Bool {
 // Sets the wheel rolling from a cell, unless it's rolling already.
 pub fn Game.release(edit self, cell: Cell) {
   claim @rolls == old @rolls + (if old @wheel is none { 1 } else { 0 })
-  claim @sand == old @sand and @won_in == old @won_in
   claim if old @wheel is none { @has_wheel_poised_on(cell) } else { identical(self, old self) }
 
   if @wheel is not none { return }
@@ -103,7 +104,6 @@ pub fn Game.step(edit self) {
       and (@won_in is not none or not every stone in @stones { stone.is_bare(@sand) })
   }
 
-  claim @rolls == old @rolls
   claim never panics
   claim terminates
 
