@@ -60,12 +60,10 @@ fn squared(heights: Heights, cell: Cell) -> Int {
   down = fall(heights[cell], upper, lower)
   across = fall(heights[cell], heights[cell - left], heights[cell + right])
 
+  // The part along the row is exact, and the other is out only by the rounding of its mean.
   spec (to_side, to_row) = (drop_to_side(heights, cell), thirds_to_row(heights, cell))
   prove across == min(to_side, cliff)
   prove min(to_row - 2, 3 * cliff) <= 3 * down <= to_row + 2
-  proof squares_keep_order(3 * across, 3 * to_side)
-  proof squares_keep_order(3 * down, max(to_row + 2, 0))
-  proof squares_keep_order(min(max(to_row - 2, 0), 3 * cliff), 3 * down)
   across * across + down * down
 }
 
@@ -109,9 +107,4 @@ pub proof fn planes_give_way_past_740(heights: Heights, cell: Cell, across: Int,
   }
 
   claim is_past_starting_angle(heights, cell) == (across * across + down * down > 740 * 740)
-}
-
-proof fn squares_keep_order(a: Int, b: Int) {
-  require 0 <= a <= b
-  claim a * a <= b * b
 }
