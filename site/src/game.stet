@@ -89,11 +89,13 @@ pub fn Game.step(edit self) {
     }
   }
 
-  // The game is won only at rest with every stone bare, and the score is the number of rolls.
+  // The game is won only as a slide ends with every stone bare, and the score is the number of
+  // rolls.
   claim if @won_in != old @won_in {
     old @won_in is none
       and @won_in == @rolls
       and @is_still()
+      and not (old self).is_still()
       and every stone in @stones { stone.is_bare(@sand) }
   }
 
@@ -104,8 +106,16 @@ pub fn Game.step(edit self) {
       and (@won_in is not none or not every stone in @stones { stone.is_bare(@sand) })
   }
 
-  claim never panics
-  claim terminates
+  // Until then the sand has every other turn, and whatever is past the starting angle gives way.
+  claim (old self).is_still() or @is_sands_turn != old @is_sands_turn
+  claim every cell in 0..cell_count {
+    before = old @sand
+    if old @is_sands_turn
+        and before.resting[cell] > 0
+        and slope.is_past_starting_angle(before.heights(), cell) {
+      @sand.resting[cell] < before.resting[cell]
+    }
+  }
 
   // The wheel strikes the sand under it, and goes on from there until it stops by itself.
   claim if old @wheel is some(wheel) {
@@ -113,6 +123,9 @@ pub fn Game.step(edit self) {
     (@sand.rolling[middle] >= wheel.force() or @sand.resting[middle] == 0)
       and identical(@wheel, wheel.rolled(@sand))
   }
+
+  claim never panics
+  claim terminates
 
   if @is_still() { return }
   if @is_sands_turn { @is_sliding = @sand.step() }

@@ -56,6 +56,7 @@ pub fn Wheel.force(self) -> u32 {
 // Strikes a cell, and the eight around it more lightly.
 pub fn strike(edit sand: Sand, middle: Cell, force: u32) {
   claim sand.total == old sand.total
+  claim every cell in 0..cell_count { sand.resting[cell] <= (old sand.resting)[cell] }
   claim sand.rolling[middle] >= force or sand.resting[middle] == 0
   claim every cell in 0..cell_count {
     are_touching(cell, middle)
