@@ -32,6 +32,16 @@ test "sand just short of the starting angle stays where it is" {
   expect sand.resting.all(grains => grains == 100)
 }
 
+test "so does the sand on a ridge, whichever way it runs, and on a slope that meets a wall" {
+  (across, down, top) = each((740, 0, 128), (0, 740, 0), (444, 592, 128), (740, 0, 0))
+  bed = List.filled_by(cell_count, cell => {
+    i32(-(column_of(cell) - top).abs() * across - (row_of(cell) - 70).abs() * down)
+  })
+
+  var sand = Sand.new(bed, List.filled(cell_count, u32(100)))
+  expect not sand.step()
+}
+
 test "sand just past the starting angle slides with no help" {
   var sand = ramp(741, 100)
   expect sand.step()
