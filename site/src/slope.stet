@@ -19,6 +19,9 @@ pub type Height = Int where -10_000_000_000 <= it <= 10_000_000_000
 pub type Heights = List<Height> where it.size == cell_count
 
 pub fn is_past_starting_angle(heights: Heights, cell: Cell) -> Bool {
+  // However the slope is measured, some of the ground at this cell really is that steep.
+  claim if result { has_facet_past_740(heights, cell) }
+
   // On any ground, it agrees with the exact slope. Rounding is worth under a grain either way.
   claim if result { passes_740(heights, cell, slack: 2) }
   claim if passes_740(heights, cell, slack: -2) { result }
@@ -91,6 +94,28 @@ pub spec fn thirds_to_row(heights: Heights, cell: Cell) -> Int {
   up = drop(heights, cell, -1, -1) + drop(heights, cell, 0, -1) + drop(heights, cell, 1, -1)
   down = drop(heights, cell, -1, 1) + drop(heights, cell, 0, 1) + drop(heights, cell, 1, 1)
   max(max(up, down), 0)
+}
+
+// A facet is the flat triangle between a cell and two neighbors that touch each other. Only its
+// fall counts, and not its rise.
+pub spec fn has_facet_past_740(heights: Heights, cell: Cell) -> Bool {
+  is_quarter_past_740(heights, cell, -1, -1)
+    or is_quarter_past_740(heights, cell, 1, -1)
+    or is_quarter_past_740(heights, cell, -1, 1)
+    or is_quarter_past_740(heights, cell, 1, 1)
+}
+
+spec fn is_quarter_past_740(heights: Heights, cell: Cell, across: Offset, down: Offset) -> Bool {
+  side = max(drop(heights, cell, across, 0), 0)
+  row = max(drop(heights, cell, 0, down), 0)
+  corner = drop(heights, cell, across, down)
+  is_gradient_past_740(side, row)
+    or is_gradient_past_740(side, max(corner - side, 0))
+    or is_gradient_past_740(max(corner - row, 0), row)
+}
+
+spec fn is_gradient_past_740(across: Int, down: Int) -> Bool {
+  across * across + down * down > 740 * 740
 }
 
 pub spec fn drop(heights: Heights, cell: Cell, across: Offset, down: Offset) -> Int {
