@@ -62,7 +62,7 @@ test "a press starts a slide, which lays the dark bed bare, and two stones, whos
   expect is_sandy(before) and is_sandy(color_of(tab, 68.0, 57.5))
   expect colors_along(tab, (74.4, 57.0), (74.4, 60.0), 7).any(is_pale)
 
-  press_cell(tab, 94, 27)
+  press_cell(tab, 93, 27)
   pass_time(tab, 14s)
   expect brightness(color_of(tab, 80.0, 75.0)) < brightness(before) - 80
   expect is_turquoise(color_of(tab, 68.0, 57.5)) and is_blue(color_of(tab, 107.0, 48.0))
@@ -115,7 +115,7 @@ test "the wheel runs ahead of a bright, seething slide, and wind lifts dust off 
   calm = colors_along(tab, (89.0, 58.0), (96.0, 58.0), 15)
   lee = colors_along(tab, (140.0, 25.0), (220.0, 25.0), 21)
 
-  press_cell(tab, 94, 27)
+  press_cell(tab, 93, 27)
   pass_time(tab, 2s)
   expect colors_along(tab, (88.0, 76.5), (93.0, 76.5), 11).count(is_pale) >= 2
 
@@ -152,7 +152,7 @@ test "the page keeps the score and the count of grains through a whole dune" {
   expect ledger(tab) == [total, 0, total] and total > 4_000_000
   expect tab.has_text(role(:status), "Press the slope")
 
-  press_cell(tab, 94, 27)
+  press_cell(tab, 93, 27)
   wait(4s)
   [resting, rolling, sum] = ledger(tab) else panic("the ledger has three lines")
   expect rolling > 10_000 and resting + rolling == total and sum == total
@@ -182,7 +182,7 @@ test "the page keeps the score and the count of grains through a whole dune" {
 test "the game and its picture outlast the loss of the GPU" {
   set_time_limit(10m)
   tab = open_without_drawing()
-  press_cell(tab, 94, 27)
+  press_cell(tab, 93, 27)
   wait(14s)
   tab.lose_gpu(missing_for: 3s)
   pass_time(tab, 5s)
@@ -198,7 +198,7 @@ test "without a GPU, the page says what it needs" {
 test "the keys aim, roll, start over and choose a dune" {
   set_time_limit(10m)
   tab = open_without_drawing()
-  point_at_cell(tab, 92, 29)
+  point_at_cell(tab, 91, 29)
   for key in ["right", "up", "space"] { tab.press(key) }
   wait(16s)
   expect score(tab) == ["1. First Slip", "2 of 4 bare", "1 roll · par 2"]
@@ -227,7 +227,7 @@ test "the spider's own win sets no record, and a press takes over" {
   expect tab.attribute("Watch the spider play", "aria-pressed") == "true"
   expect test_tabs.becomes_true(3m, () => score(tab)[0] == "2. The Gullies")
 
-  press_cell(tab, 94, 27)
+  press_cell(tab, 93, 27)
   wait(2s)
   expect score(tab) == ["1. First Slip", "0 of 4 bare", "0 rolls · par 2"]
   tab.click("Choose a dune")
@@ -246,7 +246,7 @@ test "a slide that the spider finishes sets no record, until the person has fini
   tab = open_without_drawing()
   tab.press("d")
   tab.click(css(".dunes button", showing: "One Blow"))
-  press_cell(tab, 76, 24)
+  press_cell(tab, 77, 22)
   wait(20s)
   tab.press("w")
   wait(3s)
@@ -300,7 +300,7 @@ test "the spider leaves footprints" {
 test "night comes, and turns the sand blue" {
   set_time_limit(20m)
   tab = open_without_drawing()
-  point_at_cell(tab, 94, 27)
+  point_at_cell(tab, 93, 27)
   pass_time(tab, 250s)
   sand = color_of(tab, 80.0, 85.0)
   expect sand.b > sand.r + 30 and 100 < brightness(sand) < 350
@@ -313,7 +313,7 @@ test "on a phone, the dune lies on its side, and a finger rolls the spider" {
   tab.visit("/")
   wait(300ms)
   tab.finger_down(css("canvas"), 200.0, 400.0)
-  tab.finger_move(css("canvas"), 27.5 * pixels_per_cell, 94.5 * pixels_per_cell)
+  tab.finger_move(css("canvas"), 27.5 * pixels_per_cell, 93.5 * pixels_per_cell)
   tab.finger_up()
   pass_time(tab, 14s)
   expect score(tab) == ["1. First Slip", "2 of 4 bare", "1 roll · par 2"]
@@ -331,7 +331,7 @@ test "sound is off until it's asked for, and the game goes on with it" {
   tab.click("Sound")
   expect tab.attribute("Sound", "aria-pressed") == "true"
 
-  press_cell(tab, 94, 27)
+  press_cell(tab, 93, 27)
   wait(14s)
   expect score(tab)[1] == "2 of 4 bare"
   tab.press("s")

@@ -13,7 +13,7 @@ pub table Dune | title: Str | seed: u16 | ribs: F32 | ledges: F32 | drifts: u8 |
   bare_ribs      | "Bare Ribs"      | 45 | 15 | 80  | 12 | 6 | 4
   seven_sleepers | "Seven Sleepers" | 56 | 8  | 120 | 16 | 7 | 3
   staircase      | "The Staircase"  | 61 | 12 | 160 | 17 | 7 | 3
-  great_fall     | "The Great Fall" | 71 | 13 | 110 | 18 | 8 | 2
+  great_fall     | "The Great Fall" | 71 | 13 | 110 | 18 | 8 | 3
 }
 
 pub fn Dune.new_game(self) -> Game {

@@ -6,15 +6,15 @@ import ./terrain { center_of }
 
 // The column and row of each release.
 table solution(dune: Dune) -> List<(Int, Int)> {
-  :first_slip     => [(94, 27), (178, 20)]
+  :first_slip     => [(93, 27), (178, 20)]
   :gullies        => [(178, 22), (34, 23), (64, 22)]
   :soft_pillows   => [(52, 25), (70, 23), (190, 38)]
-  :one_blow       => [(76, 24)]
-  :long_wall      => [(118, 37), (34, 26), (178, 21)]
+  :one_blow       => [(77, 22)]
+  :long_wall      => [(118, 37), (35, 24), (178, 21)]
   :bare_ribs      => [(64, 22), (178, 28), (58, 22), (142, 25)]
   :seven_sleepers => [(118, 25), (214, 20), (64, 25)]
-  :staircase      => [(82, 55), (154, 26), (190, 25)]
-  :great_fall     => [(118, 27), (208, 41)]
+  :staircase      => [(86, 62), (154, 26), (190, 25)]
+  :great_fall     => [(118, 31), (218, 25), (98, 28)]
 }
 
 test "every dune starts at rest, with all of its stones buried" {

@@ -136,7 +136,9 @@ fn loosened(heights: Heights, cell: Cell, resting: u32, rolling: u32) -> Int {
   claim if result > 0 { rolling > 0 or is_past_starting_angle(heights, cell) }
   claim if resting > 0 and is_past_starting_angle(heights, cell) { result > 0 }
 
-  if resting > 0 and is_past_starting_angle(heights, cell) {
+  if resting > 0
+      and slope.is_undermined(heights, cell)
+      and (rolling > 0 or is_past_starting_angle(heights, cell)) {
     return min(Int(resting), (slope.steepness(heights, cell) - slope.stopping) / 2)
   }
 

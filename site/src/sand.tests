@@ -42,6 +42,14 @@ test "so does the sand on a ridge, whichever way it runs, and on a slope that me
   expect not sand.step()
 }
 
+test "but one rolling grain brings down sand that has so little to lean on" {
+  bed = List.filled_by(cell_count, cell => i32(-(column_of(cell) - 128).abs() * 700))
+  var sand = Sand.new(bed, List.filled(cell_count, u32(100)))
+  sand.strike(cell_at(128, 70), 1)
+  _ = sand.step()
+  expect sand.resting[cell_at(128, 70)] == 0 and sand.resting[cell_at(128, 71)] == 100
+}
+
 test "sand just past the starting angle slides with no help" {
   var sand = ramp(741, 100)
   expect sand.step()

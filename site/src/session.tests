@@ -65,7 +65,7 @@ test "a press becomes a roll from that cell within two seconds, even from the fa
 test "a press is ignored while the wheel rolls, but not while only the sand does" {
   set_time_limit(3m)
   var session = Session(:first_slip, 1)
-  press(edit session, cell_at(94, 27))
+  press(edit session, cell_at(93, 27))
   run_for(edit session, 2)
   press(edit session, cell_at(30, 60))
   while session.world.game.wheel is not none { session.step() }

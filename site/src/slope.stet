@@ -18,10 +18,22 @@ type Fall = Int where 0 <= it <= cliff
 pub type Height = Int where -10_000_000_000 <= it <= 10_000_000_000
 pub type Heights = List<Height> where it.size == cell_count
 
+// Whether a cell's sand would give way with nothing to strike it.
 pub fn is_past_starting_angle(heights: Heights, cell: Cell) -> Bool {
   // However the slope is measured, some of the ground at this cell really is that steep.
   claim if result { has_facet_past_740(heights, cell) }
+  claim if is_undermined(heights, cell) and has_facet_past_740(heights, cell) { result }
 
+  is_undermined(heights, cell)
+    and (has_steep_facet(heights, cell, -1, -1)
+      or has_steep_facet(heights, cell, 1, -1)
+      or has_steep_facet(heights, cell, -1, 1)
+      or has_steep_facet(heights, cell, 1, 1))
+}
+
+// Whether a cell's sand has so little to lean on that any rolling grain would bring it down. On a
+// ridge or at the corner of a scar, that comes before the ground is as steep as the starting angle.
+pub fn is_undermined(heights: Heights, cell: Cell) -> Bool {
   // On any ground, it agrees with the exact slope. Rounding is worth under a grain either way.
   claim if result { passes_740(heights, cell, slack: 2) }
   claim if passes_740(heights, cell, slack: -2) { result }
@@ -68,6 +80,26 @@ fn squared(heights: Heights, cell: Cell) -> Int {
   prove across == min(to_side, cliff)
   prove min(to_row - 2, 3 * cliff) <= 3 * down <= to_row + 2
   across * across + down * down
+}
+
+// Looks at the three triangles that a cell makes with its neighbors toward one corner.
+fn has_steep_facet(heights: Heights, cell: Cell, across: Offset, down: Offset) -> Bool {
+  claim result == is_quarter_past_740(heights, cell, across, down)
+
+  here = heights[cell]
+  side = min(heights[beside(cell, across, 0)], here)
+  row = min(heights[beside(cell, 0, down)], here)
+  corner = heights[beside(cell, across, down)]
+  is_steep(here - side, here - row)
+    or is_steep(here - side, side - corner)
+    or is_steep(row - corner, here - row)
+}
+
+fn is_steep(across: Int, down: Int) -> Bool {
+  claim result == is_gradient_past_740(max(across, 0), max(down, 0))
+
+  (x, y) = (across.clamp(0, cliff), down.clamp(0, cliff))
+  x * x + y * y > starting * starting
 }
 
 fn fall(from: Height, one_side: Height, other_side: Height) -> Fall {

@@ -19,7 +19,7 @@ test "advice keeps out of the way of a slide, and suggests starting over in the 
 test "a win is noted once, even if it comes in the frame that the person stops watching" {
   set_time_limit(3m)
   var session = Session(:one_blow, 1)
-  session.apply(:point(center_of(grid.cell_at(76, 24)) / vec2(grid.columns, grid.rows)))
+  session.apply(:point(center_of(grid.cell_at(77, 22)) / vec2(grid.columns, grid.rows)))
   session.apply(:roll)
 
   // Play up to the last step of the winning slide, and let the spider take that in its copy.
