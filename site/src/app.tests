@@ -218,6 +218,64 @@ test "the keys aim, roll, start over and choose a dune" {
   expect tab.count(role(:dialog)) == 0
 }
 
+// The spider carries out a press within two seconds.
+fn rolls_made(tab: BrowserTab) -> Int {
+  wait(2s)
+  score(tab)[2].cut(' ').0.to_int() else panic("the score has no count of rolls")
+}
+
+test "letting go of a button over the slope isn't a roll" {
+  set_time_limit(10m)
+  tab = open_without_drawing()
+  tab.hover("Start over")
+  tab.pointer_down()
+  point_at_cell(tab, 200, 40)
+  tab.pointer_up()
+  expect rolls_made(tab) == 0
+}
+
+test "nor is the second half of a double click on a dune's name" {
+  set_time_limit(10m)
+  tab = open_without_drawing()
+  tab.press("d")
+  tab.double_click(css(".dunes button", showing: "One Blow"))
+  expect rolls_made(tab) == 0 and score(tab)[0] == "4. One Blow"
+}
+
+test "nor is a pinch" {
+  set_time_limit(10m)
+  tab = open_without_drawing()
+  tab.finger_down(css("canvas"), 200.0, 100.0)
+  tab.finger_down(css("canvas"), 600.0, 300.0, finger: 2)
+  tab.finger_up(finger: 2)
+  tab.finger_up()
+  expect rolls_made(tab) == 0
+}
+
+test "a key that's held down acts once, unless it's an arrow" {
+  set_time_limit(10m)
+  tab = open_without_drawing()
+  point_at_cell(tab, 87, 27)
+  for key in ["right", "space"] {
+    tab.key_down(key)
+    for _ in 0..2 {
+      if key == "space" { wait(7s) }
+      tab.key_repeat(key)
+    }
+
+    tab.key_up(key)
+  }
+
+  expect rolls_made(tab) == 1 and score(tab)[1] == "2 of 4 bare"
+}
+
+test "Space presses a button that has the focus, and doesn't roll" {
+  set_time_limit(10m)
+  tab = open_without_drawing()
+  tab.press_in("Choose a dune", "space")
+  expect rolls_made(tab) == 0 and tab.count(role(:dialog)) == 1
+}
+
 test "the spider's own win sets no record, and a press takes over" {
   set_time_limit(10m)
   tab = open_without_drawing()
