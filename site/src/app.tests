@@ -276,6 +276,59 @@ test "Space presses a button that has the focus, and doesn't roll" {
   expect rolls_made(tab) == 0 and tab.count(role(:dialog)) == 1
 }
 
+type Way = double_click | double_tap | back_out | space | held_enter
+
+fn work(tab: BrowserTab, button: Str, way: Way) {
+  box = tab.bounding_box(button)
+  match way {
+    :double_click => tab.double_click(button)
+    :double_tap => {
+      tab.tap(button)
+      wait(200ms)
+      if tab.count(button) > 0 { return }
+      tab.finger_down(css("canvas"), box.x + box.width / 2.0 + 5.0, box.y + box.height / 2.0)
+      tab.finger_up()
+    }
+
+    :back_out => {
+      tab.hover(button)
+      tab.pointer_down()
+      tab.point_at(if tab.count(role(:dialog)) > 0 { button } else { css("canvas") }, 2.0, 2.0)
+      tab.pointer_up()
+    }
+
+    :space => tab.press_in(button, "space")
+    :held_enter => {
+      tab.focus(button)
+      tab.key_down("enter")
+      tab.key_repeat("enter")
+      tab.key_up("enter")
+    }
+  }
+}
+
+// The toolbar's buttons are read from the page, so one that's added later is tried too.
+test "no way of working a button costs a roll" {
+  set_time_limit(20m)
+  tab = open_without_drawing()
+  point_at_cell(tab, 93, 27)
+  tools = List.filled_by(tab.count(css(".toolbar button")), k => {
+    ("", css(".toolbar button:nth-child({k + 1})"))
+  })
+
+  in_dialogs = [("d", css(".dunes button:first-child")), ("d", "Close"), ("?", "Close")]
+  for (opener, button) in tools + in_dialogs {
+    for way in Way.all {
+      if opener != "" { tab.press(opener) }
+      work(tab, button, way)
+      wait(200ms)
+      if tab.count(role(:dialog)) > 0 { tab.press("escape") }
+      if tab.attribute("Watch the spider play", "aria-pressed") == "true" { tab.press("w") }
+      expect (button, way, rolls_made(tab)) == (button, way, 0)
+    }
+  }
+}
+
 test "the spider's own win sets no record, and a press takes over" {
   set_time_limit(10m)
   tab = open_without_drawing()
