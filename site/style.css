@@ -19,6 +19,7 @@ canvas {
   height: 100%;
   cursor: crosshair;
   touch-action: none;
+  outline: none;
 }
 
 /* Presses go through a panel to the dune, apart from those on its buttons. */

@@ -276,6 +276,34 @@ test "Space presses a button that has the focus, and doesn't roll" {
   expect rolls_made(tab) == 0 and tab.count(role(:dialog)) == 1
 }
 
+test "but it rolls after a button has been clicked, or once the arrows have aimed" {
+  set_time_limit(10m)
+  tab = open_without_drawing()
+  tab.click("Start over")
+  tab.press("space")
+  expect rolls_made(tab) == 1
+
+  tab.press_in("Start over", "enter")
+  expect rolls_made(tab) == 0
+  for key in ["left", "space"] { tab.press(key) }
+  expect rolls_made(tab) == 1
+
+  tab.click("Choose a dune")
+  tab.click(css(".dunes button", showing: "One Blow"))
+  tab.press("space")
+  expect rolls_made(tab) == 1 and score(tab)[0] == "4. One Blow"
+}
+
+test "a touch that's interrupted isn't a roll, and doesn't spoil the next one" {
+  set_time_limit(10m)
+  tab = open_without_drawing()
+  tab.finger_down(css("canvas"), 200.0, 100.0)
+  tab.cancel_touch()
+  expect rolls_made(tab) == 0
+  tab.tap(css("canvas"))
+  expect rolls_made(tab) == 1
+}
+
 type Way = double_click | double_tap | back_out | space | held_enter
 
 fn work(tab: BrowserTab, button: Str, way: Way) {
@@ -322,7 +350,7 @@ test "no way of working a button costs a roll" {
       if opener != "" { tab.press(opener) }
       work(tab, button, way)
       wait(200ms)
-      if tab.count(role(:dialog)) > 0 { tab.press("escape") }
+      if tab.count(role(:dialog)) > 0 { tab.press_in("Close", "enter") }
       if tab.attribute("Watch the spider play", "aria-pressed") == "true" { tab.press("w") }
       expect (button, way, rolls_made(tab)) == (button, way, 0)
     }

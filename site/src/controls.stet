@@ -1,9 +1,10 @@
 // The buttons, the keys and the dialogs that they open.
 import icons { Icon }
-import shading { vec2 }
+import shading { Vec2, vec2 }
 import widgets/dialog
 import widgets/shortcuts { Command }
 import ./dunes { Dune }
+import ./pointer
 import ./sound
 import ./stage
 
@@ -30,15 +31,16 @@ var listener = shortcuts.Listener()
 var popup: Popup? = none
 
 pub fn press(key: KeyEvent) {
-  if @listener.press(key, commands) is some(action) { run(action) }
+  action = @listener.press(key, commands) else return
+  if not key.repeat or action is :left | :right | :up | :down { run(action) }
 }
 
 fn run(action: Action) {
   match action {
-    :left => stage.send(:nudge(vec2(-nudge, 0)))
-    :right => stage.send(:nudge(vec2(nudge, 0)))
-    :up => stage.send(:nudge(vec2(0, -nudge)))
-    :down => stage.send(:nudge(vec2(0, nudge)))
+    :left => aim(vec2(-nudge, 0))
+    :right => aim(vec2(nudge, 0))
+    :up => aim(vec2(0, -nudge))
+    :down => aim(vec2(0, nudge))
     :roll => stage.send(:roll)
     :start_over => stage.send(:start_over)
     :watch => stage.send(:watch)
@@ -46,6 +48,12 @@ fn run(action: Action) {
     :sound => sound.toggle()
     :help => @popup = :help
   }
+}
+
+// Aiming takes the focus off any button, so that Space then rolls.
+fn aim(by: Vec2) {
+  Window.focus("slope")
+  stage.send(:nudge(by))
 }
 
 pub view Toolbar() {
@@ -65,12 +73,14 @@ pub view Toolbar() {
 view Tool(action: Action, is_on: Bool? = none, children: view()) {
   command = commands.first_where(it => it.id == action) else return
 
+  // A click leaves the focus where it was, or the next Space would press this again.
   <button
     class="ghost icon"
     aria-label={command.label}
     aria-pressed={is_on}
     data-tip={command.label}
     data-tip-keys={command.keys.upper_ascii()}
+    on.mousedown={event.prevent_default()}
     on.click={run(action)}
   >
     children()
@@ -82,8 +92,20 @@ fn choose(dune: Dune) {
   @popup = none
 }
 
+// A dialog keeps its events from the page around it, so it reports its own presses.
+view Modal(label: Str, children: view()) {
+  <dialog.Dialog
+    aria-label={label}
+    on.close={@popup = none}
+    on.pointerdown={pointer.land_on_control(event)}
+  >
+    children()
+    <footer><button on.click={@popup = none}>"Close"</button></footer>
+  </dialog.Dialog>
+}
+
 view DuneDialog() {
-  <dialog.Dialog aria-label="Dunes" on.close={@popup = none}>
+  <Modal label="Dunes">
     <h2>"Choose a dune"</h2>
     <div class="dunes">
       for dune in Dune.all {
@@ -97,12 +119,11 @@ view DuneDialog() {
         </button>
       }
     </div>
-    <footer><button on.click={@popup = none}>"Close"</button></footer>
-  </dialog.Dialog>
+  </Modal>
 }
 
 view HelpDialog() {
-  <dialog.Dialog aria-label="How to play" on.close={@popup = none}>
+  <Modal label="How to play">
     <h2>"Cartwheel Down the Dune"</h2>
     <p>
       "The golden wheel spider escapes by folding its legs and rolling. Press the slope to choose "
@@ -115,6 +136,5 @@ view HelpDialog() {
       <li>"A stone counts only while there isn't a grain on it."</li>
     </ul>
     <shortcuts.Sheet commands={commands}/>
-    <footer><button on.click={@popup = none}>"Close"</button></footer>
-  </dialog.Dialog>
+  </Modal>
 }

@@ -1,0 +1,53 @@
+// Tells a press on the slope from the other reasons that a pointer lifts there. A roll can't be
+// taken back, so it mustn't come from a pinch, from a button that the person slid off, or from a
+// double click on something that went away at the first click.
+
+const double_click_ms = 500.0
+const double_click_pixels = 24.0
+
+// Where in the window a pointer came down, in pixels, and when.
+pub data Landing { x: F64, y: F64, ms: F64 }
+
+fn Landing.repeats(self, first: Landing) -> Bool {
+  @ms - first.ms < double_click_ms
+    and (@x - first.x).abs() < double_click_pixels
+    and (@y - first.y).abs() < double_click_pixels
+}
+
+// `held` has the pointers that are down on the slope, and `presser` is the one whose lift would be
+// a press. `first_click` is the landing that the next one could make a double click of.
+pub type Presses { held: Set<Int> = Set(), presser: Int? = none, first_click: Landing? = none }
+  // A press comes only from a pointer that came down on the slope, and has had it to itself.
+  claim every pointer: Int {
+    if @presser == pointer {
+      @held.has(pointer) and every other in @held { other == pointer }
+    }
+  }
+  claim every pub method except [land_on_slope] { @presser is none or @presser == old @presser }
+
+pub fn Presses.new() -> Presses {
+  claim result.presser is none
+
+  Presses {}
+}
+
+pub fn Presses.land_on_slope(edit self, pointer: Int, landing: Landing) {
+  is_second_click = @first_click is some(first) and landing.repeats(first)
+  is_alone = @held.size == (if @held.has(pointer) { 1 } else { 0 })
+  @presser = if is_alone and not is_second_click { pointer } else { none }
+  @first_click = if is_second_click { none } else { landing }
+  _ = @held.add(pointer)
+}
+
+pub fn Presses.land_on_control(edit self, landing: Landing) { @first_click = landing }
+
+// Returns whether it was a press. Each landing makes at most one.
+pub fn Presses.lift(edit self, pointer: Int) -> Bool {
+  claim result == (old @presser == pointer)
+  claim @presser != pointer
+
+  is_press = @presser == pointer
+  if is_press { @presser = none }
+  _ = @held.swap_remove(pointer)
+  is_press
+}
