@@ -524,3 +524,12 @@ test "a stone that's only partly bare shows through the sand, but its ring doesn
   arc = [color_of(tab, 183.0, 34.0), color_of(tab, 184.4, 37.5), color_of(tab, 183.1, 40.8)]
   expect arc.all(color => is_pale(color) and not is_turquoise(color))
 }
+
+test "the spider doesn't take over from someone who is reading the help" {
+  set_time_limit(10m)
+  tab = open_without_drawing()
+  if each(true, false) { tab.tap("How to play") } else { tab.press("?") }
+  wait(11s)
+  tab.click("Close")
+  expect tab.has_text(role(:status), "Bare every ringed stone")
+}
