@@ -31,6 +31,7 @@ var listener = shortcuts.Listener()
 var popup: Popup? = none
 
 pub fn press(key: KeyEvent) {
+  stage.send(:touch)
   action = @listener.press(key, commands) else return
   if not key.repeat or action is :left | :right | :up | :down { run(action) }
 }

@@ -16,7 +16,10 @@ fn landing_of(event: PointerEvent) -> Landing {
 
 pub fn aim(event: PointerEvent) { stage.send(:point(point_of(event))) }
 
-pub fn land_on_control(event: PointerEvent) { @presses.land_on_control(landing_of(event)) }
+pub fn land_on_control(event: PointerEvent) {
+  @presses.land_on_control(landing_of(event))
+  stage.send(:touch)
+}
 
 pub fn land_on_slope(event: PointerEvent) {
   @presses.land_on_slope(event.id, landing_of(event))

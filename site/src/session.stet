@@ -8,8 +8,9 @@ import ./instinct
 import ./tally { one_more }
 import ./world { World }
 
-// What a person can ask for. A point runs from (0, 0) to (1, 1) across the window.
-pub type Input = point(Vec2) | nudge(Vec2) | leave | roll | start(Dune) | start_over | watch
+// What a person can ask for. A point runs from (0, 0) to (1, 1) across the window, and a touch only
+// says that somebody is there.
+pub type Input = point(Vec2) | nudge(Vec2) | leave | roll | start(Dune) | start_over | watch | touch
 
 // If nobody has touched the page after this many steps, the spider begins by itself.
 const patience = 10 * steps_per_second
@@ -92,7 +93,7 @@ pub fn Session.apply(edit self, input: Input) {
   }
 
   // They can always have their game back.
-  claim if before.is_watching() { @is_watching() == (input is :point(_) | :leave) }
+  claim if before.is_watching() { @is_watching() == (input is :point(_) | :leave | :touch) }
   claim never panics except [one_more]
   claim terminates
 
@@ -107,6 +108,7 @@ pub fn Session.apply(edit self, input: Input) {
     :start(dune) => @world.start(dune)
     :start_over => @world.start(copy @world.dune)
     :watch => @start_watching()
+    :touch => {}
   }
 }
 
@@ -117,9 +119,10 @@ fn Session.start_watching(edit self) {
   @world.stop_aiming()
 }
 
-// Anything but a passing pointer gives the person their game back, and costs them no roll.
+// Anything but a passing pointer or a touch gives the person their game back, and costs them no
+// roll.
 fn Session.interrupt(edit self, input: Input) {
-  if input is :point(_) | :leave { return }
+  if input is :point(_) | :leave | :touch { return }
   watch = @watch.take() else return
   match input {
     :start(dune) => @world.start(dune)
