@@ -1,4 +1,7 @@
-import test_tabs { BrowserTab, TestColor, css, open_blank_tab, role, wait }
+import test_tabs { BoundingBox, BrowserTab, TestColor, css, open_blank_tab, role, wait }
+import ./dunes { Dune }
+import ./framing { Framing }
+import ./stones { Stone }
 import ./grass
 import ./insects
 import ./world { World }
@@ -532,4 +535,45 @@ test "the spider doesn't take over from someone who is reading the help" {
   wait(11s)
   tab.click("Close")
   expect tab.has_text(role(:status), "Bare every ringed stone")
+}
+
+test "on a small screen, no stone lies under the score, the buttons or the hint" {
+  set_time_limit(10m)
+  tab = open_without_drawing()
+  for dune in Dune.all {
+    tab.press("d")
+    tab.click(css(".dunes button", showing: dune.title))
+    stones = dune.new_game().stones
+    for (width, height) in [(375, 553), (360, 640), (390, 844), (667, 331), (568, 320)] {
+      tab.resize(width, height)
+      wait(200ms)
+      panels = tab.bounding_boxes(css(".panel"))
+      hidden = stones.filter(stone => {
+        box = box_of(stone, width, height)
+        panels.any(panel => panel.overlaps(box))
+      })
+
+      expect (dune, width, hidden) == (dune, width, [])
+    }
+  }
+}
+
+fn box_of(stone: Stone, width: Int, height: Int) -> BoundingBox {
+  framing = Framing(F32(width) / F32(height))
+  scale = F32(min(width, height)) / framing.camera.size.y
+  corner = framing.turn(stone.center() - F32(stone.radius) - framing.camera.top_left) * scale
+  size = F64(F32(2 * stone.radius) * scale)
+  BoundingBox { x: F64(corner.x), y: F64(corner.y), width: size, height: size }
+}
+
+test "on a small screen, each dialog opens at its top" {
+  set_time_limit(10m)
+  tab = open_without_drawing()
+  tab.resize(667, 331)
+  for key in ["d", "?"] {
+    tab.press(key)
+    wait(500ms)
+    expect tab.bounding_box(css("dialog h2")).y >= tab.bounding_box(css("dialog")).y
+    tab.press("escape")
+  }
 }
