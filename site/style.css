@@ -56,7 +56,7 @@ canvas {
 .toolbar button { color: inherit; }
 .toolbar [aria-pressed="true"] { color: var(--counted); }
 
-dialog h2 { font: 600 1.4rem var(--font-heading); }
+dialog h2 { font: 600 1.4rem var(--font-heading); outline: none; }
 .dunes { display: grid; grid-template-columns: repeat(auto-fill, minmax(11rem, 1fr)); gap: 0.5rem; }
 .dunes button { flex-direction: column; align-items: start; gap: 0; height: auto; padding: 0.6rem 0.8rem; }
 .dunes .parred { border-color: var(--counted); }
@@ -89,7 +89,7 @@ dialog h2 { font: 600 1.4rem var(--font-heading); }
 .won strong { font: 600 1.2rem var(--font-heading); color: var(--counted); }
 
 @media (max-width: 760px) {
-  .scoreboard { flex-direction: column; align-items: start; font-size: 0.8rem; }
+  .scoreboard { flex-wrap: wrap; max-width: calc(100vw - 12rem); font-size: 0.8rem; }
   .scoreboard h2 { font-size: 1rem; }
   .ledger { display: none; }
   .message { inset-inline: var(--edge); font-size: 0.85rem; }
@@ -98,4 +98,5 @@ dialog h2 { font: 600 1.4rem var(--font-heading); }
 /* With the dune on its side, the pan is along the right edge, and the buttons lie over that. */
 @media (max-width: 760px) and (orientation: portrait) {
   .toolbar { flex-direction: column; }
+  .scoreboard { flex-direction: column; align-items: start; max-width: none; }
 }

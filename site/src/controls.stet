@@ -125,7 +125,8 @@ view DuneDialog() {
 
 view HelpDialog() {
   <Modal label="How to play">
-    <h2>"Cartwheel Down the Dune"</h2>
+    // The focus would otherwise start at Close, and scroll a small screen past the instructions.
+    <h2 tabindex="-1" autofocus>"Cartwheel Down the Dune"</h2>
     <p>
       "The golden wheel spider escapes by folding its legs and rolling. Press the slope to choose "
       "where it starts, and try to uncover every stone in as few rolls as you can."

@@ -12,7 +12,10 @@ pub data Framing { camera: Camera2d, is_turned: Bool }
 pub fn Framing.new(aspect: F32) -> Framing {
   wideness = max(aspect, 1 / aspect)
   filling = min(F32(rows), columns / wideness)
-  height = max(filling, max(least_size.y, least_size.x / wideness))
+
+  // On its side none of its width is cropped, since the score and the hint lie across its ends.
+  least_width = if aspect < 1 { F32(columns) } else { least_size.x }
+  height = max(filling, max(least_size.y, least_width / wideness))
   size = vec2(height * wideness, height)
   camera = Camera2d { top_left: (vec2(columns, rows) - size) / 2, size }
   Framing { camera, is_turned: aspect < 1 }
