@@ -342,6 +342,7 @@ fn work(tab: BrowserTab, button: Str, way: Way) {
 test "no way of working a button costs a roll" {
   set_time_limit(20m)
   tab = open_without_drawing()
+  tab.resize(768, 768)
   point_at_cell(tab, 93, 27)
   tools = List.filled_by(tab.count(css(".toolbar button")), k => {
     ("", css(".toolbar button:nth-child({k + 1})"))
