@@ -31,6 +31,9 @@ pub type Session {
   untouched_for: Int? = 0,
 }
   claim @watch is none or @untouched_for is none
+  claim every pub method {
+    if old @untouched_for is none { @untouched_for is none }
+  }
   // Only the person's input and the passing of time can touch their game.
   claim every pub method except [apply, step] {
     @own_dune() == (old self).own_dune()
@@ -88,12 +91,20 @@ pub fn Session.apply(edit self, input: Input) {
   // The person has an order only by asking to roll in their own game, and it's where they aimed.
   claim if input is :roll and not before.is_watching() and before.world.can_roll() {
     @own_order() is not none and (before.world.aim is none or @own_order() == before.world.aim)
+  } else if input is :start(_) | :start_over | :watch {
+    @own_order() is none
   } else {
-    @own_order() is none or @own_order() == before.own_order()
+    @own_order() == before.own_order()
   }
 
-  // They can always have their game back.
-  claim if before.is_watching() { @is_watching() == (input is :point(_) | :leave | :touch) }
+  // They watch only by asking to, and can always have their game back.
+  claim if before.is_watching() {
+    @is_watching() == (input is :point(_) | :leave | :touch)
+  } else {
+    @is_watching() == (input is :watch)
+  }
+
+  claim @untouched_for is none
   claim never panics except [one_more]
   claim terminates
 
@@ -141,6 +152,14 @@ pub fn Session.step(edit self) {
   } else {
     before.own_game().leads_to(@own_game(), none)
       or (@own_order() is none and before.own_game().leads_to(@own_game(), before.own_order()))
+  }
+
+  // Once they've touched the page, the spider never takes over by itself, and an order stands until
+  // it's carried out.
+  claim if before.untouched_for is none and not before.is_watching() {
+    not @is_watching()
+      and (@own_order() == before.own_order()
+        or before.own_game().leads_to(@own_game(), before.own_order()))
   }
 
   claim @own_order() is none or @own_order() == before.own_order()
