@@ -3,8 +3,11 @@ import json { Json }
 import ./dunes { Dune }
 
 // The keys are the dunes' names, so that dunes can be added or put in another order.
-pub data Records { fewest_rolls: Map<Text, Int> = Map() }
-Records is Json
+pub type Records { fewest_rolls: Map<Text, Int> = Map() }
+
+pub Records is Json
+
+pub fn Records.new() -> Records { Records {} }
 
 pub fn Records.best(self, dune: Dune) -> Int? { @fewest_rolls.get(dune.name) }
 
