@@ -10,6 +10,8 @@ const gap: F32 = 3
 pub data Dot { at: Vec2, radius: F32, opacity: F32 }
 
 pub fn dots(world: World) -> List<Dot> {
+  claim never panics
+
   aim = world.aim else return []
   if not world.can_roll() { return [] }
 

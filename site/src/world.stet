@@ -67,6 +67,8 @@ pub fn World.sky(self) -> Sky { Sky(@seconds) }
 
 // Everything that stands on the sand, from the lowest to the highest.
 pub fn World.strokes(self) -> List<Stroke> {
+  claim never panics
+
   time = @sky().time
   var all = grass.strokes(@game.terrain, time)
   for number in 0..insects.beetle_count {
