@@ -361,6 +361,95 @@ test "no way of working a button costs a roll" {
   }
 }
 
+fn click_at(tab: BrowserTab, x: F64, y: F64) {
+  tab.point_at(css("canvas"), x, y)
+  tab.pointer_down()
+  tab.pointer_up()
+}
+
+fn tap_at(tab: BrowserTab, x: F64, y: F64) {
+  tab.finger_down(css("canvas"), x, y)
+  tab.finger_up()
+}
+
+test "a click on the toolbar's rim or just below it isn't a roll, but one further down is" {
+  set_time_limit(10m)
+  tab = open_without_drawing()
+  click_at(tab, 614.0, 45.0)
+  wait(1s)
+  click_at(tab, 614.0, 52.0)
+  expect rolls_made(tab) == 0
+  click_at(tab, 614.0, 60.0)
+  expect rolls_made(tab) == 1
+}
+
+test "on a phone, a finger that lands beside Start over makes no roll, wherever it lifts" {
+  set_time_limit(10m)
+  tab = open_without_drawing()
+  tab.resize(390, 844)
+  tap_at(tab, 386.0, 28.0)
+  wait(1s)
+  tab.finger_down(css("canvas"), 386.0, 28.0)
+  tab.finger_move(css("canvas"), 200.0, 400.0)
+  tab.finger_up()
+  expect rolls_made(tab) == 0
+}
+
+test "a near miss shows that somebody is there, and doesn't end the watching" {
+  set_time_limit(10m)
+  tab = open_without_drawing()
+  tap_at(tab, 614.0, 45.0)
+  wait(11s)
+  expect tab.has_text(role(:status), "Bare every ringed stone")
+
+  tab.press("w")
+  click_at(tab, 614.0, 45.0)
+  wait(1s)
+  expect tab.has_text(role(:status), "playing by itself")
+}
+
+test "a press goes through the score, the counts of grains and the hint" {
+  set_time_limit(10m)
+  tab = open_without_drawing()
+  grains = tab.bounding_box(css(".ledger"))
+  hint = tab.bounding_box(css(".message .panel"))
+  for (x, y) in [(200.0, 27.0), (grains.x + 20.0, grains.y + 20.0), (384.0, hint.y + 20.0)] {
+    click_at(tab, x, y)
+    expect rolls_made(tab) == 1
+    tab.press("r")
+    expect rolls_made(tab) == 0
+  }
+}
+
+fn open_at(dune: Dune) -> BrowserTab {
+  tab = open_without_drawing()
+  tab.press("d")
+  tab.click(css(".dunes button", showing: dune.title))
+  wait(500ms)
+  tab
+}
+
+fn win_one_blow() -> BrowserTab {
+  tab = open_at(:one_blow)
+  press_cell(tab, 77, 22)
+  expect test_tabs.becomes_true(30s, () => tab.is_visible("Next dune"))
+  tab
+}
+
+test "a click beside Next dune isn't a roll, until the result has gone" {
+  set_time_limit(10m)
+  tab = win_one_blow()
+  button = tab.bounding_box("Next dune")
+  (x, y) = (button.x - 5.0, button.y + button.height / 2.0)
+  click_at(tab, x, y)
+  expect rolls_made(tab) == 1 and score(tab)[0] == "4. One Blow"
+
+  tab.click("Next dune")
+  expect rolls_made(tab) == 0
+  click_at(tab, x, y)
+  expect rolls_made(tab) == 1 and score(tab)[0] == "5. The Long Wall"
+}
+
 test "the spider's own win sets no record, and a press takes over" {
   set_time_limit(10m)
   tab = open_without_drawing()
