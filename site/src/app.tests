@@ -450,6 +450,69 @@ test "a click beside Next dune isn't a roll, until the result has gone" {
   expect rolls_made(tab) == 1 and score(tab)[0] == "5. The Long Wall"
 }
 
+// The points that are `gap` pixels out from each corner of a box, and from the middle of each side.
+fn points_around(box: BoundingBox, gap: F64) -> List<(F64, F64)> {
+  var points = List<(F64, F64)>()
+  for (across, down) in [-1.0, 0.0, 1.0].flat_map(x => [-1.0, 0.0, 1.0].map(y => (x, y))) {
+    length = (across * across + down * down).sqrt()
+    if length == 0.0 { continue }
+    x = box.x + box.width * (1.0 + across) / 2.0 + gap * across / length
+    y = box.y + box.height * (1.0 + down) / 2.0 + gap * down / length
+    points.push((x, y))
+  }
+
+  points
+}
+
+type Miss = click | tap | drag_away | slide_away
+
+fn miss(tab: BrowserTab, x: F64, y: F64, how: Miss) {
+  match how {
+    :click => click_at(tab, x, y)
+    :tap => tap_at(tab, x, y)
+    :drag_away => {
+      tab.point_at(css("canvas"), x, y)
+      tab.pointer_down()
+      tab.point_at(css("canvas"), 200.0, 200.0)
+      tab.pointer_up()
+    }
+
+    :slide_away => {
+      tab.finger_down(css("canvas"), x, y)
+      tab.finger_move(css("canvas"), 200.0, 200.0)
+      tab.finger_up()
+    }
+  }
+}
+
+// The panels are found from the page's buttons, so one that's added later is tried too.
+test "no press on or near a panel with buttons does anything, unless it's on a button" {
+  set_time_limit(20m)
+  (width, height) = each((768, 432), (390, 844))
+  tab = win_one_blow()
+  tab.resize(width, height)
+  wait(200ms)
+  buttons = tab.bounding_boxes(css("button"))
+  panels =
+    tab.bounding_boxes(css(".panel")).filter(it => buttons.any(button => it.overlaps(button)))
+  expect buttons.all(button => panels.any(panel => panel.overlaps(button)))
+
+  before = tab.screen()
+  for panel in panels {
+    for how in Miss.all {
+      for (x, y) in points_around(panel, -2.0) + points_around(panel, 7.0) {
+        miss(tab, x, y, how)
+
+        // Any sooner, and the next one could be ignored as half of a double click.
+        wait(500ms)
+      }
+
+      wait(2s)
+      expect (panel, how, tab.screen()) == (panel, how, before)
+    }
+  }
+}
+
 test "the spider's own win sets no record, and a press takes over" {
   set_time_limit(10m)
   tab = open_without_drawing()
