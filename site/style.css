@@ -22,7 +22,8 @@ canvas {
   outline: none;
 }
 
-/* Presses go through a panel to the dune, apart from those on its buttons. */
+/* Presses go through a panel to the canvas, apart from those on its buttons. If it has any buttons,
+   presses.stet makes no roll of the presses on it or near it. */
 .panel {
   margin: 0;
   padding: 0.5rem 0.9rem;

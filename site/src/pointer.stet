@@ -1,4 +1,6 @@
 // Turns what a mouse, a pen or a finger does into input for the game.
+import browser
+import page { Rect }
 import shading { Vec2, vec2 }
 import ./presses { Landing, Presses }
 import ./stage
@@ -14,6 +16,14 @@ fn landing_of(event: PointerEvent) -> Landing {
   Landing { x: event.client_x, y: event.client_y, ms: event.time_stamp }
 }
 
+// They're measured for each press, since the result comes and goes, and the window changes size.
+fn panels_with_buttons() -> List<Rect> {
+  document.query_selector_all(".panel:has(button)").map(panel => {
+    box = panel.get_bounding_client_rect()
+    Rect { x: box.x, y: box.y, width: box.width, height: box.height }
+  })
+}
+
 pub fn aim(event: PointerEvent) { stage.send(:point(point_of(event))) }
 
 pub fn land_on_control(event: PointerEvent) {
@@ -22,7 +32,7 @@ pub fn land_on_control(event: PointerEvent) {
 }
 
 pub fn land_on_slope(event: PointerEvent) {
-  @presses.land_on_slope(event.id, landing_of(event))
+  @presses.land_on_slope(event.id, landing_of(event), panels_with_buttons())
   aim(event)
 }
 

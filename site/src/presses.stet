@@ -1,9 +1,11 @@
 // Tells a press on the slope from the other reasons that a pointer lifts there. A roll can't be
-// taken back, so it mustn't come from a pinch, from a button that the person slid off, or from a
-// double click on something that went away at the first click.
+// taken back, so it mustn't come from a pinch, from a button that the person slid off or just
+// missed, or from a double click on something that went away at the first click.
+import page { Rect }
 
 const double_click_ms = 500.0
 const double_click_pixels = 24.0
+const near_miss_pixels = 8.0
 
 // Where in the window a pointer came down, in pixels, and when.
 pub data Landing { x: F64, y: F64, ms: F64 }
@@ -12,6 +14,12 @@ fn Landing.repeats(self, first: Landing) -> Bool {
   @ms - first.ms < double_click_ms
     and (@x - first.x).abs() < double_click_pixels
     and (@y - first.y).abs() < double_click_pixels
+}
+
+fn Landing.is_near(self, panel: Rect) -> Bool {
+  across = max(0.0, max(panel.x - @x, @x - (panel.x + panel.width)))
+  down = max(0.0, max(panel.y - @y, @y - (panel.y + panel.height)))
+  across * across + down * down <= near_miss_pixels * near_miss_pixels
 }
 
 // `held` has the pointers that are down on the slope, and `presser` is the one whose lift would be
@@ -31,11 +39,24 @@ pub fn Presses.new() -> Presses {
   Presses {}
 }
 
-pub fn Presses.land_on_slope(edit self, pointer: Int, landing: Landing) {
+// `panels` are the ones with buttons, which lie over the slope.
+pub fn Presses.land_on_slope(edit self, pointer: Int, landing: Landing, panels: [Rect]) {
+  // A pointer that was reaching for a button makes no press, wherever it lifts.
+  claim every panel in panels {
+    if landing.is_near(panel) { @presser is none }
+  }
+
+  // Anywhere else a single click is a press.
+  claim if old @held.size == 0
+      and not (old @first_click is some(first) and landing.repeats(first)) {
+    @presser == pointer or any panel in panels { landing.is_near(panel) }
+  }
+
+  is_near_miss = panels.any(panel => landing.is_near(panel))
   is_second_click = @first_click is some(first) and landing.repeats(first)
   is_alone = @held.size == (if @held.has(pointer) { 1 } else { 0 })
-  @presser = if is_alone and not is_second_click { pointer } else { none }
-  @first_click = if is_second_click { none } else { landing }
+  @presser = if is_alone and not is_second_click and not is_near_miss { pointer } else { none }
+  @first_click = if is_second_click and not is_near_miss { none } else { landing }
   _ = @held.add(pointer)
 }
 
