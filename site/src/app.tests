@@ -1,3 +1,4 @@
+import sim { always }
 import test_tabs { BoundingBox, BrowserTab, TestColor, css, open_blank_tab, role, wait }
 import ./dunes { Dune }
 import ./framing { Framing }
@@ -217,6 +218,7 @@ test "the keys aim, roll, start over and choose a dune" {
 
   tab.click("How to play")
   expect tab.has_text(role(:dialog), "Pale, rippled drifts are deep")
+  expect tab.has_text(role(:dialog), "A dune is cleared only once the sand has settled")
   tab.click("Close")
   expect tab.count(role(:dialog)) == 0
 }
@@ -553,6 +555,58 @@ test "a slide that the spider finishes sets no record, until the person has fini
   wait(3s)
   expect tab.texts(css(".won p")) == ["Cleared in 1 roll. That's par."]
   expect best_scores(tab)[2..4] == ["5 stones · par 3", "5 stones · par 1 · best 1"]
+}
+
+const told_to_wait = "Every stone is bare. Wait for the sand to settle to clear the dune."
+
+fn message(tab: BrowserTab) -> Text { tab.texts(css(".message p")).join(" ") }
+
+test "a dune that looks won says to wait, until the result takes its place" {
+  set_time_limit(20m)
+  tab = open_at(:seven_sleepers)
+  for (column, row) in [(118, 25), (214, 20)] {
+    press_cell(tab, column, row)
+    expect test_tabs.becomes_true(2s, () => message(tab) == "")
+    expect test_tabs.becomes_true(30s, () => message(tab) != "")
+  }
+
+  press_cell(tab, 64, 25)
+  wait(9s)
+  expect score(tab) == ["7. Seven Sleepers", "7 of 7 bare", "3 rolls · par 3"]
+  expect message(tab) == told_to_wait
+
+  expect test_tabs.becomes_true(7s, () => message(tab) != told_to_wait)
+  expect message(tab) == "Cleared in 3 rolls. That's par."
+  expect best_scores(tab)[6] == "7 stones · par 3 · best 3"
+}
+
+test "the hint to wait gives way to watching, and doesn't come back once the dune is won" {
+  set_time_limit(10m)
+  tab = open_at(:one_blow)
+  press_cell(tab, 77, 22)
+  expect test_tabs.becomes_true(30s, () => message(tab) == told_to_wait)
+
+  tab.click("Watch the spider play")
+  wait(1s)
+  expect message(tab).contains("playing by itself")
+  click_at(tab, 614.0, 45.0)
+  wait(1s)
+  expect message(tab).contains("playing by itself")
+
+  tab.click("Watch the spider play")
+  wait(100ms)
+  expect message(tab) == told_to_wait
+  won = "Cleared in 1 roll. That's par."
+  expect test_tabs.becomes_true(3s, () => message(tab) == won)
+
+  press_cell(tab, 220, 70)
+  always(
+    () => message(tab) == won,
+    () => {
+      expect rolls_made(tab) == 2
+      expect test_tabs.becomes_true(30s, () => ledger(tab)[1] == 0)
+    },
+  )
 }
 
 fn is_black(color: TestColor) -> Bool { color.r < 70 and color.g < 70 }

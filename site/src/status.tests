@@ -1,4 +1,5 @@
 import shading { vec2 }
+import ./game { steps_per_second }
 import ./grid
 import ./terrain { center_of }
 
@@ -19,8 +20,7 @@ test "advice keeps out of the way of a slide, and suggests starting over in the 
 test "a win is noted once, even if it comes in the frame that the person stops watching" {
   set_time_limit(3m)
   var session = Session(:one_blow, 1)
-  session.apply(:point(center_of(grid.cell_at(77, 22)) / vec2(grid.columns, grid.rows)))
-  session.apply(:roll)
+  release(edit session, 77, 22)
 
   // Play up to the last step of the winning slide, and let the spider take that in its copy.
   var ahead = copy session
@@ -40,6 +40,47 @@ test "a win is noted once, even if it comes in the frame that the person stops w
   session.step()
   back = Status(session)
   expect back.new_score(watching) == 1 and back.new_score(back) is none
+}
+
+const told_to_wait = "Every stone is bare. Wait for the sand to settle to clear the dune."
+
+// Presses a cell, and steps until the wheel is released from it.
+fn release(edit session: Session, column: Int, row: Int) {
+  session.apply(:point(center_of(grid.cell_at(column, row)) / vec2(grid.columns, grid.rows)))
+  session.apply(:roll)
+  while session.world.game.wheel is none { session.step() }
+}
+
+// Steps to the end of a slide, and gives the times at which the hint to wait came and went, to the
+// nearest tenth of a second.
+fn changes_of_hint(edit session: Session) -> List<Int> {
+  var tenths = List<Int>(), steps = 0
+  while not session.world.game.is_still() {
+    session.step()
+    steps += 1
+    was_shown = tenths.size % 2 == 1
+    if (Status(session).hint() == told_to_wait) != was_shown {
+      tenths.push((steps * 10 + steps_per_second / 2) / steps_per_second)
+    }
+  }
+
+  tenths
+}
+
+test "the hint to wait comes with the last bare stone, and goes if one is covered or at the win" {
+  set_time_limit(5m)
+  (dune, cells, tenths) = each(
+    (Dune.seven_sleepers, [(118, 25), (214, 20), (64, 25)], [37, 140][..]),
+    (Dune.great_fall, [(118, 31), (218, 25), (98, 28)], [18, 23, 28, 47][..]),
+  )
+
+  var session = Session(dune, 1)
+  for k, (column, row) in cells {
+    release(edit session, column, row)
+    expect changes_of_hint(edit session) == if k == 2 { tenths } else { [] }
+  }
+
+  expect Status(session).score == 3
 }
 
 expect verdict(1, 3) == "2 under par!"
