@@ -1,5 +1,6 @@
 // The figures that the page shows, as they stand at one moment.
 import ./dunes { Dune }
+import ./game { Game }
 import ./sand
 import ./session { Session }
 
@@ -58,6 +59,8 @@ pub fn Status.new_score(self, last: Status?) -> Int? {
 
 pub fn Status.bare_stones(self) -> Int { @stones.count(is_bare => is_bare) }
 
+const hint_to_wait = "Every stone is bare. Wait for the sand to settle to clear the dune."
+
 // A line of advice that suits how far the player has got.
 pub fn Status.hint(self) -> Str? {
   if @is_watching {
@@ -79,6 +82,22 @@ pub fn Status.hint(self) -> Str? {
   }
 
   none
+}
+
+pub proof fn a_waiting_win_is_announced(session: Session, sliding: Game) {
+  spec game = session.own_game()
+  spec status = Status(session)
+  spec looks_won = not session.is_watching()
+    and every stone in game.stones { stone.is_bare(game.sand) }
+  spec is_told_to_wait = status.hint() == hint_to_wait
+
+  // The person is told to wait exactly when their own win is waiting on the slide.
+  claim is_told_to_wait == (looks_won and game.won_in is none and not game.is_still())
+
+  // No step of a slide, even its last, leaves their dune looking won with nothing said.
+  claim if looks_won and not sliding.is_still() and sliding.leads_to(game, none) {
+    status.score is not none or is_told_to_wait
+  }
 }
 
 pub fn verdict(rolls: Int, par: Int) -> Text {
