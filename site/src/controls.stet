@@ -136,6 +136,7 @@ view HelpDialog() {
       <li>"Pale, rippled drifts are deep. A slide eats uphill through them, and spreads."</li>
       <li>"Sand heaps up on ledges and at the foot, and can bury a stone again."</li>
       <li>"A stone counts only while there isn't a grain on it."</li>
+      <li>"A dune is cleared only once the sand has settled, with every stone bare."</li>
     </ul>
     <shortcuts.Sheet commands={commands}/>
   </Modal>

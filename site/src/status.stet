@@ -67,6 +67,7 @@ pub fn Status.hint(self) -> Str? {
     return "The spider is playing by itself. Press the slope to play."
   }
 
+  if @score is none and not @is_still and @stones.all(is_bare => is_bare) { return hint_to_wait }
   if @rolls == 0 {
     return "Press the slope to roll the spider from there. Bare every ringed stone."
   }
