@@ -4,13 +4,23 @@ import shading { Vec2 }
 import ./dunes { Dune }
 import ./game { Game, steps_per_second }
 import ./grid { Cell }
+import ./history { History }
 import ./instinct
 import ./tally { one_more }
 import ./world { World }
 
 // What a person can ask for. A point runs from (0, 0) to (1, 1) across the window, and a touch only
 // says that somebody is there.
-pub type Input = point(Vec2) | nudge(Vec2) | leave | roll | start(Dune) | start_over | watch | touch
+pub type Input =
+  | point(Vec2)
+  | nudge(Vec2)
+  | leave
+  | roll
+  | take_back
+  | start(Dune)
+  | start_over
+  | watch
+  | touch
 
 // If nobody has touched the page after this many steps, the spider begins by itself.
 const patience = 10 * steps_per_second
@@ -21,7 +31,7 @@ const most_rolls = 12
 
 // The person's game is put aside while they watch, and `waited` is how long the dune has been
 // still.
-type Watch { dune: Dune, game: Game, waited: Int = 0 }
+type Watch { dune: Dune, game: Game, history: History, waited: Int = 0 }
 
 // `untouched_for` counts steps from the opening of the page, and is none after the first input.
 pub type Session {
@@ -38,6 +48,7 @@ pub type Session {
   claim every pub method except [apply, step] {
     @own_dune() == (old self).own_dune()
       and identical(@own_game(), (old self).own_game())
+      and identical(@own_history(), (old self).own_history())
       and @own_order() == (old self).own_order()
   }
 
@@ -50,6 +61,10 @@ pub spec fn Session.own_game(self) -> Game {
   if @watch is some(watch) { watch.game } else { @world.game }
 }
 
+pub spec fn Session.own_history(self) -> History {
+  if @watch is some(watch) { watch.history } else { @world.history }
+}
+
 // Where the person has asked to roll from, until the spider gets there.
 pub spec fn Session.own_order(self) -> Cell? {
   if @watch is none { @world.order } else { none }
@@ -60,6 +75,7 @@ pub spec fn Session.has_just_begun(self, dune: Dune) -> Bool {
     and @world.order is none
     and @world.dune == dune
     and identical(@world.game, dune.new_game())
+    and identical(@world.history, History())
 }
 
 pub fn Session.new(dune: Dune, seed: Int) -> Session {
@@ -81,17 +97,27 @@ pub fn Session.resize(edit self, aspect: F32) {
 pub fn Session.apply(edit self, input: Input) {
   spec before = old self
 
-  // Nothing but starting a dune replaces the person's game, and no other input changes it.
+  spec kept = before.own_history().kept
+  spec can_go_back = not before.is_watching() and before.own_order() is none and kept.size > 0
+
+  // Starting a dune replaces the person's game, and taking back returns it to just before their
+  // latest roll, with the aim on that cell. No other input changes it, or its history.
   claim match input {
     :start(dune) => @has_just_begun(dune)
     :start_over => @has_just_begun(before.own_dune())
-    else => @own_dune() == before.own_dune() and identical(@own_game(), before.own_game())
+    :take_back if can_go_back => @own_dune() == before.own_dune()
+      and identical(@own_game(), kept[kept.size - 1].before)
+      and identical(@own_history().kept, kept[..kept.size - 1])
+      and @world.aim == kept[kept.size - 1].cell
+    else => @own_dune() == before.own_dune()
+      and identical(@own_game(), before.own_game())
+      and identical(@own_history(), before.own_history())
   }
 
   // The person has an order only by asking to roll in their own game, and it's where they aimed.
   claim if input is :roll and not before.is_watching() and before.world.can_roll() {
     @own_order() is not none and (before.world.aim is none or @own_order() == before.world.aim)
-  } else if input is :start(_) | :start_over | :watch {
+  } else if input is :take_back | :start(_) | :start_over | :watch {
     @own_order() is none
   } else {
     @own_order() == before.own_order()
@@ -116,6 +142,7 @@ pub fn Session.apply(edit self, input: Input) {
     :nudge(by) => @world.nudge_aim(by)
     :leave => @world.stop_aiming()
     :roll => @world.roll()
+    :take_back => @world.take_back()
     :start(dune) => @world.start(dune)
     :start_over => @world.start(copy @world.dune)
     :watch => @start_watching()
@@ -126,7 +153,7 @@ pub fn Session.apply(edit self, input: Input) {
 fn Session.start_watching(edit self) {
   proved require @untouched_for is none
 
-  @watch = Watch { dune: @world.dune, game: @world.game }
+  @watch = Watch { dune: @world.dune, game: @world.game, history: @world.history }
   @world.stop_aiming()
 }
 
@@ -138,7 +165,7 @@ fn Session.interrupt(edit self, input: Input) {
   match input {
     :start(dune) => @world.start(dune)
     :start_over => @world.start(watch.dune)
-    else => @world.take_up(watch.dune, watch.game)
+    else => @world.take_up(watch.dune, watch.game, watch.history)
   }
 }
 

@@ -36,7 +36,7 @@ test "the person gets their own game back after watching" {
   run_for(edit session, 15)
   expect session.is_watching() and session.world.game.rolls > 1
 
-  session.apply(each(Input.roll, :watch))
+  session.apply(each(Input.roll, :watch, :take_back))
   expect not session.is_watching() and session.world.game == theirs and theirs.rolls == 1
 }
 
@@ -98,4 +98,101 @@ test "starting over while the spider is on a later dune goes back to the person'
   while session.world.dune == :one_blow { session.step() }
   session.apply(:start_over)
   expect session.world.dune == :one_blow and session.world.game == Dune.one_blow.new_game()
+}
+
+// Presses a cell, and steps until the wheel is released from it.
+fn release(edit session: Session, column: Int, row: Int) {
+  press(edit session, cell_at(column, row))
+  while session.world.game.wheel is none { session.step() }
+}
+
+fn settle(edit session: Session) {
+  while not session.world.game.is_still() { session.step() }
+}
+
+test "a roll that's taken back leaves every cell as on a new dune, and can be made again" {
+  set_time_limit(3m)
+  var session = Session(:one_blow, 1)
+  release(edit session, 77, 22)
+  session.apply(:leave)
+  run_for(edit session, each(0, 1, 5))
+  session.apply(:take_back)
+  expect session.world.game == Dune.one_blow.new_game() and not session.world.can_take_back()
+
+  session.apply(:roll)
+  run_for(edit session, 25)
+  expect session.world.game.won_in == 1
+}
+
+test "a slide that a roll ran into resumes when that's taken back, and ends as it would have" {
+  set_time_limit(3m)
+  var session = Session(:first_slip, 1)
+  release(edit session, 93, 27)
+  while session.world.game.wheel is not none { session.step() }
+
+  var patient = copy session
+  settle(edit patient)
+  release(edit session, 100, 40)
+  run_for(edit session, 3)
+  session.apply(:take_back)
+  expect session.world.game.rolls == 1 and not session.world.game.is_still()
+  settle(edit session)
+  expect session.world.game == patient.world.game
+}
+
+test "taking back a press only cancels it, even once the spider has begun to fold" {
+  set_time_limit(3m)
+  var session = Session(:first_slip, 1)
+  release(edit session, 93, 27)
+  settle(edit session)
+  before = copy session.world
+
+  press(edit session, cell_at(220, 70))
+  while session.world.spider.fold < each(0.0, 0.9) { session.step() }
+  session.apply(:leave)
+  session.apply(:take_back)
+  run_for(edit session, 3)
+  expect session.world.game == before.game and session.world.history == before.history
+  expect session.world.aim is none
+}
+
+test "the latest 30 rolls can be taken back, and no more" {
+  set_time_limit(5m)
+  var session = Session(:first_slip, 1), games = List<Game>()
+  for _ in 0..31 {
+    games.push(session.world.game)
+    release(edit session, 220, 70)
+    settle(edit session)
+  }
+
+  for rolls in reverse 1..31 {
+    session.apply(:take_back)
+    expect session.world.game.rolls == rolls and session.world.game.sand == games[rolls].sand
+  }
+
+  expect not session.world.can_take_back()
+  session.apply(:take_back)
+  expect session.world.game.rolls == 1 and session.world.game.sand == games[1].sand
+}
+
+test "the spider's rolls can't be taken back, and the person's still can, even from a later dune" {
+  set_time_limit(3m)
+  var session = Session(:one_blow, 1)
+  release(edit session, 77, 22)
+  theirs = copy session.world.game
+  session.apply(:watch)
+  while session.world.dune == :one_blow or session.world.game.rolls == 0 { session.step() }
+
+  session.apply(:take_back)
+  expect not session.is_watching() and session.world.game == theirs
+  session.apply(:take_back)
+  expect session.world.game == Dune.one_blow.new_game() and not session.world.can_take_back()
+}
+
+test "starting over or choosing a dune forgets the rolls, even while watching" {
+  var session = Session(:first_slip, 1)
+  release(edit session, 93, 27)
+  if each(false, true) { session.apply(:watch) }
+  session.apply(each(Input.start_over, :start(:first_slip), :start(:gullies)))
+  expect not session.world.can_take_back()
 }

@@ -6,6 +6,7 @@ import ./framing { Framing }
 import ./game { Game, steps_per_second }
 import ./grass
 import ./grid { Cell }
+import ./history { History }
 import ./insects { Wasp }
 import ./sky { Sky }
 import ./spider { Spider }
@@ -28,6 +29,7 @@ const dash: F32 = 260
 pub type World {
   pub readonly dune: Dune,
   pub readonly game: Game,
+  pub readonly history: History,
   pub readonly cheers: Cheers,
   pub readonly spider: Spider,
   pub readonly tracks: Tracks,
@@ -41,25 +43,25 @@ pub type World {
 }
   claim @cheers.stone_count() == @game.stones.size
   // Pointing, aiming and giving an order leave the game alone.
-  claim every pub method except [start, take_up, step] {
-    @dune == old @dune and identical(@game, old @game)
+  claim every pub method except [start, take_up, take_back, step] {
+    @dune == old @dune and identical(@game, old @game) and identical(@history, old @history)
   }
 
   // An order comes only from `roll`, and stands wherever the pointer goes afterward.
-  claim every pub method except [start, take_up, step, roll] { @order == old @order }
+  claim every pub method except [start, take_up, take_back, step, roll] { @order == old @order }
 
-pub fn World.new(dune: Dune = :first_slip) -> World { around(dune, dune.new_game()) }
+pub fn World.new(dune: Dune = :first_slip) -> World { around(dune, dune.new_game(), History()) }
 
-fn around(dune: Dune, take game: Game) -> World {
+fn around(dune: Dune, take game: Game, take history: History) -> World {
   spider = Spider(vec2(128, game.terrain.crest(128) + 12))
-  World { dune, cheers: Cheers(game), tracks: Tracks(spider.at), spider, game }
+  World { dune, cheers: Cheers(game), tracks: Tracks(spider.at), spider, game, history }
 }
 
-pub fn World.start(edit self, dune: Dune) { @take_up(dune, dune.new_game()) }
+pub fn World.start(edit self, dune: Dune) { @take_up(dune, dune.new_game(), History()) }
 
 // Changes to another game. The day goes on as it was.
-pub fn World.take_up(edit self, dune: Dune, take game: Game) {
-  fresh = around(dune, game)
+pub fn World.take_up(edit self, dune: Dune, take game: Game, take history: History) {
+  fresh = around(dune, game, history)
   self = World { ..fresh, framing: @framing, seconds: @seconds, tries: one_more(@tries), age: 0 }
 }
 
@@ -113,6 +115,16 @@ pub fn World.roll(edit self) {
   if @can_roll() { @order = @aim else @game.terrain.nearest_on_face(@spider.at) }
 }
 
+pub fn World.can_take_back(self) -> Bool { @order is not none or not @history.kept.is_empty() }
+
+// Cancels the order if there is one, or else takes back the latest roll and aims at its cell.
+pub fn World.take_back(edit self) {
+  if @order.take() is not none { return }
+
+  @aim = @history.take_back(edit @game) else return
+  @cheers = Cheers(@game)
+}
+
 // ## Moving
 
 pub fn World.step(edit self) {
@@ -154,7 +166,7 @@ fn World.obey(edit self, cell: Cell) {
   } else if @spider.fold < 1 {
     @spider.curl_up(step)
   } else {
-    @game.release(cell)
+    @history.release(edit @game, cell)
     @order = none
   }
 }
