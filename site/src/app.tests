@@ -344,7 +344,7 @@ fn work(tab: BrowserTab, button: Str, way: Way) {
 test "no way of working a button costs a roll" {
   set_time_limit(20m)
   tab = open_without_drawing()
-  tab.resize(768, 768)
+  tab.resize(1000, 1000)
   point_at_cell(tab, 93, 27)
   tools = List.filled_by(tab.count(css(".toolbar button")), k => {
     ("", css(".toolbar button:nth-child({k + 1})"))
@@ -354,7 +354,16 @@ test "no way of working a button costs a roll" {
   for (opener, button) in tools + in_dialogs {
     for way in Way.all {
       if opener != "" { tab.press(opener) }
+
+      // Take back needs a roll to work on, which is still there if the press is backed out of.
+      needs_roll = tab.is_disabled(button)
+      if needs_roll {
+        tab.press("space")
+        expect rolls_made(tab) == 1
+      }
+
       work(tab, button, way)
+      if needs_roll and way == :back_out { tab.press("z") }
       wait(200ms)
       if tab.count(role(:dialog)) > 0 { tab.press_in("Close", "enter") }
       if tab.attribute("Watch the spider play", "aria-pressed") == "true" { tab.press("w") }
@@ -389,9 +398,10 @@ test "on a phone, a finger that lands beside Start over makes no roll, wherever 
   set_time_limit(10m)
   tab = open_without_drawing()
   tab.resize(390, 844)
-  tap_at(tab, 386.0, 28.0)
+  y = tab.bounding_box("Start over").y + 17.0
+  tap_at(tab, 386.0, y)
   wait(1s)
-  tab.finger_down(css("canvas"), 386.0, 28.0)
+  tab.finger_down(css("canvas"), 386.0, y)
   tab.finger_move(css("canvas"), 200.0, 400.0)
   tab.finger_up()
   expect rolls_made(tab) == 0
@@ -783,4 +793,149 @@ test "on a small screen, each dialog opens at its top" {
     expect tab.bounding_box(css("dialog h2")).y >= tab.bounding_box(css("dialog")).y
     tab.press("escape")
   }
+}
+
+// Presses a cell, and waits for the spider to get there and for its slide to end.
+fn roll_from(tab: BrowserTab, column: Int, row: Int) {
+  before = score(tab)[2]
+  press_cell(tab, column, row)
+  expect test_tabs.becomes_true(2s, () => score(tab)[2] != before)
+  wait(200ms)
+  expect test_tabs.becomes_true(30s, () => ledger(tab)[1] == 0)
+  wait(200ms)
+}
+
+// Presses a key, and waits for the next frame.
+fn strike(tab: BrowserTab, key: Str) {
+  tab.press(key)
+  wait(100ms)
+}
+
+test "a miss can be taken back and adjusted, and then a win can, which leaves its record" {
+  set_time_limit(10m)
+  tab = open_without_drawing()
+  expect tab.is_disabled("Take back")
+  roll_from(tab, 93, 27)
+  roll_from(tab, 180, 20)
+  expect score(tab)[1..] == ["3 of 4 bare", "2 rolls · par 2"]
+  strike(tab, "z")
+  expect score(tab)[1..] == ["2 of 4 bare", "1 roll · par 2"]
+
+  for key in ["left", "space"] { tab.press(key) }
+  won = "Cleared in 2 rolls. That's par."
+  expect test_tabs.becomes_true(20s, () => message(tab) == won)
+  expect best_scores(tab)[0] == "4 stones · par 2 · best 2"
+
+  roll_from(tab, 220, 70)
+  tab.click("Take back")
+  wait(100ms)
+  expect score(tab)[2] == "2 rolls · par 2" and message(tab) == won
+  strike(tab, "z")
+  expect score(tab)[1..] == ["2 of 4 bare", "1 roll · par 2"] and not tab.is_visible("Next dune")
+  expect best_scores(tab)[0] == "4 stones · par 2 · best 2"
+  strike(tab, "z")
+  expect score(tab)[1..] == ["0 of 4 bare", "0 rolls · par 2"] and tab.is_disabled("Take back")
+}
+
+test "Z works at once during a slide, and Space repeats the roll, though a button had the focus" {
+  set_time_limit(10m)
+  tab = open_at(:one_blow)
+  press_cell(tab, 77, 22)
+  wait(6s)
+  tab.hover("Start over")
+  tab.focus("Start over")
+  expect ledger(tab)[1] > 0
+  strike(tab, "z")
+  expect score(tab)[2] == "0 rolls · par 1" and ledger(tab) == [4_946_318, 0, 4_946_318]
+
+  tab.press("space")
+  expect test_tabs.becomes_true(25s, () => message(tab) == "Cleared in 1 roll. That's par.")
+}
+
+test "taking back a roll that was made during the wait for a win gives a better win" {
+  set_time_limit(20m)
+  tab = open_at(:seven_sleepers)
+  roll_from(tab, 118, 25)
+  roll_from(tab, 214, 20)
+  press_cell(tab, 64, 25)
+  wait(7s)
+  expect message(tab) == told_to_wait
+  roll_from(tab, 220, 70)
+  expect message(tab) == "Cleared in 4 rolls. Par is 3."
+  expect best_scores(tab)[6] == "7 stones · par 3 · best 4"
+
+  strike(tab, "z")
+  expect score(tab)[2] == "3 rolls · par 3" and ledger(tab)[1] > 0 and message(tab) == told_to_wait
+  expect test_tabs.becomes_true(10s, () => message(tab) == "Cleared in 3 rolls. That's par.")
+  expect best_scores(tab)[6] == "7 stones · par 3 · best 3"
+}
+
+test "Z cancels a press, or ends the watching, before it takes back any roll" {
+  set_time_limit(10m)
+  tab = open_without_drawing()
+  roll_from(tab, 93, 27)
+  press_cell(tab, 220, 70)
+  wait(200ms)
+  tab.press("z")
+  expect rolls_made(tab) == 1 and score(tab)[1] == "2 of 4 bare"
+
+  tab.press("w")
+  expect test_tabs.becomes_true(10s, () => score(tab)[2] == "2 rolls · par 2")
+  strike(tab, "z")
+  expect score(tab)[1..] == ["2 of 4 bare", "1 roll · par 2"]
+  expect tab.attribute("Watch the spider play", "aria-pressed") == "false"
+  strike(tab, "z")
+  expect score(tab)[2] == "0 rolls · par 2"
+}
+
+test "the button can cancel a first press, and end the watching of a game with no rolls" {
+  set_time_limit(10m)
+  tab = open_without_drawing()
+  if each(true, false) { press_cell(tab, 220, 70) } else { tab.press("w") }
+  wait(100ms)
+  tab.click("Take back")
+  expect rolls_made(tab) == 0 and tab.is_disabled("Take back")
+  expect tab.has_text(role(:status), "Bare every ringed stone")
+}
+
+test "a press on the disabled button does nothing, and doesn't reach the slope" {
+  set_time_limit(10m)
+  tab = open_without_drawing()
+  before = tab.screen()
+
+  // A hover would wait for the button to be enabled.
+  tab.point_at(css(".toolbar"), 19.0, 19.0)
+  tab.pointer_down()
+  if each(true, false) { point_at_cell(tab, 200, 40) }
+  tab.pointer_up()
+  wait(2s)
+  expect tab.screen() == before
+}
+
+test "holding Z takes back only one roll" {
+  set_time_limit(10m)
+  tab = open_without_drawing()
+  for _ in 0..2 { roll_from(tab, 220, 70) }
+  tab.key_down("z")
+  for _ in 0..3 { tab.key_repeat("z") }
+  tab.key_up("z")
+  expect rolls_made(tab) == 1
+}
+
+// Sand that has moved is paler, by about 35 in green. The light shifts a little meanwhile.
+test "the picture goes back too, and only the slide that remains has left paler sand" {
+  set_time_limit(10m)
+  tab = open_without_drawing()
+  roll_from(tab, 93, 27)
+  pass_time(tab, 100ms)
+  (heap, untouched) = (color_around(tab, 75.0, 104.0), color_around(tab, 175.0, 104.0))
+  expect heap.g > untouched.g + 30
+
+  press_cell(tab, 178, 20)
+  pass_time(tab, 6s)
+  expect color_around(tab, 175.0, 104.0).g > untouched.g + 30
+  tab.press("z")
+  pass_time(tab, 1s)
+  expect (color_around(tab, 75.0, 104.0).g - heap.g).abs() < 15
+  expect (color_around(tab, 175.0, 104.0).g - untouched.g).abs() < 15
 }

@@ -8,7 +8,7 @@ import ./pointer
 import ./sound
 import ./stage
 
-type Action = roll | left | right | up | down | start_over | watch | choose_dune | sound | help
+type Action = roll | left | right | up | down | take_back | start_over | watch | choose_dune | sound | help
 type Popup = dunes | help
 
 const commands: List<Command<Action>> = [
@@ -17,6 +17,7 @@ const commands: List<Command<Action>> = [
   Command { id: :up, label: "Aim up", keys: "up" },
   Command { id: :down, label: "Aim down", keys: "down" },
   Command { id: :roll, label: "Roll", keys: "space" },
+  Command { id: :take_back, label: "Take back", keys: "z" },
   Command { id: :start_over, label: "Start over", keys: "r" },
   Command { id: :watch, label: "Watch the spider play", keys: "w" },
   Command { id: :choose_dune, label: "Choose a dune", keys: "d" },
@@ -29,6 +30,7 @@ const nudge: F32 = 2
 
 var listener = shortcuts.Listener()
 var popup: Popup? = none
+live can_take_back = stage.status?.can_take_back == true
 
 pub fn press(key: KeyEvent) {
   stage.send(:touch)
@@ -43,6 +45,7 @@ fn run(action: Action) {
     :up => aim(vec2(0, -nudge))
     :down => aim(vec2(0, nudge))
     :roll => stage.send(:roll)
+    :take_back => take_back()
     :start_over => stage.send(:start_over)
     :watch => stage.send(:watch)
     :choose_dune => @popup = :dunes
@@ -57,8 +60,15 @@ fn aim(by: Vec2) {
   stage.send(:nudge(by))
 }
 
+// Taking back aims too.
+fn take_back() {
+  if @can_take_back { Window.focus("slope") }
+  stage.send(:take_back)
+}
+
 pub view Toolbar() {
   <nav class="panel toolbar" aria-label="Game">
+    <Tool action={:take_back} is_disabled={not @can_take_back}><Icon name={icons.undo_2}/></Tool>
     <Tool action={:start_over}><Icon name={icons.rotate_ccw}/></Tool>
     <Tool action={:watch} is_on={stage.status?.is_watching}><Icon name={icons.eye}/></Tool>
     <Tool action={:choose_dune}><Icon name={icons.map}/></Tool>
@@ -71,7 +81,7 @@ pub view Toolbar() {
   if @popup == :help { <HelpDialog/> }
 }
 
-view Tool(action: Action, is_on: Bool? = none, children: view()) {
+view Tool(action: Action, is_on: Bool? = none, is_disabled: Bool = false, children: view()) {
   command = commands.first_where(it => it.id == action) else return
 
   // A click leaves the focus where it was, or the next Space would press this again.
@@ -79,6 +89,7 @@ view Tool(action: Action, is_on: Bool? = none, children: view()) {
     class="ghost icon"
     aria-label={command.label}
     aria-pressed={is_on}
+    disabled={is_disabled}
     data-tip={command.label}
     data-tip-keys={command.keys.upper_ascii()}
     on.mousedown={event.prevent_default()}
@@ -137,6 +148,10 @@ view HelpDialog() {
       <li>"Sand heaps up on ledges and at the foot, and can bury a stone again."</li>
       <li>"A stone counts only while there isn't a grain on it."</li>
       <li>"A dune is cleared only once the sand has settled, with every stone bare."</li>
+      <li>
+        "Take back undoes your latest roll, even during its slide, and aims there again. You can "
+        "take back the latest 30, one at a time."
+      </li>
     </ul>
     <shortcuts.Sheet commands={commands}/>
   </Modal>

@@ -14,11 +14,12 @@ import ./spray
 import ./strokes { Stroke }
 import ./world { World }
 
-// `try_number` is the game that the relief was made for.
-pub type Painter { relief: Relief, try_number: Int, motes: gpu.Buffer<spray.Mote> }
+// `try_number` is the game that the relief was made for, and `rolls` is its count at the last frame.
+pub type Painter { relief: Relief, try_number: Int, rolls: Int, motes: gpu.Buffer<spray.Mote> }
 
 pub fn Painter.new(world: World) -> Painter {
-  Painter { relief: Relief(world.game.sand), try_number: world.tries, motes: spray.new() }
+  rolls = world.game.rolls
+  Painter { relief: Relief(world.game.sand, rolls), try_number: world.tries, rolls, motes: spray.new() }
 }
 
 // `seconds` is the time since the last frame.
@@ -26,7 +27,11 @@ pub fn Painter.draw(edit self, world: World, canvas: HTMLCanvasElement, seconds:
   if @try_number != world.tries { self = Painter(world) }
 
   (sky, framing, age) = (world.sky(), world.framing, world.age)
-  @relief.follow(world.game.sand, 1 - exp(-seconds * 22))
+
+  // A roll that's taken back goes at once.
+  share = if world.game.rolls < @rolls { 1 } else { 1 - exp(-seconds * 22) }
+  @rolls = world.game.rolls
+  @relief.follow(world.game.sand, @rolls, share)
   spray.step(edit @motes, @relief, sky, seconds)
 
   var frame = Frame.new(canvas)

@@ -1,6 +1,6 @@
-// Tells a press on the slope from the other reasons that a pointer lifts there. A roll can't be
-// taken back, so it mustn't come from a pinch, from a button that the person slid off or just
-// missed, or from a double click on something that went away at the first click.
+// Tells a press on the slope from the other reasons that a pointer lifts there. A roll mustn't come
+// from a pinch, from a button that the person slid off or just missed, or from a double click on
+// something that went away at the first click.
 import page { Rect }
 
 const double_click_ms = 500.0

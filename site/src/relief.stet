@@ -9,6 +9,7 @@ import ./sky { Sky }
 
 // `bed` and `height` are in cells, and `depth` is in grains. The rest run from 0.0 to 1.0: how well
 // the bed is hidden, how thickly sand is rolling, and whether any has ever rolled here.
+// `stirred_in` is how many rolls had been made when it did.
 data Patch {
   bed: F32 = 0,
   height: F32 = 0,
@@ -16,20 +17,22 @@ data Patch {
   cover: F32 = 0,
   flow: F32 = 0,
   stirred: F32 = 0,
+  stirred_in: F32 = 0,
 }
 
 pub type Relief { patches: Grid<Patch> }
 
-pub fn Relief.new(sand: Sand) -> Relief {
+pub fn Relief.new(sand: Sand, rolls: Int) -> Relief {
   var relief = Relief { patches: Grid.filled(columns, rows, Patch {}) }
   bed = gpu.Buffer.of(sand.bed)
   relief.patches.cells.each((k, edit patch) => patch.bed = F32(bed.items()[k]) / cell_width)
-  relief.follow(sand, 1)
+  relief.follow(sand, rolls, 1)
   relief
 }
 
-// Goes `share` of the way toward the sand as it is now.
-pub fn Relief.follow(edit self, sand: Sand, share: F32) {
+// Goes `share` of the way toward the sand as it is now, after this many rolls.
+pub fn Relief.follow(edit self, sand: Sand, rolls: Int, share: F32) {
+  roll = F32(rolls)
   (all_resting, all_rolling) = (gpu.Buffer.of(sand.resting), gpu.Buffer.of(sand.rolling))
   @patches.cells.each((k, edit patch) => {
     (resting, rolling) = (F32(all_resting.items()[k]), F32(all_rolling.items()[k]))
@@ -39,6 +42,10 @@ pub fn Relief.follow(edit self, sand: Sand, share: F32) {
     patch.cover = mix(patch.cover, cover, share)
     patch.depth = mix(patch.depth, resting, share)
     patch.flow = mix(patch.flow, 1 - exp(-rolling / 160), share)
+
+    // The ripples that a roll smoothed away return if it's taken back.
+    if patch.stirred_in > roll { patch.stirred = 0 }
+    if patch.stirred < 0.5 { patch.stirred_in = roll }
     patch.stirred = max(patch.stirred, saturate(patch.flow * 8))
 
     // Loose sand is drawn thicker than it is, so that drifts bulge and scars have a lip.

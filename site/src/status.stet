@@ -14,6 +14,7 @@ pub data Status {
   score: Int?,
   is_still: Bool,
   is_watching: Bool,
+  can_take_back: Bool,
   resting: Int,
   rolling: Int,
 }
@@ -42,6 +43,7 @@ pub fn Status.new(session: Session) -> Status {
     score: if session.is_watching() { none } else { game.won_in },
     is_still: game.is_still(),
     is_watching: session.is_watching(),
+    can_take_back: session.is_watching() or world.can_take_back(),
     resting: sand.count(game.sand.resting),
     rolling: sand.count(game.sand.rolling),
   }
