@@ -939,3 +939,33 @@ test "the picture goes back too, and only the slide that remains has left paler 
   expect (color_around(tab, 75.0, 104.0).g - heap.g).abs() < 15
   expect (color_around(tab, 175.0, 104.0).g - untouched.g).abs() < 15
 }
+
+fn is_hurried(tab: BrowserTab) -> Bool { tab.attribute("Hurry", "aria-pressed") == "true" }
+
+test "Hurry starts off, shortens the wait for a win, and lasts until a reload" {
+  set_time_limit(10m)
+  tab = open_at(:one_blow)
+  expect not is_hurried(tab)
+  strike(tab, "f")
+  expect is_hurried(tab)
+
+  press_cell(tab, 77, 22)
+  expect test_tabs.becomes_true(2s, () => score(tab)[2] == "1 roll · par 1")
+  wait(5s)
+  expect not tab.is_visible("Next dune")
+  wait(400ms)
+  expect message(tab) == "Cleared in 1 roll. That's par."
+
+  tab.click("Next dune")
+  strike(tab, "w")
+  expect score(tab)[0] == "5. The Long Wall" and is_hurried(tab)
+  for is_on in [false, true] {
+    tab.click("Hurry")
+    wait(100ms)
+    expect is_hurried(tab) == is_on and message(tab).contains("playing by itself")
+  }
+
+  tab.reload()
+  wait(300ms)
+  expect tab.attribute("Hurry", "aria-pressed") == "false"
+}

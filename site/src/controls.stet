@@ -8,7 +8,7 @@ import ./pointer
 import ./sound
 import ./stage
 
-type Action = roll | left | right | up | down | take_back | start_over | watch | choose_dune | sound | help
+type Action = roll | left | right | up | down | take_back | hurry | start_over | watch | choose_dune | sound | help
 type Popup = dunes | help
 
 const commands: List<Command<Action>> = [
@@ -18,6 +18,7 @@ const commands: List<Command<Action>> = [
   Command { id: :down, label: "Aim down", keys: "down" },
   Command { id: :roll, label: "Roll", keys: "space" },
   Command { id: :take_back, label: "Take back", keys: "z" },
+  Command { id: :hurry, label: "Hurry", keys: "f" },
   Command { id: :start_over, label: "Start over", keys: "r" },
   Command { id: :watch, label: "Watch the spider play", keys: "w" },
   Command { id: :choose_dune, label: "Choose a dune", keys: "d" },
@@ -46,6 +47,7 @@ fn run(action: Action) {
     :down => aim(vec2(0, nudge))
     :roll => stage.send(:roll)
     :take_back => take_back()
+    :hurry => stage.send(:hurry)
     :start_over => stage.send(:start_over)
     :watch => stage.send(:watch)
     :choose_dune => @popup = :dunes
@@ -69,6 +71,7 @@ fn take_back() {
 pub view Toolbar() {
   <nav class="panel toolbar" aria-label="Game">
     <Tool action={:take_back} is_disabled={not @can_take_back}><Icon name={icons.undo_2}/></Tool>
+    <Tool action={:hurry} is_on={stage.status?.is_hurried}><Icon name={icons.fast_forward}/></Tool>
     <Tool action={:start_over}><Icon name={icons.rotate_ccw}/></Tool>
     <Tool action={:watch} is_on={stage.status?.is_watching}><Icon name={icons.eye}/></Tool>
     <Tool action={:choose_dune}><Icon name={icons.map}/></Tool>
@@ -152,6 +155,7 @@ view HelpDialog() {
         "Take back undoes your latest roll, even during its slide, and aims there again. You can "
         "take back the latest 30, one at a time."
       </li>
+      <li>"Hurry moves the wheel and the sand four times as fast. It changes no outcome."</li>
     </ul>
     <shortcuts.Sheet commands={commands}/>
   </Modal>

@@ -20,6 +20,7 @@ pub type Input =
   | start(Dune)
   | start_over
   | watch
+  | hurry
   | touch
 
 // If nobody has touched the page after this many steps, the spider begins by itself.
@@ -29,6 +30,9 @@ const patience = 10 * steps_per_second
 const aiming_time = 3 * steps_per_second
 const most_rolls = 12
 
+// In a hurry, the wheel and the sand take this many steps to everything else's one.
+const hurried_pace = 4
+
 // The person's game is put aside while they watch, and `waited` is how long the dune has been
 // still.
 type Watch { dune: Dune, game: Game, history: History, waited: Int = 0 }
@@ -36,6 +40,7 @@ type Watch { dune: Dune, game: Game, history: History, waited: Int = 0 }
 // `untouched_for` counts steps from the opening of the page, and is none after the first input.
 pub type Session {
   pub readonly world: World,
+  pub readonly is_hurried: Bool = false,
   watch: Watch? = none,
   rng: Rng,
   untouched_for: Int? = 0,
@@ -125,17 +130,18 @@ pub fn Session.apply(edit self, input: Input) {
 
   // They watch only by asking to, and can always have their game back.
   claim if before.is_watching() {
-    @is_watching() == (input is :point(_) | :leave | :touch)
+    @is_watching() == (input is :point(_) | :leave | :hurry | :touch)
   } else {
     @is_watching() == (input is :watch)
   }
 
+  claim @is_hurried == (before.is_hurried != (input is :hurry))
   claim @untouched_for is none
   claim never panics except [one_more]
   claim terminates
 
   @untouched_for = none
-  if @is_watching() { return @interrupt(input) }
+  if @is_watching() and input is not :hurry { return @interrupt(input) }
 
   match input {
     :point(point) => @world.point_at(point)
@@ -146,6 +152,7 @@ pub fn Session.apply(edit self, input: Input) {
     :start(dune) => @world.start(dune)
     :start_over => @world.start(copy @world.dune)
     :watch => @start_watching()
+    :hurry => @is_hurried = not @is_hurried
     :touch => {}
   }
 }
@@ -195,6 +202,10 @@ pub fn Session.step(edit self) {
   claim terminates
 
   @world.step()
+  if @is_hurried {
+    for _ in 1..hurried_pace { @world.hurry() }
+  }
+
   if edit @untouched_for is some(steps) { steps = one_more(steps) }
   if @untouched_for == patience { @apply(:watch) }
   if edit @watch is some(watch) {

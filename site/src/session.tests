@@ -196,3 +196,72 @@ test "starting over or choosing a dune forgets the rolls, even while watching" {
   session.apply(each(Input.start_over, :start(:first_slip), :start(:gullies)))
   expect not session.world.can_take_back()
 }
+
+test "a hurried slide takes a quarter of the time, and leaves the same sand in every cell" {
+  set_time_limit(3m)
+  var plain = Session(:one_blow, 1)
+  release(edit plain, 77, 22)
+
+  // Hurry is switched before each of these steps. Without it the win takes 21.0 seconds.
+  (switches, seconds) = each(([0][..], 5.24), ([0, 60, 121, 180][..], 15.0), ([0, 0][..], 20.96))
+  var session = copy plain, steps = 0
+  while session.world.game.won_in is none {
+    for _ in 0..switches.count(at => at == steps) { session.apply(:hurry) }
+    session.step()
+    steps += 1
+  }
+
+  settle(edit plain)
+  expect (F64(steps) / steps_per_second - seconds).abs() < 0.03
+  expect session.world.game == plain.world.game
+}
+
+test "a press during a slide has the same outcome in a hurry, even if that ends on the way" {
+  set_time_limit(3m)
+  var plain = Session(:first_slip, 1)
+  release(edit plain, 93, 27)
+  while plain.world.game.wheel is not none { plain.step() }
+  press(edit plain, cell_at(110, 35))
+
+  var hurried = copy plain
+  hurried.apply(:hurry)
+  for _ in 0..5 { hurried.step() }
+  if each(false, true) { hurried.apply(:hurry) }
+  settle(edit hurried)
+  settle(edit plain)
+  expect plain.world.game.rolls == 2 and hurried.world.game == plain.world.game
+}
+
+test "the day, the wasp and the spider's walk on a still dune keep their pace in a hurry" {
+  set_time_limit(3m)
+  var plain = Session(:first_slip, 1)
+  press(edit plain, cell_at(20, 30))
+  var hurried = copy plain
+  hurried.apply(:hurry)
+  for _ in 0..20 {
+    plain.step()
+    hurried.step()
+  }
+
+  expect hurried.world == plain.world and plain.world.game.rolls == 0
+  run_for(edit plain, 2)
+  run_for(edit hurried, 2)
+  expect hurried.world.sky() == plain.world.sky() and hurried.world.game != plain.world.game
+}
+
+test "hurrying doesn't end the watching, and the spider makes the same rolls sooner" {
+  set_time_limit(3m)
+  var plain = Session(:first_slip, 1)
+  plain.apply(:watch)
+  var hurried = copy plain
+  hurried.apply(:hurry)
+  while plain.world.game.rolls < 2 {
+    plain.step()
+    if hurried.world.game.rolls < 2 { hurried.step() }
+  }
+
+  expect hurried.is_watching() and hurried.world.age < plain.world.age - 3
+  settle(edit plain)
+  settle(edit hurried)
+  expect hurried.world.game == plain.world.game
+}

@@ -14,6 +14,7 @@ pub data Status {
   score: Int?,
   is_still: Bool,
   is_watching: Bool,
+  is_hurried: Bool,
   can_take_back: Bool,
   resting: Int,
   rolling: Int,
@@ -43,6 +44,7 @@ pub fn Status.new(session: Session) -> Status {
     score: if session.is_watching() { none } else { game.won_in },
     is_still: game.is_still(),
     is_watching: session.is_watching(),
+    is_hurried: session.is_hurried,
     can_take_back: session.is_watching() or world.can_take_back(),
     resting: sand.count(game.sand.resting),
     rolling: sand.count(game.sand.rolling),

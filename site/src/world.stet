@@ -43,12 +43,14 @@ pub type World {
 }
   claim @cheers.stone_count() == @game.stones.size
   // Pointing, aiming and giving an order leave the game alone.
-  claim every pub method except [start, take_up, take_back, step] {
+  claim every pub method except [start, take_up, take_back, step, hurry] {
     @dune == old @dune and identical(@game, old @game) and identical(@history, old @history)
   }
 
   // An order comes only from `roll`, and stands wherever the pointer goes afterward.
-  claim every pub method except [start, take_up, take_back, step, roll] { @order == old @order }
+  claim every pub method except [start, take_up, take_back, step, hurry, roll] {
+    @order == old @order
+  }
 
 pub fn World.new(dune: Dune = :first_slip) -> World { around(dune, dune.new_game(), History()) }
 
@@ -127,6 +129,7 @@ pub fn World.take_back(edit self) {
 
 // ## Moving
 
+// Moves everything on by one step.
 pub fn World.step(edit self) {
   // However the spider walks, the game only takes its own step. If the spider has carried out an
   // order, the wheel is then released from that very cell.
@@ -140,15 +143,22 @@ pub fn World.step(edit self) {
 
   @seconds += step_seconds
   @age += step
-  @game.step()
+  @advance()
   @cheers.step(@game)
-  @move_spider()
   @tracks.tread(@spider.at, @spider.footholds())
   @tracks.weather(@game.sand, step)
   @wasp.step(if @can_roll() { none } else { @spider.at }, @sky().time, step)
 }
 
-fn World.move_spider(edit self) {
+// Gives a moving wheel or slide one more step, while the day and the other creatures wait.
+pub fn World.hurry(edit self) {
+  if not @game.is_still() { @advance() }
+}
+
+// The spider always steps with the game. If it didn't, hurrying would change how far a slide had
+// got when an order was carried out.
+fn World.advance(edit self) {
+  @game.step()
   if @game.wheel is some(wheel) {
     @spider.ride(wheel)
   } else if @order is some(cell) {
