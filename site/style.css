@@ -8,7 +8,12 @@
   --edge: clamp(0.5rem, 1.4vmin, 1rem);
   --cream: #fff1dc;
   --counted: #6ff5df;
+  --tool-count: 7;
+  --tool-size: 2rem;
 }
+
+/* The look makes buttons larger on a touch screen. */
+@media (pointer: coarse) { :root { --tool-size: 2.75rem; } }
 
 html, body { height: 100%; margin: 0; overflow: hidden; background: #c9773c; }
 
@@ -43,8 +48,10 @@ canvas {
   top: var(--edge);
   left: var(--edge);
   display: flex;
+  flex-wrap: wrap;
   align-items: center;
   gap: 0.1rem 1.3rem;
+  max-width: calc(100vw - var(--tool-count) * var(--tool-size) - 3 * var(--edge) - 0.4rem);
 }
 
 .scoreboard h2 { margin: 0; font: 600 1.2rem var(--font-heading); color: inherit; }
@@ -90,7 +97,7 @@ dialog h2 { font: 600 1.4rem var(--font-heading); outline: none; }
 .won strong { font: 600 1.2rem var(--font-heading); color: var(--counted); }
 
 @media (max-width: 760px) {
-  .scoreboard { flex-wrap: wrap; max-width: calc(100vw - 12rem); font-size: 0.8rem; }
+  .scoreboard { font-size: 0.8rem; }
   .scoreboard h2 { font-size: 1rem; }
   .ledger { display: none; }
   .message { inset-inline: var(--edge); font-size: 0.85rem; }
@@ -100,4 +107,13 @@ dialog h2 { font: 600 1.4rem var(--font-heading); outline: none; }
 @media (max-width: 760px) and (orientation: portrait) {
   .toolbar { flex-direction: column; }
   .scoreboard { flex-direction: column; align-items: start; max-width: none; }
+}
+
+/* In a low window a row of buttons would lie along the crest, so they stand at the side. */
+@media (orientation: landscape) and (max-height: 420px),
+  (orientation: landscape) and (max-height: 500px) and (pointer: coarse) {
+  .toolbar { flex-direction: column; }
+  .toolbar button { min-height: min(var(--tool-size), (100dvh - 1.5rem) / var(--tool-count)); }
+  .scoreboard { max-width: calc(100vw - var(--tool-size) - 2rem); }
+  @media (max-width: 760px) { .message { right: calc(var(--tool-size) + 1.5rem); } }
 }

@@ -754,14 +754,21 @@ test "the spider doesn't take over from someone who is reading the help" {
   expect tab.has_text(role(:status), "Bare every ringed stone")
 }
 
-test "on a small screen, no stone lies under the score, the buttons or the hint" {
+const small_screens = [
+  (375, 553), (360, 640), (390, 844), (667, 331), (568, 320), (768, 432), (844, 330),
+]
+
+test "on a small screen, no stone lies under the score, the buttons or the hint, nor do they meet" {
   set_time_limit(10m)
-  tab = open_without_drawing()
+  tab = new_tab()
+  if each(false, true) { tab.add_touch_screen() }
+  tab.visit("/")
+  wait(300ms)
   for dune in Dune.all {
     tab.press("d")
     tab.click(css(".dunes button", showing: dune.title))
     stones = dune.new_game().stones
-    for (width, height) in [(375, 553), (360, 640), (390, 844), (667, 331), (568, 320)] {
+    for (width, height) in small_screens {
       tab.resize(width, height)
       wait(200ms)
       panels = tab.bounding_boxes(css(".panel"))
@@ -771,6 +778,10 @@ test "on a small screen, no stone lies under the score, the buttons or the hint"
       })
 
       expect (dune, width, hidden) == (dune, width, [])
+      expect panels.all(panel => panels.count(other => other.overlaps(panel)) == 1)
+      for button in tab.bounding_boxes(css(".toolbar button")) {
+        expect button.y + button.height < F64(height) and min(button.width, button.height) >= 32.0
+      }
     }
   }
 }
