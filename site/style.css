@@ -7,6 +7,7 @@
   --font-heading: "Iowan Old Style", Palatino, Georgia, serif;
   --edge: clamp(0.5rem, 1.4vmin, 1rem);
   --cream: #fff1dc;
+  --ink: #2c1214;
   --counted: #6ff5df;
   --tool-count: 7;
   --tool-size: 2rem;
@@ -59,6 +60,41 @@ canvas {
 .pip { width: 0.8rem; height: 0.8rem; border: 1.5px dashed var(--cream); border-radius: 50%; }
 .pip:last-of-type { margin-right: 0.25rem; }
 .pip.bare { border: none; background: var(--counted); box-shadow: 0 0 0.5rem var(--counted); }
+
+/* Marks have corners, since a ring means a stone, and are both light and dark, to show by day and
+   by night. A number hangs downhill on a thread, which leaves a hollow mark nearby in sight. */
+.marks { position: fixed; inset: 0; overflow: hidden; pointer-events: none; user-select: none; }
+.marks div { position: absolute; translate: -50% -50%; }
+
+.hollow {
+  width: 9px;
+  height: 9px;
+  rotate: 45deg;
+  border: 1px solid var(--cream);
+  box-shadow: 0 0 0 1px var(--ink), inset 0 0 0 1px var(--ink);
+  opacity: 0.7;
+}
+
+.numbered { width: 4px; height: 4px; filter: drop-shadow(0 0 1px var(--ink)); }
+.numbered, .numbered::before, .numbered b { background: var(--cream); }
+.numbered::before { content: ""; position: absolute; inset: 4px 1px -7px; }
+
+.numbered b {
+  position: absolute;
+  top: 10px;
+  left: 2px;
+  translate: -50% 0;
+  min-width: 13px;
+  padding: 0 2px;
+  color: var(--ink);
+  font: 700 11px / 13px var(--font-sans);
+  text-align: center;
+}
+
+@media (orientation: portrait) {
+  .numbered::before { inset: 1px -7px 1px 4px; }
+  .numbered b { top: 2px; left: 10px; translate: 0 -50%; }
+}
 
 .toolbar { position: fixed; top: var(--edge); right: var(--edge); display: flex; padding: 0.2rem; }
 .toolbar button { color: inherit; }

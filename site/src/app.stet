@@ -41,6 +41,7 @@ view Page() {
         on.keydown={if event.key == " " { event.stop_propagation() }}
       >
         <hud.Scoreboard status={status}/>
+        <hud.Marks status={status}/>
         <controls.Toolbar/>
         <hud.Ledger status={status}/>
         <hud.Message status={status}/>

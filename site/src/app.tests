@@ -219,6 +219,10 @@ test "the keys aim, roll, start over and choose a dune" {
   tab.click("How to play")
   expect tab.has_text(role(:dialog), "Pale, rippled drifts are deep")
   expect tab.has_text(role(:dialog), "A dune is cleared only once the sand has settled")
+  for words in ["Take back undoes", "A numbered mark", "A hollow mark", "Hurry moves"] {
+    expect tab.has_text(role(:dialog), words)
+  }
+
   tab.click("Close")
   expect tab.count(role(:dialog)) == 0
 }
@@ -816,6 +820,19 @@ fn roll_from(tab: BrowserTab, column: Int, row: Int) {
   wait(200ms)
 }
 
+// The cell that each mark of a kind is on, going by where it is in the window.
+fn marked(tab: BrowserTab, kind: Str) -> List<(Int, Int)> {
+  if tab.count(css(kind)) == 0 { return [] }
+  tab.bounding_boxes(css(kind)).map(box => {
+    (x, y) = (box.x + box.width / 2.0, box.y + box.height / 2.0)
+    ((x / pixels_per_cell).to_int_clamped(), (y / pixels_per_cell).to_int_clamped())
+  })
+}
+
+fn hollows(tab: BrowserTab) -> List<(Int, Int)> { marked(tab, ".hollow") }
+fn pins(tab: BrowserTab) -> List<(Int, Int)> { marked(tab, ".numbered") }
+fn numbers(tab: BrowserTab) -> List<Text> { tab.texts(css(".marks b")) }
+
 // Presses a key, and waits for the next frame.
 fn strike(tab: BrowserTab, key: Str) {
   tab.press(key)
@@ -829,13 +846,16 @@ test "a miss can be taken back and adjusted, and then a win can, which leaves it
   roll_from(tab, 93, 27)
   roll_from(tab, 180, 20)
   expect score(tab)[1..] == ["3 of 4 bare", "2 rolls · par 2"]
+  expect numbers(tab) == ["1", "2"] and pins(tab) == [(93, 27), (180, 20)] and hollows(tab) == []
   strike(tab, "z")
   expect score(tab)[1..] == ["2 of 4 bare", "1 roll · par 2"]
+  expect numbers(tab) == ["1"] and hollows(tab) == [(180, 20)]
 
   for key in ["left", "space"] { tab.press(key) }
   won = "Cleared in 2 rolls. That's par."
   expect test_tabs.becomes_true(20s, () => message(tab) == won)
   expect best_scores(tab)[0] == "4 stones · par 2 · best 2"
+  expect pins(tab) == [(93, 27), (178, 20)] and hollows(tab) == [(180, 20)]
 
   roll_from(tab, 220, 70)
   tab.click("Take back")
@@ -846,6 +866,9 @@ test "a miss can be taken back and adjusted, and then a win can, which leaves it
   expect best_scores(tab)[0] == "4 stones · par 2 · best 2"
   strike(tab, "z")
   expect score(tab)[1..] == ["0 of 4 bare", "0 rolls · par 2"] and tab.is_disabled("Take back")
+  expect numbers(tab) == [] and hollows(tab) == [(180, 20), (220, 70), (178, 20), (93, 27)]
+  strike(tab, "r")
+  expect hollows(tab) == []
 }
 
 test "Z works at once during a slide, and Space repeats the roll, though a button had the focus" {
@@ -888,12 +911,13 @@ test "Z cancels a press, or ends the watching, before it takes back any roll" {
   press_cell(tab, 220, 70)
   wait(200ms)
   tab.press("z")
-  expect rolls_made(tab) == 1 and score(tab)[1] == "2 of 4 bare"
+  expect rolls_made(tab) == 1 and score(tab)[1] == "2 of 4 bare" and hollows(tab) == []
 
   tab.press("w")
   expect test_tabs.becomes_true(10s, () => score(tab)[2] == "2 rolls · par 2")
+  expect numbers(tab) == [] and hollows(tab) == []
   strike(tab, "z")
-  expect score(tab)[1..] == ["2 of 4 bare", "1 roll · par 2"]
+  expect score(tab)[1..] == ["2 of 4 bare", "1 roll · par 2"] and numbers(tab) == ["1"]
   expect tab.attribute("Watch the spider play", "aria-pressed") == "false"
   strike(tab, "z")
   expect score(tab)[2] == "0 rolls · par 2"
@@ -949,6 +973,24 @@ test "the picture goes back too, and only the slide that remains has left paler 
   pass_time(tab, 1s)
   expect (color_around(tab, 75.0, 104.0).g - heap.g).abs() < 15
   expect (color_around(tab, 175.0, 104.0).g - untouched.g).abs() < 15
+}
+
+test "a press goes through a mark without snapping to it, and marks turn with a phone" {
+  set_time_limit(10m)
+  tab = open_without_drawing()
+  roll_from(tab, 220, 70)
+  roll_from(tab, 221, 74)
+  expect pins(tab) == [(220, 70), (221, 74)]
+  strike(tab, "z")
+  roll_from(tab, 221, 75)
+  expect pins(tab) == [(220, 70), (221, 75)] and hollows(tab) == [(221, 74)]
+
+  tab.resize(432, 768)
+  wait(200ms)
+  expect pins(tab) == [(70, 220), (75, 221)] and hollows(tab) == [(74, 221)]
+  tab.reload()
+  wait(300ms)
+  expect pins(tab) == [] and hollows(tab) == [] and tab.is_disabled("Take back")
 }
 
 fn is_hurried(tab: BrowserTab) -> Bool { tab.attribute("Hurry", "aria-pressed") == "true" }

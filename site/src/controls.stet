@@ -155,6 +155,10 @@ view HelpDialog() {
         "Take back undoes your latest roll, even during its slide, and aims there again. You can "
         "take back the latest 30, one at a time."
       </li>
+      <li>
+        "A numbered mark shows where each of those rolls began. A hollow mark shows where you "
+        "lately took one back."
+      </li>
       <li>"Hurry moves the wheel and the sand four times as fast. It changes no outcome."</li>
     </ul>
     <shortcuts.Sheet commands={commands}/>

@@ -29,6 +29,9 @@ pub fn Framing.turn(self, point: Vec2) -> Vec2 {
 // The place on the dune for a point in the window, which runs from (0, 0) to (1, 1).
 pub fn Framing.place(self, point: Vec2) -> Vec2 { @camera.top_left + @turn(point) * @camera.size }
 
+// The point in the window for a place on the dune.
+pub fn Framing.point(self, place: Vec2) -> Vec2 { @turn((place - @camera.top_left) / @camera.size) }
+
 pub fn Framing.nearest_in_view(self, at: Vec2) -> Vec2 {
   at.max(@camera.top_left + 1).min(@camera.top_left + @camera.size - 1)
 }

@@ -15,6 +15,8 @@ test "any window shows the middle of the dune, unstretched" (width: u16, height:
   (first, last) = (framing.place(vec2(0, 0)), framing.place(vec2(1, 1)))
   expect first.x < 31 and first.y < 10 and last.x > 225 and last.y > 134
 
+  expect is_near(framing.point(framing.place(vec2(0.25, 0.75))), vec2(0.25, 0.75))
+
   shown = framing.turn(framing.camera.size)
   expect (shown.x / shown.y / aspect - 1).abs() < 0.001
 }

@@ -1,6 +1,7 @@
 // The words and figures that float over the dune.
 import ./stage
 import ./status { Status, verdict }
+import ./terrain { center_of }
 
 pub view Scoreboard(status: Status) {
   <section class="panel scoreboard" aria-label="Score">
@@ -13,6 +14,21 @@ pub view Scoreboard(status: Status) {
     </p>
     <p class="rolls">"{status.rolls.with_noun("roll", "rolls")} · par {status.dune.par}"</p>
   </section>
+}
+
+pub view Marks(status: Status) {
+  <div class="marks" aria-hidden="true">
+    for k, mark in status.marks key k {
+      point = status.framing.point(center_of(mark.cell)).to_f64()
+      <div
+        class={if mark.number is none { "hollow" } else { "numbered" }}
+        style.left="{point.x * 100.0}%"
+        style.top="{point.y * 100.0}%"
+      >
+        if mark.number is some(number) { <b>"{number}"</b> }
+      </div>
+    }
+  </div>
 }
 
 pub view Ledger(status: Status) {

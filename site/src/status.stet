@@ -1,6 +1,8 @@
 // The figures that the page shows, as they stand at one moment.
 import ./dunes { Dune }
+import ./framing { Framing }
 import ./game { Game }
+import ./history { Mark }
 import ./sand
 import ./session { Session }
 
@@ -18,6 +20,8 @@ pub data Status {
   can_take_back: Bool,
   resting: Int,
   rolling: Int,
+  marks: List<Mark>,
+  framing: Framing,
 }
 
 pub fn Status.new(session: Session) -> Status {
@@ -27,7 +31,7 @@ pub fn Status.new(session: Session) -> Status {
   claim result.stones.size == shown.stones.size
   claim every k, stone in shown.stones { result.stones[k] == stone.is_bare(shown.sand) }
   claim if session.is_watching() {
-    result.score is none
+    result.score is none and result.marks.is_empty()
   } else {
     result.score == session.own_game().won_in and result.dune == session.own_dune()
   }
@@ -48,6 +52,8 @@ pub fn Status.new(session: Session) -> Status {
     can_take_back: session.is_watching() or world.can_take_back(),
     resting: sand.count(game.sand.resting),
     rolling: sand.count(game.sand.rolling),
+    marks: if session.is_watching() { [] } else { world.history.marks() },
+    framing: world.framing,
   }
 }
 
