@@ -303,6 +303,13 @@ test "but it rolls after a button has been clicked, or once the arrows have aime
   expect rolls_made(tab) == 1 and score(tab)[0] == "4. One Blow"
 }
 
+test "it rolls too after a dialog that was opened when nothing had the focus" {
+  set_time_limit(10m)
+  tab = open_at(:one_blow)
+  tab.press("space")
+  expect rolls_made(tab) == 1
+}
+
 test "a touch that's interrupted isn't a roll, and doesn't spoil the next one" {
   set_time_limit(10m)
   tab = open_without_drawing()
