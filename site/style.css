@@ -53,7 +53,10 @@ canvas {
   align-items: center;
   gap: 0.1rem 1.3rem;
   max-width: calc(100vw - var(--tool-count) * var(--tool-size) - 3 * var(--edge) - 0.4rem);
+  transition: opacity 0.15s, background-color 0.15s;
 }
+
+.scoreboard.faded { background: transparent; opacity: 0.5; text-shadow: 0 0 2px black; }
 
 .scoreboard h2 { margin: 0; font: 600 1.2rem var(--font-heading); color: inherit; }
 .stones { display: flex; align-items: center; gap: 0.25rem; }

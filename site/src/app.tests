@@ -1029,3 +1029,48 @@ test "Hurry starts off, shortens the wait for a win, and lasts until a reload" {
   wait(300ms)
   expect tab.attribute("Hurry", "aria-pressed") == "false"
 }
+
+fn is_score_faded(tab: BrowserTab) -> Bool { tab.count(css(".scoreboard.faded")) == 1 }
+
+test "the score fades for the aim and the aiming spider, and a mark lies over it" {
+  set_time_limit(10m)
+  tab = open_at(:one_blow)
+  tab.resize(844, 330)
+  wait(200ms)
+  expect not is_score_faded(tab)
+
+  // This is the cell (77, 22). A finger leaves no aim behind, but only its press.
+  (x, y) = (289.7, 35.4)
+  board = tab.bounding_box(css(".scoreboard"))
+  spot = BoundingBox { x, y, width: 1.0, height: 1.0 }
+  expect board.overlaps(spot)
+  if each(true, false) {
+    tab.point_at(css("canvas"), x, y)
+    pass_time(tab, 3s)
+    expect is_score_faded(tab) and is_golden(tab.color_at(css("canvas"), x, y))
+    tab.set_gpu_drawing(false)
+    tab.press("space")
+  } else {
+    tap_at(tab, x, y)
+  }
+
+  wait(200ms)
+  expect is_score_faded(tab)
+  wait(3s)
+  expect not is_score_faded(tab) and numbers(tab) == ["1"]
+  expect tab.bounding_box(css(".numbered")).overlaps(spot)
+  expect tab.count(css(".scoreboard ~ .marks")) == 1
+}
+
+test "the score stays faded until the spider has left it for a new aim" {
+  set_time_limit(10m)
+  tab = open_without_drawing()
+  tab.resize(375, 553)
+  tab.point_at(css("canvas"), 120.0, 40.0)
+  wait(4s)
+  tab.point_at(css("canvas"), 120.0, 300.0)
+  wait(200ms)
+  expect is_score_faded(tab)
+  wait(2s)
+  expect not is_score_faded(tab)
+}

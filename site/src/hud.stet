@@ -1,10 +1,36 @@
 // The words and figures that float over the dune.
+import page { Rect }
 import ./stage
 import ./status { Status, verdict }
 import ./terrain { center_of }
 
+// How many cells the spider's legs reach from its middle.
+const reach = 7.0
+
+fn is_score_in_the_way() -> Bool {
+  status = stage.status else return false
+  board = page.rect(".scoreboard") else return false
+  (width, height) = Window.size()
+  radius = reach * F64(min(width, height)) / F64(status.framing.camera.size.y)
+  status.sights.any(place => {
+    point = status.framing.point(place).to_f64()
+    (x, y) = (point.x * F64(width), point.y * F64(height))
+    board.overlaps(Rect { x: x - radius, y: y - radius, width: 2.0 * radius, height: 2.0 * radius })
+  })
+}
+
 pub view Scoreboard(status: Status) {
-  <section class="panel scoreboard" aria-label="Score">
+  var is_faded = false
+
+  // It's measured for each frame, since the spider, the window and the score's own words all move.
+  task make_way {
+    loop {
+      _ = await Window.next_frame()
+      @is_faded = is_score_in_the_way()
+    }
+  }
+
+  <section class="panel scoreboard" class.faded={@is_faded} aria-label="Score">
     <h2>"{status.dune.number()}. {status.dune.title}"</h2>
     <p class="stones">
       for k, is_bare in status.stones key k {

@@ -1,4 +1,5 @@
 // The figures that the page shows, as they stand at one moment.
+import shading { Vec2 }
 import ./dunes { Dune }
 import ./framing { Framing }
 import ./game { Game }
@@ -21,6 +22,7 @@ pub data Status {
   resting: Int,
   rolling: Int,
   marks: List<Mark>,
+  sights: List<Vec2>,
   framing: Framing,
 }
 
@@ -53,6 +55,7 @@ pub fn Status.new(session: Session) -> Status {
     resting: sand.count(game.sand.resting),
     rolling: sand.count(game.sand.rolling),
     marks: if session.is_watching() { [] } else { world.history.marks() },
+    sights: world.sights(),
     framing: world.framing,
   }
 }

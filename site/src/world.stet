@@ -117,6 +117,13 @@ pub fn World.roll(edit self) {
   if @can_roll() { @order = @aim else @game.terrain.nearest_on_face(@spider.at) }
 }
 
+// The places that someone who is aiming needs to see: the aim, and the spider until it's done.
+pub fn World.sights(self) -> List<Vec2> {
+  if @game.wheel is not none { return [@spider.at] }
+  cell = @order else @aim else return []
+  [center_of(cell), @spider.at]
+}
+
 pub fn World.can_take_back(self) -> Bool { @order is not none or not @history.kept.is_empty() }
 
 // Cancels the order if there is one, or else takes back the latest roll and aims at its cell.
