@@ -28,6 +28,8 @@ canvas {
   outline: none;
 }
 
+canvas.near-buttons { cursor: default; }
+
 /* Presses go through a panel to the canvas, apart from those on its buttons. If it has any buttons,
    presses.stet makes no roll of the presses on it or near it. */
 .panel {

@@ -26,6 +26,7 @@ view Page() {
     <h1 class="sr-only">"Cartwheel Down the Dune"</h1>
     <canvas
       id="slope"
+      class.near-buttons={pointer.is_near_buttons}
       tabindex="-1"
       role="img"
       aria-label="A steep dune, seen from above"

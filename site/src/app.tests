@@ -1074,3 +1074,48 @@ test "the score stays faded until the spider has left it for a new aim" {
   wait(2s)
   expect not is_score_faded(tab)
 }
+
+fn has_crosshair(tab: BrowserTab) -> Bool { tab.count(css("canvas.near-buttons")) == 0 }
+
+test "a pointer on or near a panel with buttons has no crosshair, and leaves the aim alone" {
+  set_time_limit(10m)
+  tab = open_without_drawing()
+  tools = tab.bounding_box(css(".toolbar"))
+  (gap, is_near) = each((-2.0, true), (5.0, true), (9.0, false))
+  point_at_cell(tab, 220, 70)
+  expect has_crosshair(tab)
+  tab.point_at(css("canvas"), 614.0, tools.y + tools.height + gap)
+  expect has_crosshair(tab) == not is_near
+
+  tab.press("space")
+  expect rolls_made(tab) == 1 and (pins(tab) == [(220, 70)]) == is_near
+  point_at_cell(tab, 93, 27)
+  expect has_crosshair(tab)
+}
+
+test "the crosshair goes and comes with the result, under a pointer that keeps still" {
+  set_time_limit(10m)
+  tab = open_at(:one_blow)
+  tab.press("f")
+  press_cell(tab, 77, 22)
+  tab.point_at(css("canvas"), 300.0, 400.0)
+  expect has_crosshair(tab)
+  expect test_tabs.becomes_true(10s, () => tab.is_visible("Next dune"))
+  wait(200ms)
+  expect not has_crosshair(tab)
+  tab.press("z")
+  wait(300ms)
+  expect has_crosshair(tab)
+}
+
+test "the aim that Take back gives outlasts a pointer that wanders about the toolbar" {
+  set_time_limit(10m)
+  tab = open_without_drawing()
+  roll_from(tab, 220, 70)
+  tab.click("Take back")
+  tab.point_at(css("canvas"), 614.0, 50.0)
+  tab.hover("Hurry")
+  tap_at(tab, 614.0, 50.0)
+  tab.press("space")
+  expect rolls_made(tab) == 1 and pins(tab) == [(220, 70)] and hollows(tab) == []
+}

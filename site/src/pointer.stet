@@ -3,9 +3,14 @@ import browser
 import page { Rect }
 import shading { Vec2, vec2 }
 import ./presses { Landing, Presses }
+import ./session { Input }
 import ./stage
 
 var presses = Presses()
+
+// Where a pointer was last seen over the slope, and whether that's too near a button to roll from.
+var last_seen: Landing? = none
+pub var is_near_buttons = false
 
 // Where the pointer is, from (0, 0) to (1, 1) across the window.
 fn point_of(event: PointerEvent) -> Vec2 {
@@ -16,7 +21,7 @@ fn landing_of(event: PointerEvent) -> Landing {
   Landing { x: event.client_x, y: event.client_y, ms: event.time_stamp }
 }
 
-// They're measured for each press, since the result comes and goes, and the window changes size.
+// They're measured each time, since the result comes and goes, and the window changes size.
 fn panels_with_buttons() -> List<Rect> {
   document.query_selector_all(".panel:has(button)").map(panel => {
     box = panel.get_bounding_client_rect()
@@ -24,7 +29,26 @@ fn panels_with_buttons() -> List<Rect> {
   })
 }
 
-pub fn aim(event: PointerEvent) { stage.send(:point(point_of(event))) }
+fn look_for_buttons() {
+  @is_near_buttons = @last_seen is some(at) and panels_with_buttons().any(panel => at.is_near(panel))
+}
+
+// The result can come or go under a pointer that's keeping still.
+task follow_result {
+  restart on stage.status?.score
+
+  _ = await Window.next_frame()
+  look_for_buttons()
+}
+
+// On or near a panel with buttons, a pointer leaves the aim as it is.
+fn steer(event: PointerEvent, input: Input) {
+  @last_seen = landing_of(event)
+  look_for_buttons()
+  stage.send(if @is_near_buttons { :touch } else { input })
+}
+
+pub fn aim(event: PointerEvent) { steer(event, :point(point_of(event))) }
 
 pub fn land_on_control(event: PointerEvent) {
   @presses.land_on_control(landing_of(event))
@@ -46,5 +70,5 @@ pub fn lift(event: PointerEvent) {
 // A touch that the browser cancels ends here too, without a lift.
 pub fn leave(event: PointerEvent) {
   _ = @presses.lift(event.id)
-  stage.send(:leave)
+  steer(event, :leave)
 }

@@ -16,7 +16,7 @@ fn Landing.repeats(self, first: Landing) -> Bool {
     and (@y - first.y).abs() < double_click_pixels
 }
 
-fn Landing.is_near(self, panel: Rect) -> Bool {
+pub fn Landing.is_near(self, panel: Rect) -> Bool {
   across = max(0.0, max(panel.x - @x, @x - (panel.x + panel.width)))
   down = max(0.0, max(panel.y - @y, @y - (panel.y + panel.height)))
   across * across + down * down <= near_miss_pixels * near_miss_pixels
