@@ -8,7 +8,20 @@ import ./pointer
 import ./sound
 import ./stage
 
-type Action = roll | left | right | up | down | take_back | hurry | start_over | watch | choose_dune | sound | help
+type Action =
+  | roll
+  | left
+  | right
+  | up
+  | down
+  | take_back
+  | hurry
+  | start_over
+  | watch
+  | choose_dune
+  | sound
+  | help
+
 type Popup = dunes | help
 
 const commands: List<Command<Action>> = [

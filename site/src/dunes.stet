@@ -17,6 +17,9 @@ pub table Dune | title: Str | seed: u16 | ribs: F32 | ledges: F32 | drifts: u8 |
 }
 
 pub fn Dune.new_game(self) -> Game {
+  claim never panics
+  claim terminates
+
   Game(Terrain { seed: @seed, ribs: @ribs, ledges: @ledges, drifts: @drifts }, @stones)
 }
 

@@ -36,7 +36,7 @@ pub type Game {
   }
 
 pub fn Game.new(terrain: Terrain, stone_count: Size) -> Game {
-  claim result.wheel is none and result.rolls == 0 and result.won_in is none
+  claim result.is_still() and result.rolls == 0 and result.won_in is none
 
   sand = terrain.sand()
   Game { terrain, stones: stones.bury(stone_count, terrain, sand), sand }

@@ -1,12 +1,13 @@
 // What it takes to go back on the rolls of one game, and the marks that show where they began.
 import ./game { Game }
 import ./grid { Cell }
+import ./replay { Turn, one_step_later, released, replay }
 
 const most_kept = 30
 const most_abandoned = 5
 
 // `before` is the whole game, as it was just before the wheel was released from `cell`.
-pub data Roll { cell: Cell, before: Game }
+pub data Roll { cell: Cell, number: Int, before: Game }
 
 // A cell whose roll was taken back, and whether one has been made from it since.
 data Abandoned { cell: Cell, is_retried: Bool = false }
@@ -14,27 +15,79 @@ data Abandoned { cell: Cell, is_retried: Bool = false }
 // A mark with no number is hollow.
 pub data Mark { cell: Cell, number: Int? }
 
-// `kept` has the rolls that can be taken back. In both lists the latest is last.
-pub type History { pub readonly kept: List<Roll> = [], abandoned: List<Abandoned> = [] }
-  claim @kept.size <= 30 and @abandoned.size <= 5
+// `kept` has the rolls that can be taken back, and `turns` has every roll that hasn't been, since
+// the game's `start`. In each list the latest is last.
+pub type History {
+  pub readonly kept: List<Roll> = [],
+  abandoned: List<Abandoned> = [],
+  pub readonly start: ProofOnly<Game>,
+  pub readonly turns: ProofOnly<List<Turn>> = proof_only([]),
+}
+  claim @kept.size <= 30 and @kept.size <= @turns.size and @abandoned.size <= 5
+  claim @start.is_still()
+  claim every method { identical(@start, old @start) }
+  // What's kept for a roll is the game that the rolls before it make by themselves.
+  claim every k, roll in @kept {
+    earlier = @turns.size - @kept.size + k
+    identical(roll.before, replay(@start, @turns[..earlier]))
+      and roll.before.rolls == earlier
+      and roll.cell == @turns[earlier].cell
+      and roll.number == earlier + 1
+  }
 
-pub fn History.new() -> History { History {} }
+pub fn History.new(start: Game) -> History {
+  proved require start.is_still()
+
+  History { start: proof_only(start) }
+}
+
+// Whether a game is just what these rolls make of its start.
+pub spec fn History.explains(self, game: Game) -> Bool {
+  identical(game, replay(@start, @turns)) and game.rolls == @turns.size
+}
+
+pub spec fn History.cells(self) -> [Cell] { @turns.map(turn => turn.cell) }
+
+pub fn History.step(edit self, edit game: Game) {
+  proved require @explains(game)
+
+  claim @explains(game) and (old game).leads_to(game, none)
+  claim @cells() == (old self).cells() and identical(@kept, old @kept)
+
+  game.step()
+  @turns = proof_only(one_step_later(@turns))
+}
 
 // Releases the wheel in a game, and keeps the way back.
 pub fn History.release(edit self, edit game: Game, cell: Cell) {
+  proved require @explains(game) and game.wheel is none
+
+  claim @explains(game) and @cells() == (old self).cells() + [cell]
+  claim identical(game, released(old game, cell))
+  claim @kept.size == min(old @kept.size + 1, 30)
+  claim identical(@kept[@kept.size - 1].before, old game)
+
+  before = copy game
+  game.release(cell)
   if @kept.size == most_kept { _ = @kept.remove(0) }
-  @kept.push(Roll { cell, before: game })
+  @kept.push(Roll { cell, number: game.rolls, before })
+  @turns = proof_only(@turns + [Turn { cell, steps: 0 }])
   for edit place in @abandoned {
     if place.cell == cell { place.is_retried = true }
   }
-
-  game.release(cell)
 }
 
 // Puts a game back to just before its latest roll, and returns the cell that it was made from.
 pub fn History.take_back(edit self, edit game: Game) -> Cell? {
-  Roll { cell, before } = try @kept.pop()
+  proved require @explains(game)
+
+  claim @explains(game)
+  claim (result is none) == old @kept.is_empty()
+  claim if result is not none { @turns == (old @turns)[..old @turns.size - 1] }
+
+  Roll { cell, before, .. } = try @kept.pop()
   game = before
+  @turns = proof_only(@turns[..@turns.size - 1])
   @abandoned.retain(place => place.cell != cell)
   if @abandoned.size == most_abandoned { _ = @abandoned.remove(0) }
   @abandoned.push(Abandoned { cell })
@@ -50,7 +103,7 @@ pub fn History.marks(self) -> List<Mark> {
 
   for k, roll in @kept {
     if @kept[k + 1..].any(later => later.cell == roll.cell) { continue }
-    marks.push(Mark { cell: roll.cell, number: roll.before.rolls + 1 })
+    marks.push(Mark { cell: roll.cell, number: roll.number })
   }
 
   marks

@@ -6,7 +6,7 @@ fn edge(row: Int) -> Cell { cell_at(0, row) }
 
 fn roll(edit history: History, edit game: Game, row: Int) {
   history.release(edit game, edge(row))
-  game.step()
+  history.step(edit game)
   expect game.wheel is none
 }
 
@@ -14,7 +14,7 @@ fn hollow(row: Int) -> Mark { Mark { cell: edge(row), number: none } }
 fn numbered(row: Int, number: Int) -> Mark { Mark { cell: edge(row), number } }
 
 test "on one cell the latest number shows, and the one before it comes back" {
-  var history = History(), game = plain_game([60])
+  var game = plain_game([60]), history = History(game)
   for row in [1, 2, 1] { roll(edit history, edit game, row) }
   expect history.marks() == [numbered(2, 2), numbered(1, 3)]
   expect history.take_back(edit game) == edge(1)
@@ -22,7 +22,7 @@ test "on one cell the latest number shows, and the one before it comes back" {
 }
 
 test "only the last five different cells are hollow, less any that has been rolled from since" {
-  var history = History(), game = plain_game([60])
+  var game = plain_game([60]), history = History(game)
   for row in [1, 2, 3, 1, 4, 5, 6, 6] {
     roll(edit history, edit game, row)
     _ = history.take_back(edit game)
@@ -34,7 +34,7 @@ test "only the last five different cells are hollow, less any that has been roll
 }
 
 test "after 31 rolls from one cell and 30 taken back, it has one hollow mark and no number" {
-  var history = History(), game = plain_game([60])
+  var game = plain_game([60]), history = History(game)
   for _ in 0..31 { roll(edit history, edit game, 1) }
   expect history.marks() == [numbered(1, 31)]
   for _ in 0..30 { expect history.take_back(edit game) == edge(1) }
@@ -48,7 +48,7 @@ type Move = roll(Place) | take_back
 // The model forgets nothing, and works out the marks afresh from all that has happened.
 test "the marks agree with a plain model" (moves: List<Move>, opening: Place) {
   set_time_limit(3m)
-  var history = History(), game = plain_game([60])
+  var game = plain_game([60]), history = History(game)
   var standing = List<Int>(), most = 0, events = List<(Int, Bool)>()
   for move in List.filled_by(opening * 5, k => Move.roll(k % 7)) + moves {
     if move is :roll(row) {

@@ -14,12 +14,18 @@ import ./spray
 import ./strokes { Stroke }
 import ./world { World }
 
-// `try_number` is the game that the relief was made for, and `rolls` is its count at the last frame.
+// `try_number` is the game that the relief was made for, and `rolls` is its count at the last
+// frame.
 pub type Painter { relief: Relief, try_number: Int, rolls: Int, motes: gpu.Buffer<spray.Mote> }
 
 pub fn Painter.new(world: World) -> Painter {
   rolls = world.game.rolls
-  Painter { relief: Relief(world.game.sand, rolls), try_number: world.tries, rolls, motes: spray.new() }
+  Painter {
+    relief: Relief(world.game.sand, rolls),
+    try_number: world.tries,
+    rolls,
+    motes: spray.new(),
+  }
 }
 
 // `seconds` is the time since the last frame.

@@ -30,7 +30,8 @@ fn panels_with_buttons() -> List<Rect> {
 }
 
 fn look_for_buttons() {
-  @is_near_buttons = @last_seen is some(at) and panels_with_buttons().any(panel => at.is_near(panel))
+  @is_near_buttons =
+    @last_seen is some(at) and panels_with_buttons().any(panel => at.is_near(panel))
 }
 
 // The result can come or go under a pointer that's keeping still.

@@ -6,8 +6,9 @@ import ./game { Game, steps_per_second }
 import ./grid { Cell }
 import ./history { History }
 import ./instinct
+import ./replay { replay }
 import ./tally { one_more }
-import ./world { World }
+import ./world { World, is_played_fairly }
 
 // What a person can ask for. A point runs from (0, 0) to (1, 1) across the window, and a touch only
 // says that somebody is there.
@@ -36,6 +37,7 @@ const hurried_pace = 4
 // The person's game is put aside while they watch, and `waited` is how long the dune has been
 // still.
 type Watch { dune: Dune, game: Game, history: History, waited: Int = 0 }
+  claim is_played_fairly(@dune, @game, @history)
 
 // `untouched_for` counts steps from the opening of the page, and is none after the first input.
 pub type Session {
@@ -45,7 +47,8 @@ pub type Session {
   rng: Rng,
   untouched_for: Int? = 0,
 }
-  claim @watch is none or @untouched_for is none
+  claim @untouched_for is none or (@watch is none and not @is_hurried)
+  claim every pub method except [apply] { @is_hurried == old @is_hurried }
   claim every pub method {
     if old @untouched_for is none { @untouched_for is none }
   }
@@ -80,7 +83,16 @@ pub spec fn Session.has_just_begun(self, dune: Dune) -> Bool {
     and @world.order is none
     and @world.dune == dune
     and identical(@world.game, dune.new_game())
-    and identical(@world.history, History())
+    and @world.history.turns.is_empty()
+    and @world.history.marks().is_empty()
+}
+
+// Whatever has been taken back, hurried or watched, the person's game is just what their remaining
+// rolls make of a new dune. So that's where any score in it comes from.
+pub proof fn a_game_is_only_its_rolls(session: Session) {
+  spec turns = session.own_history().turns
+  claim identical(session.own_game(), replay(session.own_dune().new_game(), turns))
+  claim session.own_game().rolls == turns.size
 }
 
 pub fn Session.new(dune: Dune, seed: Int) -> Session {
@@ -117,6 +129,13 @@ pub fn Session.apply(edit self, input: Input) {
     else => @own_dune() == before.own_dune()
       and identical(@own_game(), before.own_game())
       and identical(@own_history(), before.own_history())
+  }
+
+  // What's left after taking back is the game that they'd have had without that roll.
+  claim if input is :take_back and can_go_back {
+    turns = before.own_history().turns
+    @own_history().turns == turns[..turns.size - 1]
+      and identical(@own_game(), replay(@own_dune().new_game(), turns[..turns.size - 1]))
   }
 
   // The person has an order only by asking to roll in their own game, and it's where they aimed.
@@ -157,6 +176,20 @@ pub fn Session.apply(edit self, input: Input) {
   }
 }
 
+// Hurrying, and the time of day that it leaves behind, make no difference to what an input does.
+pub proof fn inputs_keep_play_alike(session: Session, other: Session, input: Input) {
+  require not session.is_watching() and not other.is_watching()
+  require session.world.plays_like(other.world)
+
+  claim session.given(input).world.plays_like(other.given(input).world)
+}
+
+fn Session.given(self, input: Input) -> Session {
+  var later = copy self
+  later.apply(input)
+  later
+}
+
 fn Session.start_watching(edit self) {
   proved require @untouched_for is none
 
@@ -179,11 +212,13 @@ fn Session.interrupt(edit self, input: Input) {
 pub fn Session.step(edit self) {
   spec before = old self
 
-  // While they watch, the person's game stands still. Otherwise it takes one step, and the only
-  // release that it gets is one that they ordered, which is then used up.
+  // While they watch, the person's game stands still. Otherwise it takes one step, unless it's
+  // hurried, and the only release that it gets is one that they ordered, which is then used up.
   claim if before.is_watching() {
-    @is_watching() and identical(@own_game(), before.own_game())
-  } else {
+    @is_watching()
+      and identical(@own_game(), before.own_game())
+      and identical(@own_history(), before.own_history())
+  } else if not @is_hurried {
     before.own_game().leads_to(@own_game(), none)
       or (@own_order() is none and before.own_game().leads_to(@own_game(), before.own_order()))
   }
@@ -191,21 +226,23 @@ pub fn Session.step(edit self) {
   // Once they've touched the page, the spider never takes over by itself, and an order stands until
   // it's carried out.
   claim if before.untouched_for is none and not before.is_watching() {
-    not @is_watching()
-      and (@own_order() == before.own_order()
-        or before.own_game().leads_to(@own_game(), before.own_order()))
+    not @is_watching() and @world.follows(before.world)
   }
 
+  // A hurried step comes to the same as four ordinary ones, or fewer if the game comes to rest.
+  claim if @is_hurried and not before.is_watching() {
+    any steps in 1..=4 {
+      @world.plays_like(before.world.after(steps)) and (steps == 4 or @world.game.is_still())
+    }
+  }
+
+  claim if not @is_hurried and not @is_watching() { @world.plays_like(before.world.after(1)) }
   claim @own_order() is none or @own_order() == before.own_order()
   claim @own_dune() == before.own_dune()
   claim never panics except [one_more]
   claim terminates
 
-  @world.step()
-  if @is_hurried {
-    for _ in 1..hurried_pace { @world.hurry() }
-  }
-
+  @world.step(extra: if @is_hurried { hurried_pace - 1 } else { 0 })
   if edit @untouched_for is some(steps) { steps = one_more(steps) }
   if @untouched_for == patience { @apply(:watch) }
   if edit @watch is some(watch) {

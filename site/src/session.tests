@@ -152,7 +152,8 @@ test "taking back a press only cancels it, even once the spider has begun to fol
   session.apply(:leave)
   session.apply(:take_back)
   run_for(edit session, 3)
-  expect session.world.game == before.game and session.world.history == before.history
+  expect session.world.game == before.game
+    and session.world.history.marks() == before.history.marks()
   expect session.world.aim is none
 }
 
@@ -243,7 +244,8 @@ test "the day, the wasp and the spider's walk on a still dune keep their pace in
     hurried.step()
   }
 
-  expect hurried.world == plain.world and plain.world.game.rolls == 0
+  expect hurried.world.spider == plain.world.spider and hurried.world.wasp == plain.world.wasp
+  expect plain.world.game.rolls == 0
   run_for(edit plain, 2)
   run_for(edit hurried, 2)
   expect hurried.world.sky() == plain.world.sky() and hurried.world.game != plain.world.game

@@ -42,27 +42,43 @@ pub type World {
   seconds: F64 = 0.0,
 }
   claim @cheers.stone_count() == @game.stones.size
+  claim is_played_fairly(@dune, @game, @history)
   // Pointing, aiming and giving an order leave the game alone.
-  claim every pub method except [start, take_up, take_back, step, hurry] {
+  claim every pub method except [start, take_up, take_back, step] {
     @dune == old @dune and identical(@game, old @game) and identical(@history, old @history)
   }
 
   // An order comes only from `roll`, and stands wherever the pointer goes afterward.
-  claim every pub method except [start, take_up, take_back, step, hurry, roll] {
-    @order == old @order
-  }
+  claim every pub method except [start, take_up, take_back, step, roll] { @order == old @order }
 
-pub fn World.new(dune: Dune = :first_slip) -> World { around(dune, dune.new_game(), History()) }
+// Whether a game is grain for grain what the rolls in its history make of a new dune.
+pub spec fn is_played_fairly(dune: Dune, game: Game, history: History) -> Bool {
+  identical(history.start, dune.new_game()) and history.explains(game)
+}
+
+pub fn World.new(dune: Dune = :first_slip) -> World {
+  game = dune.new_game()
+  history = History(game)
+  around(dune, game, history)
+}
 
 fn around(dune: Dune, take game: Game, take history: History) -> World {
+  proved require is_played_fairly(dune, game, history)
+
   spider = Spider(vec2(128, game.terrain.crest(128) + 12))
   World { dune, cheers: Cheers(game), tracks: Tracks(spider.at), spider, game, history }
 }
 
-pub fn World.start(edit self, dune: Dune) { @take_up(dune, dune.new_game(), History()) }
+pub fn World.start(edit self, dune: Dune) {
+  game = dune.new_game()
+  history = History(game)
+  @take_up(dune, game, history)
+}
 
 // Changes to another game. The day goes on as it was.
 pub fn World.take_up(edit self, dune: Dune, take game: Game, take history: History) {
+  proved require is_played_fairly(dune, game, history)
+
   fresh = around(dune, game, history)
   self = World { ..fresh, framing: @framing, seconds: @seconds, tries: one_more(@tries), age: 0 }
 }
@@ -136,36 +152,43 @@ pub fn World.take_back(edit self) {
 
 // ## Moving
 
-// Moves everything on by one step.
-pub fn World.step(edit self) {
+// Moves everything on by one step, and then gives a moving wheel or slide up to `extra` more, while
+// the day and the other creatures wait.
+pub fn World.step(edit self, extra: u8 = 0) {
   // However the spider walks, the game only takes its own step. If the spider has carried out an
   // order, the wheel is then released from that very cell.
-  claim if @order == old @order {
-    (old @game).leads_to(@game, none)
-  } else {
-    @order is none and (old @game).leads_to(@game, old @order)
+  claim if extra == 0 and @order == old @order { (old @game).leads_to(@game, none) }
+  claim if extra == 0 and @order != old @order { (old @game).leads_to(@game, old @order) }
+  claim @follows(old self)
+
+  // Extra steps come to the same as waiting for that many, or until the game is still.
+  claim any taken in 0..=extra {
+    @plays_like((old self).after(taken + 1)) and (taken == extra or @game.is_still())
   }
 
-  claim @dune == old @dune
+  @advance()
+  spec var taken = 0
+  for k in 0..extra {
+    invariant 0 <= taken <= k and (taken == k or @game.is_still())
+    invariant identical(self, (old self).after(taken + 1)) and @follows(old self)
+
+    if @game.is_still() { continue }
+    @advance()
+    spec taken += 1
+  }
 
   @seconds += step_seconds
   @age += step
-  @advance()
   @cheers.step(@game)
   @tracks.tread(@spider.at, @spider.footholds())
   @tracks.weather(@game.sand, step)
   @wasp.step(if @can_roll() { none } else { @spider.at }, @sky().time, step)
 }
 
-// Gives a moving wheel or slide one more step, while the day and the other creatures wait.
-pub fn World.hurry(edit self) {
-  if not @game.is_still() { @advance() }
-}
-
 // The spider always steps with the game. If it didn't, hurrying would change how far a slide had
 // got when an order was carried out.
 fn World.advance(edit self) {
-  @game.step()
+  @history.step(edit @game)
   if @game.wheel is some(wheel) {
     @spider.ride(wheel)
   } else if @order is some(cell) {
@@ -178,6 +201,8 @@ fn World.advance(edit self) {
 }
 
 fn World.obey(edit self, cell: Cell) {
+  proved require @game.wheel is none
+
   if not @spider_is_at(cell) {
     @spider.run(center_of(cell), dash, step)
   } else if @spider.fold < 1 {
@@ -186,4 +211,54 @@ fn World.obey(edit self, cell: Cell) {
     @history.release(edit @game, cell)
     @order = none
   }
+}
+
+// ## For claims
+
+// This world after the game and the spider have taken some steps.
+pub spec fn World.after(self, steps: Int) -> World {
+  if steps <= 0 { self } else { @after(steps - 1).advanced() }
+}
+
+fn World.advanced(self) -> World {
+  var later = copy self
+  later.advance()
+  later
+}
+
+// Whether time has done no more to the rolls than carry out the order that there was.
+pub spec fn World.follows(self, earlier: World) -> Bool {
+  @dune == earlier.dune
+    and if @order == earlier.order {
+      @history.cells() == earlier.history.cells()
+    } else {
+      @order is none
+        and earlier.order is some(cell)
+        and @history.cells() == earlier.history.cells() + [cell]
+    }
+}
+
+// Whether two worlds differ only in what's for show, such as the time of day and the wasp.
+pub spec fn World.plays_like(self, other: World) -> Bool {
+  @dune == other.dune
+    and identical(@game, other.game)
+    and identical(@history, other.history)
+    and identical(@spider, other.spider)
+    and identical(@framing, other.framing)
+    and @aim == other.aim
+    and @order == other.order
+}
+
+// What's for show never affects the play, so worlds that play alike go on doing so.
+pub proof fn steps_keep_play_alike(world: World, other: World) {
+  require world.plays_like(other)
+
+  spec a = world.advanced()
+  spec b = other.advanced()
+  claim a.plays_like(b)
+
+  prove a.order == b.order
+  prove identical(a.game, b.game)
+  prove identical(a.spider, b.spider)
+  prove identical(a.history, b.history)
 }
