@@ -954,6 +954,24 @@ test "a press on the disabled button does nothing, and doesn't reach the slope" 
   expect tab.screen() == before
 }
 
+test "of 31 rolls from one cell, 30 can be taken back, which leaves one hollow mark" {
+  set_time_limit(20m)
+  tab = open_without_drawing()
+  tab.press("f")
+  for _ in 0..31 {
+    roll_from(tab, 220, 70)
+
+    // On a track that's swept bare, the wheel goes on with no grain rolling.
+    wait(1s)
+  }
+
+  expect numbers(tab) == ["31"]
+  for _ in 0..30 { tab.press("z") }
+  wait(100ms)
+  expect score(tab)[2] == "1 roll · par 2" and tab.is_disabled("Take back")
+  expect numbers(tab) == [] and hollows(tab) == [(220, 70)]
+}
+
 test "holding Z takes back only one roll" {
   set_time_limit(10m)
   tab = open_without_drawing()

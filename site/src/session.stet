@@ -181,7 +181,12 @@ pub proof fn inputs_keep_play_alike(session: Session, other: Session, input: Inp
   require not session.is_watching() and not other.is_watching()
   require session.world.plays_like(other.world)
 
-  claim session.given(input).world.plays_like(other.given(input).world)
+  spec a = session.given(input).world
+  spec b = other.given(input).world
+  claim a.plays_like(b)
+
+  // Taking the inputs one at a time keeps the search short.
+  prove a.plays_like(b) by { cases input }
 }
 
 fn Session.given(self, input: Input) -> Session {
