@@ -214,8 +214,10 @@ fn Session.interrupt(edit self, input: Input) {
   }
 }
 
-pub fn Session.step(edit self) {
+// `has_time` is false if the machine can't keep up, and the step is then an ordinary one.
+pub fn Session.step(edit self, has_time: Bool = true) {
   spec before = old self
+  spec hurries = before.is_hurried and has_time
 
   // While they watch, the person's game stands still. Otherwise it takes one step, unless it's
   // hurried, and the only release that it gets is one that they ordered, which is then used up.
@@ -223,7 +225,7 @@ pub fn Session.step(edit self) {
     @is_watching()
       and identical(@own_game(), before.own_game())
       and identical(@own_history(), before.own_history())
-  } else if not @is_hurried {
+  } else if not hurries {
     before.own_game().leads_to(@own_game(), none)
       or (@own_order() is none and before.own_game().leads_to(@own_game(), before.own_order()))
   }
@@ -235,19 +237,19 @@ pub fn Session.step(edit self) {
   }
 
   // A hurried step comes to the same as four ordinary ones, or fewer if the game comes to rest.
-  claim if @is_hurried and not before.is_watching() {
+  claim if hurries and not before.is_watching() {
     any steps in 1..=4 {
       @world.plays_like(before.world.after(steps)) and (steps == 4 or @world.game.is_still())
     }
   }
 
-  claim if not @is_hurried and not @is_watching() { @world.plays_like(before.world.after(1)) }
+  claim if not hurries and not @is_watching() { @world.plays_like(before.world.after(1)) }
   claim @own_order() is none or @own_order() == before.own_order()
   claim @own_dune() == before.own_dune()
   claim never panics except [one_more]
   claim terminates
 
-  @world.step(extra: if @is_hurried { hurried_pace - 1 } else { 0 })
+  @world.step(extra: if @is_hurried and has_time { hurried_pace - 1 } else { 0 })
   if edit @untouched_for is some(steps) { steps = one_more(steps) }
   if @untouched_for == patience { @apply(:watch) }
   if edit @watch is some(watch) {

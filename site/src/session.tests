@@ -267,3 +267,18 @@ test "hurrying doesn't end the watching, and the spider makes the same rolls soo
   settle(edit hurried)
   expect hurried.world.game == plain.world.game
 }
+
+test "on a machine that can't keep up, a hurried slide is slower, and ends the same" {
+  set_time_limit(3m)
+  var plain = Session(:one_blow, 1)
+  release(edit plain, 77, 22)
+  var session = copy plain, steps = 0
+  session.apply(:hurry)
+  while session.world.game.won_in is none {
+    session.step(has_time: steps % 2 == 0)
+    steps += 1
+  }
+
+  settle(edit plain)
+  expect steps / steps_per_second == 8 and session.world.game == plain.world.game
+}

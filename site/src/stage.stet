@@ -61,10 +61,12 @@ fn play_while_gpu_lasts(edit session: Session, canvas: HTMLCanvasElement) {
     session.resize(F32(max(canvas.width, 1)) / F32(max(canvas.height, 1)))
     for input in replace(edit @inputs, []) { session.apply(input) }
 
-    // Steps are all the same length, so a roll ends the same way on any screen.
+    // Steps are all the same length, so a roll ends the same way on any screen. Hurrying stops once
+    // they've used half of the frame's time, or on a slow machine it would hold up the day.
     unspent += seconds
+    began = Clock.monotonic()
     while unspent >= step_seconds {
-      session.step()
+      session.step(has_time: F64((Clock.monotonic() - began).ms()) < seconds * 500.0)
       unspent -= step_seconds
     }
 
