@@ -185,8 +185,12 @@ pub proof fn inputs_keep_play_alike(session: Session, other: Session, input: Inp
   spec b = other.given(input).world
   claim a.plays_like(b)
 
-  // Taking the inputs one at a time keeps the search short.
-  prove a.plays_like(b) by { cases input }
+  // Taking the parts one at a time keeps the search short.
+  prove a.aim == b.aim by { cases input }
+  prove a.order == b.order by { cases input }
+  prove identical(a.game, b.game) by { cases input }
+  prove identical(a.history, b.history) by { cases input }
+  prove identical(a.spider, b.spider) by { cases input }
 }
 
 fn Session.given(self, input: Input) -> Session {
