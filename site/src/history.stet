@@ -94,6 +94,12 @@ pub fn History.take_back(edit self, edit game: Game) -> Cell? {
   cell
 }
 
+// Puts the rolls so far beyond taking back, and clears every mark.
+pub fn History.seal(edit self) {
+  @kept.clear()
+  @abandoned.clear()
+}
+
 // They're in the order to draw them in.
 pub fn History.marks(self) -> List<Mark> {
   var marks = List<Mark>()

@@ -21,6 +21,7 @@ pub type Input =
   | start(Dune)
   | start_over
   | watch
+  | play_on
   | hurry
   | touch
 
@@ -34,10 +35,16 @@ const most_rolls = 12
 // In a hurry, the wheel and the sand take this many steps to everything else's one.
 const hurried_pace = 4
 
-// The person's game is put aside while they watch, and `waited` is how long the dune has been
-// still.
-type Watch { dune: Dune, game: Game, history: History, waited: Int = 0 }
+// The person's game is put aside while they watch. `try_number` is which of the world's tries it
+// was, and `waited` is how long the dune has been still.
+type Watch { dune: Dune, game: Game, history: History, try_number: Int, waited: Int = 0 }
   claim is_played_fairly(@dune, @game, @history)
+
+// Whether the spider has made a roll or started a dune. The dune's name wouldn't tell, since the
+// spider can go all the way round.
+fn Watch.is_left_behind(self, world: World) -> Bool {
+  world.tries != @try_number or world.game.rolls != @game.rolls
+}
 
 // `untouched_for` counts steps from the opening of the page, and is none after the first input.
 pub type Session {
@@ -118,7 +125,8 @@ pub fn Session.apply(edit self, input: Input) {
   spec can_go_back = not before.is_watching() and before.own_order() is none and kept.size > 0
 
   // Starting a dune replaces the person's game, and taking back returns it to just before their
-  // latest roll, with the aim on that cell. No other input changes it, or its history.
+  // latest roll, with the aim on that cell. Playing on gives them the one on the screen, with every
+  // grain and every roll as it was. No other input changes it, or its history.
   claim match input {
     :start(dune) => @has_just_begun(dune)
     :start_over => @has_just_begun(before.own_dune())
@@ -126,6 +134,10 @@ pub fn Session.apply(edit self, input: Input) {
       and identical(@own_game(), kept[kept.size - 1].before)
       and identical(@own_history().kept, kept[..kept.size - 1])
       and @world.aim == kept[kept.size - 1].cell
+    :play_on if before.is_watching() => @own_dune() == before.world.dune
+      and identical(@own_game(), before.world.game)
+      and @own_history().turns == before.world.history.turns
+      and @world.aim is none
     else => @own_dune() == before.own_dune()
       and identical(@own_game(), before.own_game())
       and identical(@own_history(), before.own_history())
@@ -172,7 +184,7 @@ pub fn Session.apply(edit self, input: Input) {
     :start_over => @world.start(copy @world.dune)
     :watch => @start_watching()
     :hurry => @is_hurried = not @is_hurried
-    :touch => {}
+    :play_on | :touch => {}
   }
 }
 
@@ -202,18 +214,29 @@ fn Session.given(self, input: Input) -> Session {
 fn Session.start_watching(edit self) {
   proved require @untouched_for is none
 
-  @watch = Watch { dune: @world.dune, game: @world.game, history: @world.history }
+  @watch = Watch {
+    dune: @world.dune,
+    game: @world.game,
+    history: @world.history,
+    try_number: @world.tries,
+  }
+
   @world.stop_aiming()
 }
 
-// Anything but a passing pointer or a touch gives the person their game back, and costs them no
-// roll.
+// Anything but a passing pointer or a touch ends the watching, and costs the person no roll.
 fn Session.interrupt(edit self, input: Input) {
   if input is :point(_) | :leave | :touch { return }
   watch = @watch.take() else return
   match input {
     :start(dune) => @world.start(dune)
     :start_over => @world.start(watch.dune)
+    :play_on => {
+      @world.cancel_order()
+      @world.stop_aiming()
+      if watch.is_left_behind(@world) { @world.seal_history() }
+    }
+
     else => @world.take_up(watch.dune, watch.game, watch.history)
   }
 }

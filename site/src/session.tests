@@ -1,5 +1,6 @@
 import shading { vec2 }
 import ./grid { cell_at }
+import ./history { Mark }
 import ./terrain { center_of }
 
 fn run_for(edit session: Session, seconds: Int) {
@@ -281,4 +282,99 @@ test "on a machine that can't keep up, a hurried slide is slower, and ends the s
 
   settle(edit plain)
   expect steps / steps_per_second == 8 and session.world.game == plain.world.game
+}
+
+fn watch_until_it_rolls(edit session: Session) {
+  rolls = session.world.game.rolls
+  session.apply(:watch)
+  while session.world.game.rolls == rolls { session.step() }
+}
+
+test "playing on keeps the spider's sand, and only later rolls can be taken back" {
+  set_time_limit(3m)
+  var session = Session(:great_fall, 1)
+  release(edit session, 220, 70)
+  session.apply(:take_back)
+  release(edit session, 118, 31)
+  settle(edit session)
+  watch_until_it_rolls(edit session)
+  settle(edit session)
+  shown = copy session.world.game
+
+  session.apply(:play_on)
+  expect not session.is_watching() and session.world.game == shown and shown.rolls == 2
+  expect session.world.history.marks() == [] and not session.world.can_take_back()
+  run_for(edit session, 20)
+  expect session.world.game == shown
+
+  release(edit session, 20, 80)
+  expect session.world.history.marks() == [Mark { cell: cell_at(20, 80), number: 3 }]
+  for _ in 0..2 { session.apply(:take_back) }
+  expect session.world.game == shown and not session.world.can_take_back()
+  expect session.world.history.marks() == [Mark { cell: cell_at(20, 80), number: none }]
+}
+
+test "a slide that's played on from ends as it would have, hurried or not, and no roll follows" {
+  set_time_limit(3m)
+  var watched = Session(:great_fall, 1)
+  watch_until_it_rolls(edit watched)
+  run_for(edit watched, 1)
+  expect watched.world.game.wheel is not none
+
+  var session = copy watched
+  if each(false, true) { session.apply(:hurry) }
+  session.apply(:play_on)
+  settle(edit watched)
+  run_for(edit session, 40)
+  expect session.world.game == watched.world.game and session.world.game.rolls == 1
+}
+
+test "playing on before the spider's release makes no roll, and keeps every roll and mark" {
+  set_time_limit(3m)
+  var session = Session(:first_slip, 1)
+  release(edit session, 220, 70)
+  session.apply(:take_back)
+  release(edit session, 93, 27)
+  settle(edit session)
+  run_for(edit session, 1)
+  before = copy session.world
+
+  // The spider is aiming, or has begun to fold, or is on its way to a press that was overtaken.
+  (is_overtaken, fold) = each((false, 0.0), (false, 0.9), (true, 0.0))
+  if is_overtaken { press(edit session, cell_at(240, 30)) }
+  session.apply(:watch)
+  for _ in 0..10 { session.step() }
+  while session.world.spider.fold < fold { session.step() }
+  expect session.world.aim is not none or session.world.order is not none
+
+  session.apply(:play_on)
+  run_for(edit session, 10)
+  expect session.world.game == before.game and session.world.aim is none
+  expect session.world.history.marks() == before.history.marks()
+  session.apply(:take_back)
+  expect session.world.game == Dune.first_slip.new_game()
+}
+
+test "playing on from a later dune makes it the person's, even with as many rolls as they'd made" {
+  set_time_limit(3m)
+  var session = Session(:one_blow, 1)
+  release(edit session, 77, 22)
+  session.apply(:watch)
+  rolls = each(0, 1)
+  while session.world.dune == :one_blow or session.world.game.rolls < rolls { session.step() }
+
+  session.apply(:play_on)
+  expect session.world.dune == :long_wall and session.world.game.rolls == rolls
+  expect session.world.history.marks() == [] and not session.world.can_take_back()
+  session.apply(:start_over)
+  expect session.world.game == Dune.long_wall.new_game()
+}
+
+test "playing on does nothing for someone who isn't watching, even to a press that's on its way" {
+  var session = Session(:first_slip, 1)
+  press(edit session, cell_at(20, 60))
+  before = copy session.world
+  session.apply(:play_on)
+  expect not session.is_watching() and session.world.game == before.game
+  expect session.world.order == cell_at(20, 60) and session.world.aim == before.aim
 }

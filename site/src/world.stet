@@ -44,12 +44,14 @@ pub type World {
   claim @cheers.stone_count() == @game.stones.size
   claim is_played_fairly(@dune, @game, @history)
   // Pointing, aiming and giving an order leave the game alone.
-  claim every pub method except [start, take_up, take_back, step] {
+  claim every pub method except [start, take_up, take_back, seal_history, step] {
     @dune == old @dune and identical(@game, old @game) and identical(@history, old @history)
   }
 
   // An order comes only from `roll`, and stands wherever the pointer goes afterward.
-  claim every pub method except [start, take_up, take_back, step, roll] { @order == old @order }
+  claim every pub method except [start, take_up, take_back, step, roll, cancel_order] {
+    @order == old @order
+  }
 
 // Whether a game is grain for grain what the rolls in its history make of a new dune.
 pub spec fn is_played_fairly(dune: Dune, game: Game, history: History) -> Bool {
@@ -133,6 +135,8 @@ pub fn World.roll(edit self) {
   if @can_roll() { @order = @aim else @game.terrain.nearest_on_face(@spider.at) }
 }
 
+pub fn World.cancel_order(edit self) { @order = none }
+
 // The places that someone who is aiming needs to see: the aim, and the spider until it's done.
 pub fn World.sights(self) -> List<Vec2> {
   if @game.wheel is not none { return [@spider.at] }
@@ -149,6 +153,8 @@ pub fn World.take_back(edit self) {
   @aim = @history.take_back(edit @game) else return
   @cheers = Cheers(@game)
 }
+
+pub fn World.seal_history(edit self) { @history.seal() }
 
 // ## Moving
 
