@@ -8,10 +8,13 @@ import ./records { Records }
 import ./stage
 import ./status { Status }
 
-// A score is noted only if the person won it, in their own game, and under that game's dune.
+// A score is noted only if the person won it, in their own game, by a roll that they didn't take
+// over from the spider, and under that game's dune.
 claim before Records.note(_, dune, rolls) {
   any Status.new(session) returned _ {
-    session.own_dune() == dune and session.own_game().won_in == rolls
+    session.own_dune() == dune
+      and session.own_game().won_in == rolls
+      and rolls > session.own_history().sealed
   }
 }
 

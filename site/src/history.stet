@@ -16,14 +16,18 @@ data Abandoned { cell: Cell, is_retried: Bool = false }
 pub data Mark { cell: Cell, number: Int? }
 
 // `kept` has the rolls that can be taken back, and `turns` has every roll that hasn't been, since
-// the game's `start`. In each list the latest is last.
+// the game's `start`. In each list the latest is last. `sealed` is how many rolls had been made
+// when the person last took the game over from the spider.
 pub type History {
   pub readonly kept: List<Roll> = [],
   abandoned: List<Abandoned> = [],
+  pub readonly sealed: Int = 0,
   pub readonly start: ProofOnly<Game>,
   pub readonly turns: ProofOnly<List<Turn>> = proof_only([]),
 }
   claim @kept.size <= 30 and @kept.size <= @turns.size and @abandoned.size <= 5
+  claim 0 <= @sealed <= @turns.size - @kept.size
+  claim every method except [seal] { @sealed == old @sealed }
   claim @start.is_still()
   claim every method { identical(@start, old @start) }
   // What's kept for a roll is the game that the rolls before it make by themselves.
@@ -95,7 +99,10 @@ pub fn History.take_back(edit self, edit game: Game) -> Cell? {
 }
 
 // Puts the rolls so far beyond taking back, and clears every mark.
-pub fn History.seal(edit self) {
+pub fn History.seal(edit self, game: Game) {
+  proved require @explains(game)
+
+  @sealed = game.rolls
   @kept.clear()
   @abandoned.clear()
 }

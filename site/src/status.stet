@@ -8,13 +8,15 @@ import ./sand
 import ./session { Session }
 
 // `stones` says which of them count, from left to right. `score` is the number of rolls that the
-// person has won in, and is none while they watch, since the spider's wins aren't theirs.
+// person's game was won in, and is none while they watch. `own_score` is none too if the win came
+// from a roll that they took over, since the spider's wins aren't theirs.
 pub data Status {
   dune: Dune,
   stones: List<Bool>,
   cheers: Int,
   rolls: Int,
   score: Int?,
+  own_score: Int?,
   is_still: Bool,
   is_watching: Bool,
   is_hurried: Bool,
@@ -38,16 +40,24 @@ pub fn Status.new(session: Session) -> Status {
     result.score == session.own_game().won_in and result.dune == session.own_dune()
   }
 
+  claim if result.score is some(rolls) and rolls > session.own_history().sealed {
+    result.own_score == rolls
+  } else {
+    result.own_score is none
+  }
+
   claim never panics
 
   world = session.world
   game = world.game
+  score = if session.is_watching() { none } else { game.won_in }
   Status {
     dune: world.dune,
     stones: game.stones.map(stone => stone.is_bare(game.sand)),
     cheers: world.cheers.count,
     rolls: game.rolls,
-    score: if session.is_watching() { none } else { game.won_in },
+    score,
+    own_score: if score is some(rolls) and rolls > world.history.sealed { rolls } else { none },
     is_still: game.is_still(),
     is_watching: session.is_watching(),
     is_hurried: session.is_hurried,
@@ -62,12 +72,13 @@ pub fn Status.new(session: Session) -> Status {
 
 // The score to note in the records, if the last frame didn't have it already.
 pub fn Status.new_score(self, last: Status?) -> Int? {
-  claim result is none or result == @score
+  claim result is none or result == @own_score
 
   // No win is missed.
-  claim result == @score or (last is some(it) and it.dune == @dune and it.score == @score)
+  claim result == @own_score
+    or (last is some(it) and it.dune == @dune and it.own_score == @own_score)
 
-  if last?.dune == @dune and last?.score == @score { none } else { @score }
+  if last?.dune == @dune and last?.own_score == @own_score { none } else { @own_score }
 }
 
 pub fn Status.bare_stones(self) -> Int { @stones.count(is_bare => is_bare) }

@@ -1,6 +1,7 @@
 import shading { vec2 }
 import ./game { steps_per_second }
 import ./grid
+import ./session { Input }
 import ./terrain { center_of }
 
 test "a new dune has every grain at rest, and no stone bare" {
@@ -40,6 +41,67 @@ test "a win is noted once, even if it comes in the frame that the person stops w
   session.step()
   back = Status(session)
   expect back.new_score(watching) == 1 and back.new_score(back) is none
+}
+
+fn settle(edit session: Session) {
+  while not session.world.game.is_still() { session.step() }
+}
+
+// The spider has just released the roll that clears First Slip.
+fn at_the_spiders_last_roll() -> Session {
+  var session = Session(:first_slip, 1)
+  session.apply(:watch)
+  loop {
+    while session.world.game.wheel is none { session.step() }
+    released = copy session
+    settle(edit session)
+    if session.world.game.won_in is not none { return released }
+  }
+}
+
+test "the spider's win has a result but is never noted, whenever the person plays on" {
+  set_time_limit(3m)
+  var session = at_the_spiders_last_roll()
+  rolls = session.world.game.rolls
+  if each(false, true) { settle(edit session) }
+  session.apply(:play_on)
+  settle(edit session)
+  expect Status(session).score == rolls and Status(session).new_score(none) is none
+
+  // Nor does a later roll make it theirs, or taking that back, or playing on once more.
+  release(edit session, 220, 70)
+  settle(edit session)
+  expect Status(session).score == rolls and Status(session).new_score(none) is none
+  for input in [Input.take_back, :watch, :play_on, :watch, :roll] {
+    session.apply(input)
+    expect Status(session).new_score(none) is none
+  }
+}
+
+test "a win by the person's roll is noted, with the spider's rolls counted, unless it's taken back" {
+  set_time_limit(3m)
+  var session = at_the_spiders_last_roll()
+  rolls = session.world.game.rolls
+  session.apply(:play_on)
+  while session.world.game.wheel is not none { session.step() }
+  release(edit session, 4, 100)
+  settle(edit session)
+  expect Status(session).new_score(none) == rolls + 1
+
+  session.apply(:take_back)
+  settle(edit session)
+  expect Status(session).score == rolls and Status(session).new_score(none) is none
+}
+
+test "the person's own winning slide is noted if it ends while they watch, and they play on" {
+  set_time_limit(3m)
+  var session = Session(:one_blow, 1)
+  release(edit session, 77, 22)
+  session.apply(:watch)
+  settle(edit session)
+  watching = Status(session)
+  session.apply(:play_on)
+  expect watching.new_score(none) is none and Status(session).new_score(watching) == 1
 }
 
 const told_to_wait = "Every stone is bare. Wait for the sand to settle to clear the dune."

@@ -154,7 +154,7 @@ pub fn World.take_back(edit self) {
   @cheers = Cheers(@game)
 }
 
-pub fn World.seal_history(edit self) { @history.seal() }
+pub fn World.seal_history(edit self) { @history.seal(@game) }
 
 // ## Moving
 
