@@ -134,8 +134,13 @@ dialog h2 { font: 600 1.4rem var(--font-heading); outline: none; }
   pointer-events: none;
 }
 
-.won { display: flex; align-items: center; gap: 1rem; }
+.won, .watching { display: flex; align-items: center; gap: 1rem; }
+.won small { display: block; color: inherit; }
 .won strong { font: 600 1.2rem var(--font-heading); color: var(--counted); }
+
+/* On a phone there's only just room for this below the lowest stone. */
+.watching { gap: 0.6rem; padding: 0.25rem 0.35rem 0.25rem 0.7rem; line-height: 1.25; }
+.watching button { flex: none; }
 
 @media (max-width: 760px) {
   .scoreboard { font-size: 0.8rem; }

@@ -219,7 +219,13 @@ test "the keys aim, roll, start over and choose a dune" {
   tab.click("How to play")
   expect tab.has_text(role(:dialog), "Pale, rippled drifts are deep")
   expect tab.has_text(role(:dialog), "A dune is cleared only once the sand has settled")
-  for words in ["Take back undoes", "A numbered mark", "A hollow mark", "Hurry moves"] {
+  for words in [
+    "Take back undoes",
+    "A numbered mark",
+    "A hollow mark",
+    "Hurry moves",
+    "Play on from here makes",
+  ] {
     expect tab.has_text(role(:dialog), words)
   }
 
@@ -355,7 +361,7 @@ fn work(tab: BrowserTab, button: Str, way: Way) {
 test "no way of working a button costs a roll" {
   set_time_limit(20m)
   tab = open_without_drawing()
-  tab.resize(1000, 1000)
+  tab.resize(1000, 1200)
   point_at_cell(tab, 93, 27)
   tools = List.filled_by(tab.count(css(".toolbar button")), k => {
     ("", css(".toolbar button:nth-child({k + 1})"))
@@ -765,6 +771,8 @@ test "the spider doesn't take over from someone who is reading the help" {
   expect tab.has_text(role(:status), "Bare every ringed stone")
 }
 
+const play_on = "Play on from here"
+
 const small_screens = [
   (375, 553), (360, 640), (390, 844), (667, 331), (568, 320), (768, 432), (844, 330),
 ]
@@ -773,15 +781,18 @@ test "on a small screen, no stone lies under the score, the buttons or the hint,
   set_time_limit(10m)
   tab = new_tab()
   if each(false, true) { tab.add_touch_screen() }
+  is_watching = each(false, true)
   tab.visit("/")
   wait(300ms)
   for dune in Dune.all {
     tab.press("d")
     tab.click(css(".dunes button", showing: dune.title))
+    if is_watching { tab.press("w") }
     stones = dune.new_game().stones
     for (width, height) in small_screens {
       tab.resize(width, height)
       wait(200ms)
+      expect tab.is_visible(play_on) == is_watching
       panels = tab.bounding_boxes(css(".panel"))
       hidden = stones.filter(stone => {
         box = box_of(stone, width, height)
@@ -790,7 +801,7 @@ test "on a small screen, no stone lies under the score, the buttons or the hint,
 
       expect (dune, width, hidden) == (dune, width, [])
       expect panels.all(panel => panels.count(other => other.overlaps(panel)) == 1)
-      for button in tab.bounding_boxes(css(".toolbar button")) {
+      for button in tab.bounding_boxes(css(".panel button")) {
         expect button.y + button.height < F64(height) and min(button.width, button.height) >= 32.0
       }
     }
@@ -1136,4 +1147,149 @@ test "the aim that Take back gives outlasts a pointer that wanders about the too
   tap_at(tab, 614.0, 50.0)
   tab.press("space")
   expect rolls_made(tab) == 1 and pins(tab) == [(220, 70)] and hollows(tab) == []
+}
+
+fn is_watching(tab: BrowserTab) -> Bool {
+  tab.attribute("Watch the spider play", "aria-pressed") == "true"
+}
+
+// Watches until the spider's next wheel is rolling.
+fn watch_a_roll(tab: BrowserTab) {
+  before = score(tab)[2]
+  tab.press("w")
+  expect test_tabs.becomes_true(10s, () => score(tab)[2] != before)
+  wait(200ms)
+}
+
+test "P keeps the spider's work, and Take back then goes no further than that" {
+  set_time_limit(10m)
+  tab = open_at(:great_fall)
+  roll_from(tab, 118, 31)
+  expect score(tab)[1] == "6 of 8 bare"
+  watch_a_roll(tab)
+  expect test_tabs.becomes_true(30s, () => ledger(tab)[1] == 0)
+  wait(200ms)
+  shown = score(tab)
+  strike(tab, "p")
+  expect not is_watching(tab) and score(tab) == shown and shown[2] == "2 rolls · par 3"
+  expect pins(tab) == [] and hollows(tab) == [] and tab.is_disabled("Take back")
+  wait(20s)
+  expect score(tab) == shown
+
+  roll_from(tab, 20, 80)
+  expect score(tab)[2] == "3 rolls · par 3" and numbers(tab) == ["3"] and pins(tab) == [(20, 80)]
+  strike(tab, "z")
+  expect score(tab) == shown and tab.is_disabled("Take back")
+  expect pins(tab) == [] and hollows(tab) == [(20, 80)]
+}
+
+test "the button lets the spider's wheel roll on, and no way of working it adds a roll" {
+  set_time_limit(10m)
+  tab = open_at(:great_fall)
+  watch_a_roll(tab)
+  expect ledger(tab)[1] > 0
+  work(tab, play_on, each(Way.double_click, :double_tap, :space, :held_enter))
+  wait(200ms)
+  expect not is_watching(tab) and not tab.is_visible(play_on) and ledger(tab)[1] > 0
+  wait(35s)
+  expect score(tab)[2] == "1 roll · par 3" and ledger(tab) == [5_104_420, 0, 5_104_420]
+
+  tab.press("space")
+  expect rolls_made(tab) == 2
+}
+
+test "P while the spider is still aiming makes no roll, and keeps the earlier one and its mark" {
+  set_time_limit(10m)
+  tab = open_without_drawing()
+  roll_from(tab, 93, 27)
+  tab.press("w")
+  wait(1s)
+  tab.press("p")
+  wait(10s)
+  expect score(tab)[1..] == ["2 of 4 bare", "1 roll · par 2"] and numbers(tab) == ["1"]
+  strike(tab, "z")
+  expect score(tab)[2] == "0 rolls · par 2"
+}
+
+test "P works when the spider began by itself, and makes its later dune the person's" {
+  set_time_limit(10m)
+  tab = open_without_drawing()
+  expect test_tabs.becomes_true(90s, () => score(tab)[2] == "1 roll · par 3")
+  strike(tab, "p")
+  expect score(tab)[0] == "2. The Gullies" and score(tab)[2] == "1 roll · par 3"
+  expect not is_watching(tab)
+  tab.click("Start over")
+  wait(200ms)
+  expect score(tab) == ["2. The Gullies", "0 of 4 bare", "0 rolls · par 3"]
+}
+
+test "the button is only there while watching, and a press on the slope still gives the game back" {
+  set_time_limit(10m)
+  tab = open_at(:great_fall)
+  roll_from(tab, 118, 31)
+  theirs = tab.screen()
+  strike(tab, "p")
+  expect not tab.is_visible(play_on) and tab.screen() == theirs
+
+  watch_a_roll(tab)
+  hint = tab.bounding_box(css(".message .panel"))
+  click_at(tab, 384.0, hint.y - 5.0)
+  wait(1s)
+  expect is_watching(tab) and tab.is_visible(play_on)
+  click_at(tab, 384.0, 216.0)
+  expect rolls_made(tab) == 1 and score(tab)[1] == "6 of 8 bare" and numbers(tab) == ["1"]
+  expect not tab.is_visible(play_on) and tab.screen() == theirs
+}
+
+test "no press on or near the hint ends the watching, unless it's on the button" {
+  set_time_limit(10m)
+  tab = open_without_drawing()
+  tab.resize(390, 844)
+  tab.press("w")
+  wait(200ms)
+  hint = tab.bounding_box(css(".message .panel"))
+  for how in Miss.all {
+    for (x, y) in points_around(hint, -2.0) + points_around(hint, 7.0) {
+      miss(tab, x, y, how)
+      wait(500ms)
+      expect (how, x, y, is_watching(tab)) == (how, x, y, true)
+    }
+  }
+}
+
+test "backing out of the button doesn't play on, and nor does a Space after that" {
+  set_time_limit(10m)
+  tab = open_without_drawing()
+  watch_a_roll(tab)
+  work(tab, play_on, :back_out)
+  wait(200ms)
+  expect is_watching(tab)
+  tab.press("space")
+  expect rolls_made(tab) == 0 and not is_watching(tab)
+}
+
+test "the crosshair goes and comes with the button, under a pointer that keeps still" {
+  set_time_limit(10m)
+  tab = open_without_drawing()
+  tab.point_at(css("canvas"), 300.0, 400.0)
+  for (key, has_button) in [("w", true), ("p", false)] {
+    tab.press(key)
+    wait(300ms)
+    expect has_crosshair(tab) != has_button
+  }
+}
+
+test "playing on into the spider's win gives the result and Next dune, but no record" {
+  set_time_limit(10m)
+  tab = open_without_drawing()
+  tab.press("w")
+  expect test_tabs.becomes_true(90s, () => score(tab)[1] == "4 of 4 bare" and ledger(tab)[1] == 0)
+  wait(200ms)
+  tab.double_click(play_on)
+  wait(200ms)
+  expect message(tab).starts_with("Cleared in") and message(tab).ends_with("sets no record.")
+  expect best_scores(tab)[0] == "4 stones · par 2"
+  tab.click("Next dune")
+  wait(200ms)
+  expect score(tab)[0] == "2. The Gullies"
 }

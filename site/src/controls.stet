@@ -18,6 +18,7 @@ type Action =
   | hurry
   | start_over
   | watch
+  | play_on
   | choose_dune
   | sound
   | help
@@ -34,6 +35,7 @@ const commands: List<Command<Action>> = [
   Command { id: :hurry, label: "Hurry", keys: "f" },
   Command { id: :start_over, label: "Start over", keys: "r" },
   Command { id: :watch, label: "Watch the spider play", keys: "w" },
+  Command { id: :play_on, label: "Play on from here", keys: "p" },
   Command { id: :choose_dune, label: "Choose a dune", keys: "d" },
   Command { id: :sound, label: "Sound", keys: "s" },
   Command { id: :help, label: "How to play", keys: "?" },
@@ -63,6 +65,7 @@ fn run(action: Action) {
     :hurry => stage.send(:hurry)
     :start_over => stage.send(:start_over)
     :watch => stage.send(:watch)
+    :play_on => stage.send(:play_on)
     :choose_dune => @popup = :dunes
     :sound => sound.toggle()
     :help => @popup = :help
@@ -173,6 +176,11 @@ view HelpDialog() {
         "lately took one back."
       </li>
       <li>"Hurry moves the wheel and the sand four times as fast. It changes no outcome."</li>
+      <li>
+        "While you watch the spider, Play on from here makes the dune on the screen yours, with its "
+        "count of rolls, and discards the game that you'd put aside. If the spider has rolled, Take "
+        "back goes no further than that. A win by the spider's roll sets no best score."
+      </li>
     </ul>
     <shortcuts.Sheet commands={commands}/>
   </Modal>

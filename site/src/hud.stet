@@ -72,13 +72,32 @@ pub view Message(status: Status) {
         <p>
           <strong>"Cleared in {rolls.with_noun("roll", "rolls")}."</strong>
           " {verdict(rolls, status.dune.par)}"
+          if status.own_score is none {
+            <small>" The spider's roll sets no record."</small>
+          }
         </p>
         <button class="primary" on.click={stage.send(:start(status.dune.next()))}>
           "Next dune"
         </button>
       </div>
     } else if status.hint() is some(hint) {
-      <p class="panel">{hint}</p>
+      <div class="panel" class.watching={status.is_watching}>
+        <p>{hint}</p>
+        if status.is_watching { <PlayOn/> }
+      </div>
     }
   </div>
+}
+
+// A press that's backed out of mustn't leave the focus here, or Space would discard the game.
+view PlayOn() {
+  <button
+    class="primary"
+    data-tip="Keep this dune in place of your game"
+    data-tip-keys="P"
+    on.mousedown={event.prevent_default()}
+    on.click={stage.send(:play_on)}
+  >
+    "Play on from here"
+  </button>
 }

@@ -21,7 +21,7 @@ fn landing_of(event: PointerEvent) -> Landing {
   Landing { x: event.client_x, y: event.client_y, ms: event.time_stamp }
 }
 
-// They're measured each time, since the result comes and goes, and the window changes size.
+// They're measured each time, since they come and go, and the window changes size.
 fn panels_with_buttons() -> List<Rect> {
   document.query_selector_all(".panel:has(button)").map(panel => {
     box = panel.get_bounding_client_rect()
@@ -34,9 +34,9 @@ fn look_for_buttons() {
     @last_seen is some(at) and panels_with_buttons().any(panel => at.is_near(panel))
 }
 
-// The result can come or go under a pointer that's keeping still.
-task follow_result {
-  restart on stage.status?.score
+// The result, or the hint's button, can come or go under a pointer that's keeping still.
+task follow_message {
+  restart on stage.status?.score, stage.status?.is_watching
 
   _ = await Window.next_frame()
   look_for_buttons()
