@@ -67,7 +67,7 @@ canvas.near-buttons { cursor: default; }
 .pip.bare { border: none; background: var(--counted); box-shadow: 0 0 0.5rem var(--counted); }
 
 /* Marks have corners, since a ring means a stone, and are both light and dark, to show by day and
-   by night. A number hangs downhill on a thread, which leaves a hollow mark nearby in sight. */
+   by night. A number hangs on a thread, which leaves a hollow mark nearby in sight. */
 .marks { position: fixed; inset: 0; overflow: hidden; pointer-events: none; user-select: none; }
 .marks div { position: absolute; translate: -50% -50%; }
 
@@ -81,25 +81,11 @@ canvas.near-buttons { cursor: default; }
 }
 
 .numbered { width: 4px; height: 4px; filter: drop-shadow(0 0 1px var(--ink)); }
-.numbered, .numbered::before, .numbered b { background: var(--cream); }
-.numbered::before { content: ""; position: absolute; inset: 4px 1px -7px; }
+.numbered, .numbered > * { background: var(--cream); }
 
-.numbered b {
-  position: absolute;
-  top: 10px;
-  left: 2px;
-  translate: -50% 0;
-  min-width: 13px;
-  padding: 0 2px;
-  color: var(--ink);
-  font: 700 11px / 13px var(--font-sans);
-  text-align: center;
-}
-
-@media (orientation: portrait) {
-  .numbered::before { inset: 1px -7px 1px 4px; }
-  .numbered b { top: 2px; left: 10px; translate: 0 -50%; }
-}
+/* labels.stet places the thread and the number, from the middle of the mark. */
+.numbered > * { position: absolute; margin: 2px; }
+.numbered b { color: var(--ink); font: 700 11px / 13px var(--font-sans); text-align: center; }
 
 .toolbar { position: fixed; top: var(--edge); right: var(--edge); display: flex; padding: 0.2rem; }
 .toolbar button { color: inherit; }

@@ -1293,3 +1293,29 @@ test "playing on into the spider's win gives the result and Next dune, but no re
   wait(200ms)
   expect score(tab)[0] == "2. The Gullies"
 }
+
+test "a mark's number keeps off the stone that was rolled at, and off its ring, in any window" {
+  set_time_limit(10m)
+  tab = open_without_drawing()
+  roll_from(tab, 179, 29)
+  stone = Dune.first_slip.new_game().stones[3]
+  expect (stone.column, stone.row) == (179, 37)
+
+  // The last is the shape of the one before it, and has room for the number to hang downhill.
+  for (width, height) in small_screens[..] + [(768, 432), (2560, 1440)] {
+    tab.resize(width, height)
+    wait(200ms)
+    (number, mark) = (tab.bounding_box(css(".marks b")), tab.bounding_box(css(".numbered")))
+    expect numbers(tab) == ["1"] and not number.overlaps(ring_of(stone, width, height))
+    expect (number.x - mark.x).abs() + (number.y - mark.y).abs() < 25.0
+    expect (number.y > mark.y) == (width == 2560)
+    expect not tab.bounding_boxes(css(".toolbar, .message .panel")).any(it => it.overlaps(number))
+  }
+}
+
+fn ring_of(stone: Stone, width: Int, height: Int) -> BoundingBox {
+  box = box_of(stone, width, height)
+  gap = 2.2 * box.width / F64(2 * stone.radius)
+  size = box.width + 2.0 * gap
+  BoundingBox { x: box.x - gap, y: box.y - gap, width: size, height: size }
+}

@@ -1,5 +1,6 @@
 // The words and figures that float over the dune.
 import page { Rect }
+import ./labels { Label, rings_from }
 import ./stage
 import ./status { Status, verdict }
 import ./terrain { center_of }
@@ -42,7 +43,21 @@ pub view Scoreboard(status: Status) {
   </section>
 }
 
+fn window_short_side() -> Int {
+  (width, height) = Window.size()
+  min(width, height)
+}
+
 pub view Marks(status: Status) {
+  var short_side = window_short_side()
+
+  task follow_window {
+    loop {
+      await Window.wait_for(["resize"])
+      @short_side = window_short_side()
+    }
+  }
+
   <div class="marks" aria-hidden="true">
     for k, mark in status.marks key k {
       point = status.framing.point(center_of(mark.cell)).to_f64()
@@ -51,10 +66,30 @@ pub view Marks(status: Status) {
         style.left="{point.x * 100.0}%"
         style.top="{point.y * 100.0}%"
       >
-        if mark.number is some(number) { <b>"{number}"</b> }
+        if mark.number is some(number) {
+          rings = rings_from(mark.cell, status.stone_places, status.framing, @short_side)
+          <Number number={number} label={Label(number, rings, status.framing.is_turned)}/>
+        }
       </div>
     }
   </div>
+}
+
+view Number(number: Int, label: Label) {
+  <span
+    style.left="{label.thread.x}px"
+    style.top="{label.thread.y}px"
+    style.width="{label.thread.width}px"
+    style.height="{label.thread.height}px"
+  ></span>
+  <b
+    style.left="{label.number.x}px"
+    style.top="{label.number.y}px"
+    style.width="{label.number.width}px"
+    style.height="{label.number.height}px"
+  >
+    "{number}"
+  </b>
 }
 
 pub view Ledger(status: Status) {

@@ -6,6 +6,7 @@ import ./game { Game }
 import ./history { Mark }
 import ./sand
 import ./session { Session }
+import ./stones { Stone }
 
 // `stones` says which of them count, from left to right. `score` is the number of rolls that the
 // person's game was won in, and is none while they watch. `own_score` is none too if the win came
@@ -13,6 +14,7 @@ import ./session { Session }
 pub data Status {
   dune: Dune,
   stones: List<Bool>,
+  stone_places: List<Stone>,
   cheers: Int,
   rolls: Int,
   score: Int?,
@@ -54,6 +56,7 @@ pub fn Status.new(session: Session) -> Status {
   Status {
     dune: world.dune,
     stones: game.stones.map(stone => stone.is_bare(game.sand)),
+    stone_places: game.stones,
     cheers: world.cheers.count,
     rolls: game.rolls,
     score,
