@@ -52,11 +52,19 @@ pub spec fn History.explains(self, game: Game) -> Bool {
 
 pub spec fn History.cells(self) -> [Cell] { @turns.map(turn => turn.cell) }
 
+// Whether they have the same rolls and marks, and go back equally far. One may be later in time.
+pub spec fn History.matches(self, other: History) -> Bool {
+  @cells() == other.cells()
+    and identical(@kept, other.kept)
+    and identical(@abandoned, other.abandoned)
+    and @sealed == other.sealed
+}
+
 pub fn History.step(edit self, edit game: Game) {
   proved require @explains(game)
 
   claim @explains(game) and (old game).leads_to(game, none)
-  claim @cells() == (old self).cells() and identical(@kept, old @kept)
+  claim @matches(old self)
 
   game.step()
   @turns = proof_only(one_step_later(@turns))
@@ -101,6 +109,9 @@ pub fn History.take_back(edit self, edit game: Game) -> Cell? {
 // Puts the rolls so far beyond taking back, and clears every mark.
 pub fn History.seal(edit self, game: Game) {
   proved require @explains(game)
+
+  claim @explains(game) and @turns == old @turns
+  claim @sealed == game.rolls and @kept.is_empty() and @marks().is_empty()
 
   @sealed = game.rolls
   @kept.clear()

@@ -55,6 +55,13 @@ pub type Session {
   untouched_for: Int? = 0,
 }
   claim @untouched_for is none or (@watch is none and not @is_hurried)
+  // Until the spider rolls or starts a dune, the rolls and marks on the screen are the person's.
+  claim if @watch is some(watch) {
+    @world.tries >= watch.try_number
+      and (@world.tries > watch.try_number or @world.game.rolls >= watch.game.rolls)
+      and (watch.is_left_behind(@world)
+        or (@world.dune == watch.dune and @world.history.matches(watch.history)))
+  }
   claim every pub method except [apply] { @is_hurried == old @is_hurried }
   claim every pub method {
     if old @untouched_for is none { @untouched_for is none }
@@ -141,6 +148,20 @@ pub fn Session.apply(edit self, input: Input) {
     else => @own_dune() == before.own_dune()
       and identical(@own_game(), before.own_game())
       and identical(@own_history(), before.own_history())
+  }
+
+  // Playing on keeps their rolls and marks if the spider has neither rolled nor started a dune.
+  // Otherwise every roll is sealed, so none of the spider's can be taken back or set a record.
+  claim if input is :play_on and before.watch is some(watch) {
+    if before.world.tries == watch.try_number and before.world.game.rolls == watch.game.rolls {
+      @own_dune() == before.own_dune() and @own_history().matches(before.own_history())
+    } else {
+      @own_history().sealed == @own_game().rolls
+        and @own_history().marks().is_empty()
+        and not @world.can_take_back()
+    }
+  } else if input is not :start(_) | :start_over {
+    @own_history().sealed == before.own_history().sealed
   }
 
   // What's left after taking back is the game that they'd have had without that roll.
@@ -272,7 +293,7 @@ pub fn Session.step(edit self, has_time: Bool = true) {
 
   claim if not hurries and not @is_watching() { @world.plays_like(before.world.after(1)) }
   claim @own_order() is none or @own_order() == before.own_order()
-  claim @own_dune() == before.own_dune()
+  claim @own_dune() == before.own_dune() and @own_history().sealed == before.own_history().sealed
   claim never panics except [one_more]
   claim terminates
 

@@ -235,8 +235,10 @@ fn World.advanced(self) -> World {
 // Whether time has done no more to the rolls than carry out the order that there was.
 pub spec fn World.follows(self, earlier: World) -> Bool {
   @dune == earlier.dune
+    and @tries == earlier.tries
+    and @history.sealed == earlier.history.sealed
     and if @order == earlier.order {
-      @history.cells() == earlier.history.cells()
+      @history.matches(earlier.history)
     } else {
       @order is none
         and earlier.order is some(cell)
