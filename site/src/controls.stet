@@ -177,9 +177,9 @@ view HelpDialog() {
       </li>
       <li>"Hurry moves the wheel and the sand four times as fast. It changes no outcome."</li>
       <li>
-        "While you watch the spider, Play on from here makes the dune on the screen yours, with its "
-        "count of rolls, and discards the game that you'd put aside. If the spider has rolled, Take "
-        "back goes no further than that. A win by the spider's roll sets no best score."
+        "While you watch the spider, Play on from here makes the dune on the screen yours, with "
+        "its count of rolls, and discards the game that you'd put aside. If the spider has rolled, "
+        "Take back goes no further than that. A win by the spider's roll sets no best score."
       </li>
     </ul>
     <shortcuts.Sheet commands={commands}/>

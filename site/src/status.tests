@@ -78,7 +78,7 @@ test "the spider's win has a result but is never noted, whenever the person play
   }
 }
 
-test "a win by the person's roll is noted, with the spider's rolls counted, unless it's taken back" {
+test "a win by the person's roll is noted, and counts the spider's rolls too" {
   set_time_limit(3m)
   var session = at_the_spiders_last_roll()
   rolls = session.world.game.rolls
