@@ -51,3 +51,59 @@ Move the mouse to (178, 20), wait three seconds for the spider to walk there, an
   It's always in the window. At 390 by 844, one at the very foot of the face is under the toolbar.
 
 I didn't try a pen, a real GPU or any browser but Chromium, or listen to the sound.
+
+## 2027-01-09, a second review, at c270818
+
+I looked where the first review didn't: mostly at the built page in Chromium, driven by its own
+touch, mouse and key events. I found three bugs, all in input, and none in the sand, the stones or
+the scores. The phone is Chromium's emulation of one. Other windows are 768 by 432 unless given.
+
+### The bugs
+
+1. **On a phone, zooming in on a dialog leaves the game zoomed in, with no way back out.** At 390 by
+   844, tap Choose a dune, spread two fingers in the middle of the list to zoom to about 1.7 times,
+   and tap One Blow. It's the same at 375 by 553, and the help can be zoomed too.
+   - **Right answer:** the whole dune and its buttons can be reached again, as by pinching back
+     out. A phone has no keys, so the buttons are the only way to take back, start over or go on.
+   - **What it did:** it showed only the middle of the dune. The toolbar and the hint, where Next
+     dune would appear, were off the screen, as was nearly all of the score. Pinching did nothing,
+     and dragging to look around cost a roll. A reload discarded the game, and was still zoomed in.
+2. **A pinch costs a roll if one of its fingers comes down on a button.** At 390 by 844, on a new
+   First Slip, put one finger on Start over, at pixel (357, 121), and another on the slope, at
+   (150, 330). Draw each 60 pixels across and 60 up or down toward the other, and lift both. Either
+   may land first, and Hurry does the same.
+   - **Right answer:** "0 rolls". README.md says that pinching costs none, and with the first finger
+     just beside the button, at (386, 121), it doesn't.
+   - **What it did:** "1 roll".
+3. **After you back out of Next dune, Space presses it.** Win First Slip from (93, 27) and
+   (178, 20). Press the mouse on Next dune, slide off it and let go. Aim at (220, 70), wait three
+   seconds, and press Space. It's like the first review's bug, but needs no Tab.
+   - **Right answer:** a third roll. README.md gives Space only to "a button that you've tabbed to",
+     and there's a test that backing out of Play on from here leaves Space alone.
+   - **What it did:** it went to The Gullies, which discarded the won game and its rolls.
+
+### For the owner to decide
+
+1. **Should Start over keep the mouse's aim?** On First Slip, click (93, 27), let it settle, and
+   press R and then Space without moving the mouse. The crosshair is still on (93, 27), but the roll
+   is made from (128, 32), where the spider stands.
+2. **Should a very wide window show slope that can't be played?** At 1600 by 450, the shape of a
+   32:9 monitor, about a fifth of the window on each side is a mirror image, with no visible edge.
+   One Blow's roll from (77, 22) also leaves a scar at the far left, across sand that hasn't moved,
+   so it looks as if nothing struck it. On First Slip, a click at pixel (100, 150) rolls from 259
+   pixels to its right.
+
+### What else I tried, and found right
+
+- **Near misses:** taps from 2 to 11 pixels beside Start over, with fingertips up to 40 pixels wide,
+  neither press it nor roll. A pen rolls on the slope, and doesn't just below the toolbar.
+- **Dialogs and tooltips:** a double click or tap on Choose a dune picks no dune, in eight sizes, and
+  nor does holding Enter. A double click outside the help doesn't reach Start over. A tooltip doesn't
+  block the next button, or outlast its own. Ctrl+Z, Alt+R and Meta+P leave the game alone.
+- **A long run:** four minutes of the spider's hurried play, and then 970 random clicks, keys and
+  resizes. There was no error, each of the nine dunes kept its total, and the script's memory stayed
+  level. A game also outlasts going to another page and back, and windows from 1 by 1 to 7680 by 4320.
+- **The picture** at dusk, at night and in forced colors. The result, with or without the line about
+  the spider's roll, overlaps no panel in nine sizes, with a mouse or a touch screen.
+
+I didn't try a real phone, a real GPU or any browser but Chromium, or listen to the sound.
