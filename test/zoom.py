@@ -35,24 +35,27 @@ class Phone:
         self.call("Emulation.setTouchEmulationEnabled", enabled=True, maxTouchPoints=5)
         self.call("Page.enable")
         self.call("Page.addScriptToEvaluateOnNewDocument", source=DRAW_NOTHING)
-        self.call("Page.navigate", url=address)
-        self.wait_for(".scoreboard")
+        self.load("Page.navigate", url=address)
 
     def call(self, method, **params):
         self.calls += 1
         request = {"id": self.calls, "method": method, "params": params, **self.session}
         self.chromium.stdin.write(json.dumps(request).encode() + b"\0")
         self.chromium.stdin.flush()
+        reply = self.receive(lambda message: message.get("id") == self.calls)
+        assert "result" in reply, reply
+        return reply["result"]
+
+    def receive(self, is_wanted):
         while True:
             while b"\0" not in self.unread:
                 more = self.chromium.stdout.read1()
                 assert more, "Chromium has stopped"
                 self.unread += more
-            message, self.unread = self.unread.split(b"\0", 1)
-            reply = json.loads(message)
-            if reply.get("id") == self.calls:
-                assert "result" in reply, reply
-                return reply["result"]
+            text, self.unread = self.unread.split(b"\0", 1)
+            message = json.loads(text)
+            if is_wanted(message):
+                return message
 
     def ask(self, script):
         reply = self.call("Runtime.evaluate",
@@ -60,9 +63,12 @@ class Phone:
         assert "exceptionDetails" not in reply, reply
         return reply["result"].get("value")
 
+    def has(self, selector):
+        return self.ask(f"document.querySelector({selector!r}) != null")
+
     def wait_for(self, selector):
         deadline = time.monotonic() + 60
-        while not self.ask(f"document.querySelector({selector!r}) != null"):
+        while not self.has(selector):
             assert time.monotonic() < deadline, f"{selector} never came"
             time.sleep(0.05)
 
@@ -102,6 +108,20 @@ class Phone:
         x, y = middle
         self.touch(*(line((x, y + way * gap / 2), (x, y + way * to_gap / 2)) for way in (-1, 1)))
 
+    def escape(self):
+        for kind in ["keyDown", "keyUp"]:
+            self.call("Input.dispatchKeyEvent", type=kind, key="Escape", windowsVirtualKeyCode=27)
+        self.settle()
+
+    def reload(self):
+        self.load("Page.reload")
+
+    def load(self, method, **params):
+        self.call(method, **params)
+        self.receive(lambda message: message.get("method") == "Page.loadEventFired")
+        self.wait_for(".scoreboard")
+        self.settle()
+
     def scale(self):
         return self.ask("visualViewport.scale")
 
@@ -132,10 +152,9 @@ def zoom_in(phone, selector):
     assert phone.scale() > 1.3, f"{selector} can't be enlarged"
 
 
-def expect_no_roll(phone):
-    # Take back also shows a press that the spider hasn't carried out yet.
-    assert phone.text(".rolls").startswith("0 rolls"), phone.text(".rolls")
-    assert phone.count_on_screen(tool("Take back") + ":disabled") == 1, "a roll is on its way"
+def has_rolled(phone):
+    # Take back is also enabled by a press that the spider hasn't carried out yet.
+    return not phone.has(tool("Take back") + ":disabled")
 
 
 def expect_a_pinch_to_bring_it_all_back(phone):
@@ -143,22 +162,63 @@ def expect_a_pinch_to_bring_it_all_back(phone):
     phone.pinch(phone.middle_of_screen(), 300, 40)
     assert phone.count_on_screen(".scoreboard") == 1, f"still zoomed to {phone.scale()}"
     assert phone.count_on_screen(".toolbar button") == 7, f"still zoomed to {phone.scale()}"
-    expect_no_roll(phone)
+    assert phone.text(".rolls").startswith("0 rolls") and not has_rolled(phone)
 
 
-def check(phone):
-    print("zooming in on the list of dunes, and choosing one")
+def choose_a_dune_while_zoomed(phone):
     phone.tap(tool("Choose a dune"))
     zoom_in(phone, "dialog")
     phone.tap(".dunes button:nth-child(4)")
     expect_a_pinch_to_bring_it_all_back(phone)
     assert phone.text(".scoreboard h2") == "4. One Blow"
 
-    print("zooming in on the help, and closing it")
+
+def close_the_help_while_zoomed(phone):
     phone.tap(tool("How to play"))
     zoom_in(phone, "dialog")
     phone.tap("dialog footer button")
     expect_a_pinch_to_bring_it_all_back(phone)
+
+
+# The buttons are read from the page, so a dialog that's added later is tried too.
+def leave_any_dialog_while_zoomed_and_look_around(phone):
+    labels = phone.ask("[...document.querySelectorAll('.toolbar :enabled')].map(b => b.ariaLabel)")
+    for label in labels:
+        for leave in [lambda: phone.tap("dialog footer button"), phone.escape, phone.reload]:
+            phone.tap(tool(label))
+            if not phone.has("dialog"):
+                phone.tap(tool(label))  # This undoes it.
+                break
+
+            zoom_in(phone, "dialog")
+            leave()
+            x, y = phone.middle_of_screen()
+            phone.touch(line((x, y), (x, y + 100)))
+            assert not has_rolled(phone), f"a drag cost a roll, after zooming in on {label}"
+            expect_a_pinch_to_bring_it_all_back(phone)
+
+
+# Whether these zoom is up to the page, so long as there's a way back.
+def spread_two_fingers_anywhere_else(phone):
+    for selector in [".toolbar", ".scoreboard", "canvas"]:
+        phone.pinch(phone.middle_of(selector), 60, 150)
+        expect_a_pinch_to_bring_it_all_back(phone)
+
+
+def slide_to_aim_once_zoomed_out(phone):
+    phone.touch(line((250, 600), (150, 330)))
+    phone.wait_for(".numbered")
+    x, y = phone.middle_of(".numbered")
+    assert abs(x - 150) < 4 and abs(y - 330) < 4, (x, y)
+
+
+CHECKS = [
+    choose_a_dune_while_zoomed,
+    close_the_help_while_zoomed,
+    leave_any_dialog_while_zoomed_and_look_around,
+    spread_two_fingers_anywhere_else,
+    slide_to_aim_once_zoomed_out,
+]
 
 
 def main():
@@ -177,7 +237,10 @@ def main():
         if os.geteuid() == 0:
             command.append("--no-sandbox")  # Chromium has none for root.
         with subprocess.Popen(command, stdin=subprocess.PIPE, stdout=subprocess.PIPE) as chromium:
-            check(Phone(chromium, f"http://127.0.0.1:{server.server_port}/"))
+            phone = Phone(chromium, f"http://127.0.0.1:{server.server_port}/")
+            for check in CHECKS:
+                print(check.__name__, flush=True)
+                check(phone)
 
 
 main()
