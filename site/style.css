@@ -30,6 +30,9 @@ canvas {
 
 canvas.near-buttons { cursor: default; }
 
+/* The slope may be all that's on the screen, so it lets the browser pinch back out and pan. */
+canvas.zoomed-in { touch-action: manipulation; }
+
 /* Presses go through a panel to the canvas, apart from those on its buttons. If it has any buttons,
    presses.stet makes no roll of the presses on it or near it. */
 .panel {

@@ -7,6 +7,7 @@ import ./pointer
 import ./records { Records }
 import ./stage
 import ./status { Status }
+import ./zoom
 
 // A score is noted only if the person won it, in their own game, by a roll that they didn't take
 // over from the spider, and under that game's dune.
@@ -30,6 +31,7 @@ view Page() {
     <canvas
       id="slope"
       class.near-buttons={pointer.is_near_buttons}
+      class.zoomed-in={zoom.is_zoomed_in}
       tabindex="-1"
       role="img"
       aria-label="A steep dune, seen from above"
