@@ -1319,3 +1319,57 @@ fn ring_of(stone: Stone, width: Int, height: Int) -> BoundingBox {
   size = box.width + 2.0 * gap
   BoundingBox { x: box.x - gap, y: box.y - gap, width: size, height: size }
 }
+
+// Watches until the spider has rolled, and plays on while its wheel is still rolling.
+fn play_on_from_a_roll(tab: BrowserTab) {
+  watch_a_roll(tab)
+  strike(tab, "p")
+}
+
+fn expect_a_result_but_no_record(tab: BrowserTab, words: Str) {
+  expect test_tabs.becomes_true(30s, () => tab.is_visible("Next dune"))
+  expect best_scores(tab)[0] == "4 stones · par 2"
+  expect message(tab).starts_with(words) and message(tab).ends_with("sets no record.")
+}
+
+test "a win that builds on the spider's roll sets no record, and one after starting over does" {
+  set_time_limit(10m)
+  tab = open_without_drawing()
+  play_on_from_a_roll(tab)
+  expect test_tabs.becomes_true(30s, () => ledger(tab)[1] == 0)
+  roll_from(tab, 93, 27)
+  expect_a_result_but_no_record(tab, "Cleared in 2 rolls.")
+  if each(false, true) {
+    tab.reload()
+    wait(300ms)
+    expect best_scores(tab)[0] == "4 stones · par 2"
+  }
+
+  strike(tab, "r")
+  roll_from(tab, 93, 27)
+  roll_from(tab, 178, 20)
+  expect message(tab) == "Cleared in 2 rolls. That's par."
+  expect best_scores(tab)[0] == "4 stones · par 2 · best 2"
+}
+
+test "a roll far from any stone doesn't turn the spider's winning slide into a record" {
+  set_time_limit(10m)
+  tab = open_without_drawing()
+  roll_from(tab, 93, 27)
+  play_on_from_a_roll(tab)
+  wait(4s)
+  press_cell(tab, 4, 100)
+  expect_a_result_but_no_record(tab, "Cleared in 3 rolls.")
+}
+
+test "playing on before the spider has rolled still lets a win set a record" {
+  set_time_limit(10m)
+  tab = open_without_drawing()
+  roll_from(tab, 93, 27)
+  tab.press("w")
+  wait(1s)
+  strike(tab, "p")
+  roll_from(tab, 178, 20)
+  expect message(tab) == "Cleared in 2 rolls. That's par."
+  expect best_scores(tab)[0] == "4 stones · par 2 · best 2"
+}
