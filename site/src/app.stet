@@ -9,13 +9,13 @@ import ./stage
 import ./status { Status }
 import ./zoom
 
-// A score is noted only if the person won it, in their own game, by a roll that they didn't take
-// over from the spider, and under that game's dune.
+// A score is noted only if the person won it, in their own game, with no roll of the spider's
+// before the win, and under that game's dune.
 claim before Records.note(_, dune, rolls) {
   any Status.new(session) returned _ {
     session.own_dune() == dune
       and session.own_game().won_in == rolls
-      and rolls > session.own_history().sealed
+      and session.own_history().is_unaided(rolls)
   }
 }
 

@@ -17,17 +17,20 @@ pub data Mark { cell: Cell, number: Int? }
 
 // `kept` has the rolls that can be taken back, and `turns` has every roll that hasn't been, since
 // the game's `start`. In each list the latest is last. `sealed` is how many rolls had been made
-// when the person last took the game over from the spider.
+// when the person last took the game over from the spider, and `unaided` is how many of those came
+// before the spider's first.
 pub type History {
   pub readonly kept: List<Roll> = [],
   abandoned: List<Abandoned> = [],
   pub readonly sealed: Int = 0,
+  pub readonly unaided: Int = 0,
   pub readonly start: ProofOnly<Game>,
   pub readonly turns: ProofOnly<List<Turn>> = proof_only([]),
 }
   claim @kept.size <= 30 and @kept.size <= @turns.size and @abandoned.size <= 5
   claim 0 <= @sealed <= @turns.size - @kept.size
-  claim every method except [seal] { @sealed == old @sealed }
+  claim @sealed == 0 or 0 <= @unaided < @sealed
+  claim every method except [seal] { @is_sealed_like(old self) }
   claim @start.is_still()
   claim every method { identical(@start, old @start) }
   // What's kept for a roll is the game that the rolls before it make by themselves.
@@ -57,8 +60,15 @@ pub spec fn History.matches(self, other: History) -> Bool {
   @cells() == other.cells()
     and identical(@kept, other.kept)
     and identical(@abandoned, other.abandoned)
-    and @sealed == other.sealed
+    and @is_sealed_like(other)
 }
+
+pub spec fn History.is_sealed_like(self, other: History) -> Bool {
+  @sealed == other.sealed and @unaided == other.unaided
+}
+
+// Whether none of the game's first so many rolls is one that was taken over from the spider.
+pub fn History.is_unaided(self, rolls: Int) -> Bool { @sealed == 0 or rolls <= @unaided }
 
 pub fn History.step(edit self, edit game: Game) {
   proved require @explains(game)
@@ -106,13 +116,15 @@ pub fn History.take_back(edit self, edit game: Game) -> Cell? {
   cell
 }
 
-// Puts the rolls so far beyond taking back, and clears every mark.
-pub fn History.seal(edit self, game: Game) {
-  proved require @explains(game)
+// Puts the rolls so far beyond taking back, and clears every mark. The spider has made all but the
+// first `inherited` of them.
+pub fn History.seal(edit self, game: Game, inherited: Int) {
+  proved require @explains(game) and (game.rolls == 0 or 0 <= inherited < game.rolls)
 
   claim @explains(game) and @turns == old @turns
   claim @sealed == game.rolls and @kept.is_empty() and @marks().is_empty()
 
+  if @sealed == 0 { @unaided = inherited }
   @sealed = game.rolls
   @kept.clear()
   @abandoned.clear()

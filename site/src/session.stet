@@ -46,6 +46,12 @@ fn Watch.is_left_behind(self, world: World) -> Bool {
   world.tries != @try_number or world.game.rolls != @game.rolls
 }
 
+// How many of the rolls on the screen were there when the watching began. The rest are the
+// spider's.
+fn Watch.inherited_rolls(self, world: World) -> Int {
+  if world.tries == @try_number { @game.rolls } else { 0 }
+}
+
 // `untouched_for` counts steps from the opening of the page, and is none after the first input.
 pub type Session {
   pub readonly world: World,
@@ -61,6 +67,14 @@ pub type Session {
       and (@world.tries > watch.try_number or @world.game.rolls >= watch.game.rolls)
       and (watch.is_left_behind(@world)
         or (@world.dune == watch.dune and @world.history.matches(watch.history)))
+  }
+  // Only playing on seals anything.
+  claim if @watch is some(watch) {
+    if @world.tries == watch.try_number {
+      @world.history.is_sealed_like(watch.history)
+    } else {
+      @world.history.sealed == 0
+    }
   }
   claim every pub method except [apply] { @is_hurried == old @is_hurried }
   claim every pub method {
@@ -151,7 +165,7 @@ pub fn Session.apply(edit self, input: Input) {
   }
 
   // Playing on keeps their rolls and marks if the spider has neither rolled nor started a dune.
-  // Otherwise every roll is sealed, so none of the spider's can be taken back or set a record.
+  // Otherwise every roll is sealed, so none of the spider's can be taken back.
   claim if input is :play_on and before.watch is some(watch) {
     if before.world.tries == watch.try_number and before.world.game.rolls == watch.game.rolls {
       @own_dune() == before.own_dune() and @own_history().matches(before.own_history())
@@ -161,7 +175,19 @@ pub fn Session.apply(edit self, input: Input) {
         and not @world.can_take_back()
     }
   } else if input is not :start(_) | :start_over {
-    @own_history().sealed == before.own_history().sealed
+    @own_history().is_sealed_like(before.own_history())
+  }
+
+  // However often they play on, the game counts as unaided up to the first roll that was made while
+  // they watched, and never from there on, whatever rolls they add.
+  claim if input is :play_on and before.watch is some(watch) {
+    every rolls: Size {
+      made = min(rolls, before.world.game.rolls)
+      were_theirs = before.world.tries == watch.try_number
+        and made <= before.own_game().rolls
+        and before.own_history().is_unaided(made)
+      @own_history().is_unaided(rolls) == (made == 0 or were_theirs)
+    }
   }
 
   // What's left after taking back is the game that they'd have had without that roll.
@@ -255,7 +281,7 @@ fn Session.interrupt(edit self, input: Input) {
     :play_on => {
       @world.cancel_order()
       @world.stop_aiming()
-      if watch.is_left_behind(@world) { @world.seal_history() }
+      if watch.is_left_behind(@world) { @world.seal_history(watch.inherited_rolls(@world)) }
     }
 
     else => @world.take_up(watch.dune, watch.game, watch.history)
@@ -293,7 +319,7 @@ pub fn Session.step(edit self, has_time: Bool = true) {
 
   claim if not hurries and not @is_watching() { @world.plays_like(before.world.after(1)) }
   claim @own_order() is none or @own_order() == before.own_order()
-  claim @own_dune() == before.own_dune() and @own_history().sealed == before.own_history().sealed
+  claim @own_dune() == before.own_dune() and @own_history().is_sealed_like(before.own_history())
   claim never panics except [one_more]
   claim terminates
 

@@ -154,7 +154,11 @@ pub fn World.take_back(edit self) {
   @cheers = Cheers(@game)
 }
 
-pub fn World.seal_history(edit self) { @history.seal(@game) }
+pub fn World.seal_history(edit self, inherited: Int) {
+  proved require @game.rolls == 0 or 0 <= inherited < @game.rolls
+
+  @history.seal(@game, inherited)
+}
 
 // ## Moving
 
@@ -236,7 +240,7 @@ fn World.advanced(self) -> World {
 pub spec fn World.follows(self, earlier: World) -> Bool {
   @dune == earlier.dune
     and @tries == earlier.tries
-    and @history.sealed == earlier.history.sealed
+    and @history.is_sealed_like(earlier.history)
     and if @order == earlier.order {
       @history.matches(earlier.history)
     } else {
