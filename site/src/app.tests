@@ -225,6 +225,7 @@ test "the keys aim, roll, start over and choose a dune" {
     "A hollow mark",
     "Hurry moves",
     "Play on from here makes",
+    "If the spider rolled before the win, that game sets no record",
   ] {
     expect tab.has_text(role(:dialog), words)
   }
@@ -1329,7 +1330,7 @@ fn play_on_from_a_roll(tab: BrowserTab) {
 fn expect_a_result_but_no_record(tab: BrowserTab, words: Str) {
   expect test_tabs.becomes_true(30s, () => tab.is_visible("Next dune"))
   expect best_scores(tab)[0] == "4 stones · par 2"
-  expect message(tab).starts_with(words) and message(tab).ends_with("sets no record.")
+  expect message(tab) == "{words} The spider helped, so it sets no record."
 }
 
 test "a win that builds on the spider's roll sets no record, and one after starting over does" {
@@ -1338,7 +1339,7 @@ test "a win that builds on the spider's roll sets no record, and one after start
   play_on_from_a_roll(tab)
   expect test_tabs.becomes_true(30s, () => ledger(tab)[1] == 0)
   roll_from(tab, 93, 27)
-  expect_a_result_but_no_record(tab, "Cleared in 2 rolls.")
+  expect_a_result_but_no_record(tab, "Cleared in 2 rolls. That's par.")
   if each(false, true) {
     tab.reload()
     wait(300ms)
@@ -1359,7 +1360,7 @@ test "a roll far from any stone doesn't turn the spider's winning slide into a r
   play_on_from_a_roll(tab)
   wait(4s)
   press_cell(tab, 4, 100)
-  expect_a_result_but_no_record(tab, "Cleared in 3 rolls.")
+  expect_a_result_but_no_record(tab, "Cleared in 3 rolls. Par is 2.")
 }
 
 test "playing on before the spider has rolled still lets a win set a record" {

@@ -179,7 +179,11 @@ view HelpDialog() {
       <li>
         "While you watch the spider, Play on from here makes the dune on the screen yours, with "
         "its count of rolls, and discards the game that you'd put aside. If the spider has rolled, "
-        "Take back goes no further than that. A win by the spider's roll sets no best score."
+        "Take back goes no further than that."
+      </li>
+      <li>
+        "A best score has to be all your own rolls. If the spider rolled before the win, that game "
+        "sets no record, whatever you do in it afterward."
       </li>
     </ul>
     <shortcuts.Sheet commands={commands}/>

@@ -108,7 +108,7 @@ pub view Message(status: Status) {
           <strong>"Cleared in {rolls.with_noun("roll", "rolls")}."</strong>
           " {verdict(rolls, status.dune.par)}"
           if status.own_score is none {
-            <small>" The spider's roll sets no record."</small>
+            <small>" The spider helped, so it sets no record."</small>
           }
         </p>
         <button class="primary" on.click={stage.send(:start(status.dune.next()))}>

@@ -9,8 +9,8 @@ import ./session { Session }
 import ./stones { Stone }
 
 // `stones` says which of them count, from left to right. `score` is the number of rolls that the
-// person's game was won in, and is none while they watch. `own_score` is none too if the win came
-// from a roll that they took over, since the spider's wins aren't theirs.
+// person's game was won in, and is none while they watch. `own_score` is none too if the spider
+// made any of those rolls.
 pub data Status {
   dune: Dune,
   stones: List<Bool>,
@@ -42,7 +42,7 @@ pub fn Status.new(session: Session) -> Status {
     result.score == session.own_game().won_in and result.dune == session.own_dune()
   }
 
-  claim if result.score is some(rolls) and rolls > session.own_history().sealed {
+  claim if result.score is some(rolls) and session.own_history().is_unaided(rolls) {
     result.own_score == rolls
   } else {
     result.own_score is none
@@ -60,7 +60,7 @@ pub fn Status.new(session: Session) -> Status {
     cheers: world.cheers.count,
     rolls: game.rolls,
     score,
-    own_score: if score is some(rolls) and rolls > world.history.sealed { rolls } else { none },
+    own_score: if score is some(rolls) and world.history.is_unaided(rolls) { rolls } else { none },
     is_still: game.is_still(),
     is_watching: session.is_watching(),
     is_hurried: session.is_hurried,

@@ -78,7 +78,7 @@ test "the spider's win has a result but is never noted, whenever the person play
   }
 }
 
-test "a win by the person's roll is noted, and counts the spider's rolls too" {
+test "nor is it noted if the person makes the last roll, though their result counts that" {
   set_time_limit(3m)
   var session = at_the_spiders_last_roll()
   rolls = session.world.game.rolls
@@ -86,7 +86,7 @@ test "a win by the person's roll is noted, and counts the spider's rolls too" {
   while session.world.game.wheel is not none { session.step() }
   release(edit session, 4, 100)
   settle(edit session)
-  expect Status(session).new_score(none) == rolls + 1
+  expect Status(session).score == rolls + 1 and Status(session).new_score(none) is none
 
   session.apply(:take_back)
   settle(edit session)
@@ -102,6 +102,31 @@ test "the person's own winning slide is noted if it ends while they watch, and t
   watching = Status(session)
   session.apply(:play_on)
   expect watching.new_score(none) is none and Status(session).new_score(watching) == 1
+}
+
+test "a win is the person's if the spider only rolls after it, with a press that it overtook" {
+  set_time_limit(3m)
+  var session = Session(:one_blow, 1)
+  release(edit session, 77, 22)
+  settle(edit session)
+  for input in [Input.roll, :watch] { session.apply(input) }
+  while session.world.game.rolls == 1 { session.step() }
+  session.apply(:play_on)
+  expect not session.world.can_take_back() and Status(session).new_score(none) == 1
+}
+
+test "a dune that the spider has only started can set a record, whatever it did on the last" {
+  set_time_limit(3m)
+  var session = Session(:soft_pillows, 1)
+  session.apply(:watch)
+  while session.world.game.rolls == 0 { session.step() }
+  for input in [Input.play_on, :watch] { session.apply(input) }
+  while session.world.dune == :soft_pillows { session.step() }
+
+  session.apply(:play_on)
+  release(edit session, 77, 22)
+  settle(edit session)
+  expect session.world.dune == :one_blow and Status(session).new_score(none) == 1
 }
 
 const told_to_wait = "Every stone is bare. Wait for the sand to settle to clear the dune."
