@@ -1374,3 +1374,40 @@ test "playing on before the spider has rolled still lets a win set a record" {
   expect message(tab) == "Cleared in 2 rolls. That's par."
   expect best_scores(tab)[0] == "4 stones · par 2 · best 2"
 }
+
+// The button has to come after the one that has the focus, if any has.
+fn tab_to(tab: BrowserTab, button: Str) {
+  for _ in 0..tab.count(css("button")) {
+    tab.press("tab")
+    if tab.is_focused(button) { return }
+  }
+
+  panic("Tab didn't reach {button}")
+}
+
+test "Space rolls once the mouse has aimed, and presses a tabbed button if the mouse keeps still" {
+  set_time_limit(10m)
+  tab = open_without_drawing()
+  roll_from(tab, 93, 27)
+  tab_to(tab, "Start over")
+  has_aimed = each(true, false)
+  if has_aimed { point_at_cell(tab, 178, 20) }
+  wait(3s)
+  tab.press("space")
+  expect rolls_made(tab) == if has_aimed { 2 } else { 0 }
+  if has_aimed {
+    expect test_tabs.becomes_true(20s, () => message(tab) == "Cleared in 2 rolls. That's par.")
+  }
+}
+
+test "Space rolls after backing out of Next dune and aiming" {
+  set_time_limit(10m)
+  tab = open_without_drawing()
+  roll_from(tab, 93, 27)
+  roll_from(tab, 178, 20)
+  work(tab, "Next dune", :back_out)
+  point_at_cell(tab, 220, 70)
+  wait(3s)
+  tab.press("space")
+  expect rolls_made(tab) == 3 and score(tab)[0] == "1. First Slip"
+}
