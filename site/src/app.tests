@@ -1411,3 +1411,86 @@ test "Space rolls after backing out of Next dune and aiming" {
   tab.press("space")
   expect rolls_made(tab) == 3 and score(tab)[0] == "1. First Slip"
 }
+
+// Ways of coming to a button that don't entitle it to the next Space.
+type Approach = tab_and_point | tab_and_slide | tab_and_nudge | back_out_nearby | right_click
+
+fn approach(tab: BrowserTab, button: Str, how: Approach) {
+  if how is :tab_and_point | :tab_and_slide | :tab_and_nudge { tab_to(tab, button) }
+  match how {
+    :tab_and_point => for column in [219, 220] { point_at_cell(tab, column, 70) }
+    :tab_and_slide => {
+      tab.finger_down(css("canvas"), 600.0, 210.0)
+      tab.finger_move(css("canvas"), 660.0, 210.0)
+      tab.cancel_touch()
+    }
+
+    :tab_and_nudge => tab.press("left")
+    :back_out_nearby => {
+      box = tab.bounding_box(button)
+      tab.hover(button)
+      tab.pointer_down()
+      tab.point_at(css("canvas"), box.x + box.width / 2.0, box.y - 2.0)
+      tab.pointer_up()
+    }
+
+    :right_click => tab.right_click(button)
+  }
+}
+
+// The buttons are read from the page, so one that's added later is tried too.
+test "Space presses no button that a pointer came to, nor any once the person has aimed" {
+  set_time_limit(20m)
+  tab = open_at(:one_blow)
+  tab.press("f")
+  roll_from(tab, 77, 22)
+  point_at_cell(tab, 220, 70)
+  wait(3s)
+  before = tab.screen()
+  tools = List.filled_by(tab.count(css(".toolbar button")), k => {
+    css(".toolbar button:nth-child({k + 1})")
+  })
+
+  how = each(Approach.all)
+  for button in tools + [css(".message button")] {
+    approach(tab, button, how)
+    tab.press("space")
+    has_rolled = test_tabs.becomes_true(2s, () => score(tab)[2] == "2 rolls · par 1")
+    expect (how, button, has_rolled) == (how, button, true)
+    strike(tab, "z")
+    expect tab.screen() == before
+  }
+}
+
+test "nor does it play on, but gives the person their own game back" {
+  set_time_limit(10m)
+  tab = open_without_drawing()
+  watch_a_roll(tab)
+  approach(tab, play_on, each(Approach.all))
+  strike(tab, "space")
+  expect score(tab)[2] == "0 rolls · par 2" and not is_watching(tab)
+}
+
+test "a pointer that's still, or is on or near a panel with buttons, leaves Space to the button" {
+  set_time_limit(10m)
+  tab = open_without_drawing()
+  tools = tab.bounding_box(css(".toolbar"))
+  point_at_cell(tab, 220, 70)
+  tab_to(tab, "Hurry")
+
+  // A browser may report a move for a pointer that hasn't moved.
+  point_at_cell(tab, 220, 70)
+  for gap in [7.0, -2.0] {
+    tab.point_at(css("canvas"), 730.0, tools.y + tools.height + gap)
+  }
+
+  tab.hover("Start over")
+  tab.press("space")
+  expect rolls_made(tab) == 0 and is_hurried(tab)
+
+  // Nor does a pointer aim when a dialog opens and closes over it.
+  point_at_cell(tab, 220, 70)
+  tab_to(tab, "Hurry")
+  for key in ["?", "escape", "space"] { strike(tab, key) }
+  expect rolls_made(tab) == 0 and not is_hurried(tab)
+}
