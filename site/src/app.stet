@@ -22,9 +22,6 @@ claim before Records.note(_, dune, rolls) {
 // Nothing else on the page saves anything.
 claim never uses Storage.set except [stage.report]
 
-// A dialog that was opened by a key may leave the focus on what's around the buttons.
-fn is_a_button_focused() -> Bool { document.query_selector("button:focus") is not none }
-
 view Page() {
   <main class="dark" on.keydown={controls.press(event)}>
     <h1 class="sr-only">"Cartwheel Down the Dune"</h1>
@@ -47,7 +44,9 @@ view Page() {
       // Space belongs to a button that has the focus, so the game's keys don't hear it.
       <div
         on.pointerdown={pointer.land_on_control(event)}
-        on.keydown={if event.key == " " and is_a_button_focused() { event.stop_propagation() }}
+        on.keydown={
+          if event.key == " " and controls.is_a_button_focused() { event.stop_propagation() }
+        }
       >
         <hud.Scoreboard status={status}/>
         <hud.Marks status={status}/>

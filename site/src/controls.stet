@@ -1,4 +1,5 @@
 // The buttons, the keys and the dialogs that they open.
+import browser
 import icons { Icon }
 import shading { Vec2, vec2 }
 import widgets/dialog
@@ -71,6 +72,9 @@ fn run(action: Action) {
     :help => @popup = :help
   }
 }
+
+// A dialog that was opened by a key may leave the focus on what's around the buttons.
+pub fn is_a_button_focused() -> Bool { document.query_selector("button:focus") is not none }
 
 // Aiming takes the focus off any button, so that Space then rolls.
 fn aim(by: Vec2) {

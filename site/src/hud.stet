@@ -101,7 +101,8 @@ pub view Ledger(status: Status) {
 }
 
 pub view Message(status: Status) {
-  <div class="message" role="status">
+  // A press that's backed out of mustn't leave the focus here, or Space would discard the game.
+  <div class="message" role="status" on.mousedown={event.prevent_default()}>
     if status.score is some(rolls) {
       <div class="panel won">
         <p>
@@ -124,13 +125,11 @@ pub view Message(status: Status) {
   </div>
 }
 
-// A press that's backed out of mustn't leave the focus here, or Space would discard the game.
 view PlayOn() {
   <button
     class="primary"
     data-tip="Keep this dune in place of your game"
     data-tip-keys="P"
-    on.mousedown={event.prevent_default()}
     on.click={stage.send(:play_on)}
   >
     "Play on from here"

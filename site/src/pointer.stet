@@ -2,6 +2,7 @@
 import browser
 import page { Rect }
 import shading { Vec2, vec2 }
+import ./controls
 import ./presses { Landing, Presses }
 import ./session { Input }
 import ./stage
@@ -49,7 +50,15 @@ fn steer(event: PointerEvent, input: Input) {
   stage.send(if @is_near_buttons { :touch } else { input })
 }
 
-pub fn aim(event: PointerEvent) { steer(event, :point(point_of(event))) }
+// Like the arrows, this takes the focus off any button, so that Space then rolls. A browser may
+// also report a move for a pointer that's keeping still, which doesn't count.
+pub fn aim(event: PointerEvent) {
+  is_still = @last_seen is some(at) and (at.x, at.y) == (event.client_x, event.client_y)
+  steer(event, :point(point_of(event)))
+  if not is_still and not @is_near_buttons and controls.is_a_button_focused() {
+    Window.focus("slope")
+  }
+}
 
 pub fn land_on_control(event: PointerEvent) {
   @presses.land_on_control(landing_of(event))
