@@ -1494,3 +1494,26 @@ test "a pointer that's still, or is on or near a panel with buttons, leaves Spac
   for key in ["?", "escape", "space"] { strike(tab, key) }
   expect rolls_made(tab) == 0 and not is_hurried(tab)
 }
+
+test "the spider helps with a game of 12 rolls, and the hint says how to get that game back" {
+  set_time_limit(10m)
+  tab = open_without_drawing()
+  tab.press("f")
+  roll_from(tab, 93, 27)
+  for _ in 0..11 {
+    roll_from(tab, 220, 70)
+
+    // On a track that's swept bare, the wheel goes on with no grain rolling.
+    wait(1s)
+  }
+
+  theirs: List<Text> = ["1. First Slip", "2 of 4 bare", "12 rolls · par 2"]
+  expect score(tab) == theirs
+  tab.press("f")
+  watch_a_roll(tab)
+  expect (score(tab)[0], score(tab)[2]) == ("1. First Slip", "13 rolls · par 2")
+  expect message(tab) == "The spider is playing by itself. Press the slope for your own game back."
+
+  click_at(tab, 384.0, 216.0)
+  expect rolls_made(tab) == 12 and score(tab) == theirs and not is_watching(tab)
+}
