@@ -310,6 +310,16 @@ pub fn Session.step(edit self, has_time: Bool = true) {
     not @is_watching() and @world.follows(before.world)
   }
 
+  // The spider leaves a dune only if it's cleared, or after 12 rolls there since the watching
+  // began. The game that it leaves is up to four steps on, in a hurry.
+  claim if before.watch is some(watch) and @world.tries != before.world.tries {
+    theirs = if before.world.tries == watch.try_number { before.own_game().rolls } else { 0 }
+    any steps in 1..=4 {
+      left = before.world.after(steps).game
+      left.won_in is not none or left.rolls >= theirs + 12
+    }
+  }
+
   // A hurried step comes to the same as four ordinary ones, or fewer if the game comes to rest.
   claim if hurries and not before.is_watching() {
     any steps in 1..=4 {

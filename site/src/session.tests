@@ -378,3 +378,49 @@ test "playing on does nothing for someone who isn't watching, even to a press th
   expect not session.is_watching() and session.world.game == before.game
   expect session.world.order == cell_at(20, 60) and session.world.aim == before.aim
 }
+
+// Makes rolls that bare no stone, as whoever is playing, before the spider can choose its own.
+fn waste_rolls(edit session: Session, count: Int) {
+  for _ in 0..count {
+    session.world.aim_at(cell_at(220, 70))
+    session.world.roll()
+    session.world.stop_aiming()
+    while session.world.game.wheel is none { session.step() }
+    settle(edit session)
+  }
+}
+
+// Whether the spider's next move is a roll, and not another dune.
+fn does_it_roll(take session: Session) -> Bool {
+  (tries, rolls) = (session.world.tries, session.world.game.rolls)
+  for _ in 0..10 * steps_per_second {
+    session.step()
+    if session.world.tries != tries { return false }
+    if session.world.game.rolls != rolls { return true }
+  }
+
+  panic("the spider did nothing")
+}
+
+test "the spider gives up after 12 rolls of its own, whatever came before this watching" {
+  set_time_limit(5m)
+  (theirs, earlier) = each((0, 0), (1, 0), (12, 0), (0, 12), (7, 7))
+  var session = Session(:first_slip, 1)
+  session.apply(:touch)
+  waste_rolls(edit session, theirs)
+  session.apply(:watch)
+  waste_rolls(edit session, earlier)
+  for input in [Input.play_on, :watch] { session.apply(input) }
+  expect does_it_roll(session)
+  waste_rolls(edit session, 11)
+  expect does_it_roll(session)
+  waste_rolls(edit session, 1)
+  expect not does_it_roll(session)
+
+  // On the next dune it has 12 again.
+  while session.world.dune == :first_slip { session.step() }
+  waste_rolls(edit session, 11)
+  expect does_it_roll(session)
+  waste_rolls(edit session, 1)
+  expect not does_it_roll(session)
+}
