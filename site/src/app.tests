@@ -1512,7 +1512,8 @@ test "the spider helps with a game of 12 rolls, and the hint says how to get tha
   tab.press("f")
   watch_a_roll(tab)
   expect (score(tab)[0], score(tab)[2]) == ("1. First Slip", "13 rolls · par 2")
-  expect message(tab) == "The spider is playing by itself. Press the slope for your own game back."
+  expect message(tab)
+    == "The spider is playing by itself. Press the slope to get your own game back."
 
   click_at(tab, 384.0, 216.0)
   expect rolls_made(tab) == 12 and score(tab) == theirs and not is_watching(tab)

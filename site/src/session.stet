@@ -30,6 +30,8 @@ const patience = 10 * steps_per_second
 
 // The spider takes this many steps to aim, and the same to admire a dune that it has finished.
 const aiming_time = 3 * steps_per_second
+
+// It gives up on a dune after making this many rolls there in one watching.
 const most_rolls = 12
 
 // In a hurry, the wheel and the sand take this many steps to everything else's one.
@@ -339,12 +341,14 @@ pub fn Session.step(edit self, has_time: Bool = true) {
   if edit @watch is some(watch) {
     is_idle = @world.game.is_still() and @world.can_roll()
     watch.waited = if is_idle { one_more(watch.waited) } else { 0 }
-    play(edit @world, watch.waited, edit @rng)
+    play(edit @world, watch, edit @rng)
   }
 }
 
-fn play(edit world: World, waited: Int, edit rng: Rng) {
-  if world.game.won_in is not none or world.game.rolls >= most_rolls {
+fn play(edit world: World, watch: Watch, edit rng: Rng) {
+  waited = watch.waited
+  if world.game.won_in is not none
+      or world.game.rolls - watch.inherited_rolls(world) >= most_rolls {
     if waited >= aiming_time { world.start(world.dune.next()) }
   } else if waited > 0 and world.aim is none {
     if instinct.choose(world.game, edit rng) is some(cell) { world.aim_at(cell) }

@@ -91,7 +91,7 @@ const hint_to_wait = "Every stone is bare. Wait for the sand to settle to clear 
 // A line of advice that suits how far the player has got.
 pub fn Status.hint(self) -> Str? {
   if @is_watching {
-    return "The spider is playing by itself. Press the slope to play."
+    return "The spider is playing by itself. Press the slope to get your own game back."
   }
 
   if @score is none and not @is_still and @stones.all(is_bare => is_bare) { return hint_to_wait }
