@@ -1518,3 +1518,34 @@ test "the spider helps with a game of 12 rolls, and the hint says how to get tha
   click_at(tab, 384.0, 216.0)
   expect rolls_made(tab) == 12 and score(tab) == theirs and not is_watching(tab)
 }
+
+fn open_on_a_phone() -> BrowserTab {
+  tab = new_tab()
+  tab.add_touch_screen()
+  tab.resize(390, 844)
+  tab.visit("/")
+  wait(300ms)
+  tab
+}
+
+// Puts a finger on whatever is at a pixel of the window, which has to be part of `target`.
+fn put_finger(tab: BrowserTab, finger: Int, target: Str, x: F64, y: F64) {
+  box = tab.bounding_box(target)
+  tab.finger_down(target, x - box.x, y - box.y, finger: finger)
+}
+
+test "a pinch with one finger on Start over is no roll, and the next tap is" {
+  set_time_limit(10m)
+  tab = open_on_a_phone()
+  for finger in each([1, 2], [2, 1]) {
+    if finger == 1 { put_finger(tab, 1, "Start over", 357.0, 121.0) }
+    if finger == 2 { put_finger(tab, 2, css("canvas"), 150.0, 330.0) }
+  }
+
+  tab.finger_move(css("canvas"), 297.0, 181.0, finger: 1)
+  tab.finger_move(css("canvas"), 210.0, 270.0, finger: 2)
+  for finger in each([1, 2], [2, 1]) { tab.finger_up(finger: finger) }
+  expect rolls_made(tab) == 0
+  tap_at(tab, 150.0, 330.0)
+  expect rolls_made(tab) == 1
+}
