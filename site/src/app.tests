@@ -1549,3 +1549,65 @@ test "a pinch with one finger on Start over is no roll, and the next tap is" {
   tap_at(tab, 150.0, 330.0)
   expect rolls_made(tab) == 1
 }
+
+// What a finger can come down on. The rim is that of a panel with buttons.
+type Spot = slope | score | rim | button | disabled_button | tooltip | dialog
+
+fn land_on(tab: BrowserTab, spot: Spot, finger: Int) {
+  (target, x, y) = match spot {
+    :slope => (css("canvas"), 100.0 * F64(finger), 500.0)
+    :score => (css("canvas"), 40.0, 30.0)
+    :rim => (css("canvas"), 386.0, 121.0)
+    :button => (css(".toolbar [aria-label=Hurry]"), 22.0, 22.0)
+    :disabled_button => (css(".toolbar"), 25.0, 25.0)
+    :tooltip => (role(:tooltip), 10.0, 10.0)
+    :dialog => (css("dialog h2"), 10.0, 10.0)
+  }
+
+  if spot == :tooltip { tab_to(tab, "Sound") }
+  if spot == :dialog { tab.press("?") }
+  wait(if spot is :tooltip | :dialog { 500ms } else { 100ms })
+  tab.finger_down(target, x, y, finger: finger)
+  if spot == :dialog { tab.press("escape") }
+}
+
+test "two fingers make no roll, wherever the other is and in any order, and the next tap does" {
+  set_time_limit(20m)
+  tab = open_on_a_phone()
+  for spots in Spot.all.flat_map(other => [(Spot.slope, other), (other, Spot.slope)]) {
+    for lifts in [[1, 2], [2, 1]] {
+      land_on(tab, spots.0, 1)
+      land_on(tab, spots.1, 2)
+      for finger in lifts { tab.finger_up(finger: finger) }
+
+      // Take back is enabled by a press, even before the spider has carried it out.
+      wait(100ms)
+      expect (spots, lifts, tab.is_disabled("Take back")) == (spots, lifts, true)
+      expect not is_hurried(tab)
+
+      // This is where the second finger was on the slope, and is soon enough for a double tap.
+      tap_at(tab, 200.0, 500.0)
+      wait(100ms)
+      expect (spots, lifts, tab.is_enabled("Take back")) == (spots, lifts, true)
+      strike(tab, "r")
+      wait(500ms)
+    }
+  }
+}
+
+test "nor does any tap, for as long as a finger rests elsewhere" {
+  set_time_limit(20m)
+  tab = open_on_a_phone()
+  for spot in Spot.all {
+    land_on(tab, :slope, 1)
+    land_on(tab, spot, 2)
+    for _ in 0..2 {
+      tab.finger_up(finger: 1)
+      wait(600ms)
+      land_on(tab, :slope, 1)
+    }
+
+    for finger in [1, 2] { tab.finger_up(finger: finger) }
+    expect (spot, rolls_made(tab)) == (spot, 0)
+  }
+}
