@@ -7,8 +7,9 @@ const double_click_ms = 500.0
 const double_click_pixels = 24.0
 const near_miss_pixels = 8.0
 
-// Where in the window a pointer came down, in pixels, and when.
-pub data Landing { x: F64, y: F64, ms: F64 }
+// Where in the window a pointer came down, in pixels, and when. `is_pinch` says that another finger
+// was down already, anywhere on the page.
+pub data Landing { x: F64, y: F64, ms: F64, is_pinch: Bool = false }
 
 fn Landing.repeats(self, first: Landing) -> Bool {
   @ms - first.ms < double_click_ms
@@ -32,6 +33,8 @@ pub type Presses { held: Set<Int> = Set(), presser: Int? = none, first_click: La
     }
   }
   claim every pub method except [land_on_slope] { @presser is none or @presser == old @presser }
+  // The tap that follows a pinch isn't taken for the second half of a double click.
+  claim if @first_click is some(first) { not first.is_pinch }
 
 pub fn Presses.new() -> Presses {
   claim result.presser is none
@@ -46,21 +49,37 @@ pub fn Presses.land_on_slope(edit self, pointer: Int, landing: Landing, panels: 
     if landing.is_near(panel) { @presser is none }
   }
 
+  // Neither finger of a pinch makes one.
+  claim if landing.is_pinch { @presser is none }
+
   // Anywhere else a single click is a press.
   claim if old @held.size == 0
+      and not landing.is_pinch
       and not (old @first_click is some(first) and landing.repeats(first)) {
     @presser == pointer or any panel in panels { landing.is_near(panel) }
   }
 
   is_near_miss = panels.any(panel => landing.is_near(panel))
   is_second_click = @first_click is some(first) and landing.repeats(first)
-  is_alone = @held.size == (if @held.has(pointer) { 1 } else { 0 })
+  is_alone = not landing.is_pinch and @held.size == (if @held.has(pointer) { 1 } else { 0 })
   @presser = if is_alone and not is_second_click and not is_near_miss { pointer } else { none }
-  @first_click = if is_second_click and not is_near_miss { none } else { landing }
+  @first_click = if landing.is_pinch or (is_second_click and not is_near_miss) {
+    none
+  } else {
+    landing
+  }
+
   _ = @held.add(pointer)
 }
 
-pub fn Presses.land_on_control(edit self, landing: Landing) { @first_click = landing }
+// A control is anything that isn't the slope, such as a button, a tooltip or a dialog.
+pub fn Presses.land_on_control(edit self, landing: Landing) {
+  // A finger that's on the slope makes no press once another has come down here.
+  claim @presser is none
+
+  @presser = none
+  @first_click = if landing.is_pinch { none } else { landing }
+}
 
 // Returns whether it was a press. Each landing makes at most one.
 pub fn Presses.lift(edit self, pointer: Int) -> Bool {
