@@ -23,7 +23,7 @@ claim before Records.note(_, dune, rolls) {
 claim never uses Storage.set except [stage.report]
 
 view Page() {
-  <main class="dark" on.mount={pointer.hear_landings()} on.keydown={controls.press(event)}>
+  <main class="dark" on.mount={pointer.listen_for_pinches()} on.keydown={controls.press(event)}>
     <h1 class="sr-only">"Cartwheel Down the Dune"</h1>
     <canvas
       id="slope"
@@ -33,7 +33,7 @@ view Page() {
       role="img"
       aria-label="A steep dune, seen from above"
       on.mount={await stage.play(element)}
-      on.pointerdown={pointer.aim(event)}
+      on.pointerdown={pointer.land_on_slope(event)}
       on.pointermove={pointer.aim(event)}
       on.pointerup={pointer.lift(event)}
       on.pointerleave={pointer.leave(event)}
@@ -43,6 +43,7 @@ view Page() {
     } else if stage.status is some(status) {
       // Space belongs to a button that has the focus, so the game's keys don't hear it.
       <div
+        on.pointerdown={pointer.land_on_control(event)}
         on.keydown={
           if event.key == " " and controls.is_a_button_focused() { event.stop_propagation() }
         }

@@ -5,6 +5,7 @@ import shading { Vec2, vec2 }
 import widgets/dialog
 import widgets/shortcuts { Command }
 import ./dunes { Dune }
+import ./pointer
 import ./sound
 import ./stage
 
@@ -126,8 +127,13 @@ fn choose(dune: Dune) {
   @popup = none
 }
 
+// A dialog keeps its events from the page around it, so it reports its own presses.
 view Modal(label: Str, children: view()) {
-  <dialog.Dialog aria-label={label} on.close={@popup = none}>
+  <dialog.Dialog
+    aria-label={label}
+    on.close={@popup = none}
+    on.pointerdown={pointer.land_on_control(event)}
+  >
     children()
     <footer><button on.click={@popup = none}>"Close"</button></footer>
   </dialog.Dialog>

@@ -60,25 +60,20 @@ pub fn aim(event: PointerEvent) {
   }
 }
 
-// This hears a pointer come down on anything, even on a dialog, which keeps its events from the
-// page around it, and on a tooltip or a notice, which aren't the game's own.
-pub fn hear_landings() { document.on_pointerdown(event => land(event), capture: true) }
+// This hears every pointer come down, even on a tooltip or a notice, and before any other handler
+// does. A finger is the primary one only if no other was down.
+pub fn listen_for_pinches() {
+  document.on_pointerdown(event => @presses.note_landing(not event.is_primary), capture: true)
+}
 
-fn land(event: browser.PointerEvent) {
-  // A finger is the primary one only if no other was down.
-  landing = Landing {
-    x: event.client_x,
-    y: event.client_y,
-    ms: event.time_stamp,
-    is_pinch: not event.is_primary,
-  }
+pub fn land_on_control(event: PointerEvent) {
+  @presses.land_on_control(landing_of(event))
+  stage.send(:touch)
+}
 
-  if event.target?.as<HTMLCanvasElement>() is none {
-    @presses.land_on_control(landing)
-    stage.send(:touch)
-  } else {
-    @presses.land_on_slope(event.pointer_id, landing, panels_with_buttons())
-  }
+pub fn land_on_slope(event: PointerEvent) {
+  @presses.land_on_slope(event.id, landing_of(event), panels_with_buttons())
+  aim(event)
 }
 
 // The roll comes as the pointer lifts, so that a finger can slide to adjust its aim.

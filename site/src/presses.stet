@@ -7,9 +7,8 @@ const double_click_ms = 500.0
 const double_click_pixels = 24.0
 const near_miss_pixels = 8.0
 
-// Where in the window a pointer came down, in pixels, and when. `is_pinch` says that another finger
-// was down already, anywhere on the page.
-pub data Landing { x: F64, y: F64, ms: F64, is_pinch: Bool = false }
+// Where in the window a pointer came down, in pixels, and when.
+pub data Landing { x: F64, y: F64, ms: F64 }
 
 fn Landing.repeats(self, first: Landing) -> Bool {
   @ms - first.ms < double_click_ms
@@ -25,7 +24,13 @@ pub fn Landing.is_near(self, panel: Rect) -> Bool {
 
 // `held` has the pointers that are down on the slope, and `presser` is the one whose lift would be
 // a press. `first_click` is the landing that the next one could make a double click of.
-pub type Presses { held: Set<Int> = Set(), presser: Int? = none, first_click: Landing? = none }
+// `is_pinch` says that the latest pointer to come down, on anything, joined another finger.
+pub type Presses {
+  held: Set<Int> = Set(),
+  presser: Int? = none,
+  first_click: Landing? = none,
+  is_pinch: Bool = false,
+}
   // A press comes only from a pointer that came down on the slope, and has had it to itself.
   claim every pointer: Int {
     if @presser == pointer {
@@ -33,13 +38,22 @@ pub type Presses { held: Set<Int> = Set(), presser: Int? = none, first_click: La
     }
   }
   claim every pub method except [land_on_slope] { @presser is none or @presser == old @presser }
-  // The tap that follows a pinch isn't taken for the second half of a double click.
-  claim if @first_click is some(first) { not first.is_pinch }
+  // No finger of a pinch makes a press, or turns the tap that follows into half of a double click.
+  claim if @is_pinch { @presser is none and @first_click is none }
+  claim every pub method except [note_landing] { @is_pinch == old @is_pinch }
 
 pub fn Presses.new() -> Presses {
   claim result.presser is none
 
   Presses {}
+}
+
+// This comes first whenever a pointer comes down, whatever it's on.
+pub fn Presses.note_landing(edit self, is_pinch: Bool) {
+  claim @is_pinch == is_pinch
+
+  @is_pinch = is_pinch
+  if is_pinch { (@presser, @first_click) = (none, none) }
 }
 
 // `panels` are the ones with buttons, which lie over the slope.
@@ -49,36 +63,25 @@ pub fn Presses.land_on_slope(edit self, pointer: Int, landing: Landing, panels: 
     if landing.is_near(panel) { @presser is none }
   }
 
-  // Neither finger of a pinch makes one.
-  claim if landing.is_pinch { @presser is none }
-
   // Anywhere else a single click is a press.
   claim if old @held.size == 0
-      and not landing.is_pinch
+      and not @is_pinch
       and not (old @first_click is some(first) and landing.repeats(first)) {
     @presser == pointer or any panel in panels { landing.is_near(panel) }
   }
 
+  _ = @held.add(pointer)
+  if @is_pinch { return }
+
   is_near_miss = panels.any(panel => landing.is_near(panel))
   is_second_click = @first_click is some(first) and landing.repeats(first)
-  is_alone = not landing.is_pinch and @held.size == (if @held.has(pointer) { 1 } else { 0 })
+  is_alone = @held.size == 1
   @presser = if is_alone and not is_second_click and not is_near_miss { pointer } else { none }
-  @first_click = if landing.is_pinch or (is_second_click and not is_near_miss) {
-    none
-  } else {
-    landing
-  }
-
-  _ = @held.add(pointer)
+  @first_click = if is_second_click and not is_near_miss { none } else { landing }
 }
 
-// A control is anything that isn't the slope, such as a button, a tooltip or a dialog.
 pub fn Presses.land_on_control(edit self, landing: Landing) {
-  // A finger that's on the slope makes no press once another has come down here.
-  claim @presser is none
-
-  @presser = none
-  @first_click = if landing.is_pinch { none } else { landing }
+  if not @is_pinch { @first_click = landing }
 }
 
 // Returns whether it was a press. Each landing makes at most one.
