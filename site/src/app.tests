@@ -632,7 +632,7 @@ test "the hint to wait gives way to watching, and doesn't come back once the dun
     () => message(tab) == won,
     () => {
       expect rolls_made(tab) == 2
-      expect test_tabs.becomes_true(30s, () => ledger(tab)[1] == 0)
+      settle(tab)
     },
   )
 }
@@ -829,14 +829,18 @@ test "on a small screen, each dialog opens at its top" {
   }
 }
 
-// Presses a cell, and waits for the spider to get there and for its slide to end.
+// Waits until the wheel has stopped and the sand is at rest.
+fn settle(tab: BrowserTab) {
+  expect test_tabs.becomes_true(30s, () => tab.attribute(css(".ledger"), "data-still") == "true")
+  expect ledger(tab)[1] == 0
+}
+
+// Presses a cell, and waits for the spider to get there and for its roll to end.
 fn roll_from(tab: BrowserTab, column: Int, row: Int) {
   before = score(tab)[2]
   press_cell(tab, column, row)
   expect test_tabs.becomes_true(2s, () => score(tab)[2] != before)
-  wait(200ms)
-  expect test_tabs.becomes_true(30s, () => ledger(tab)[1] == 0)
-  wait(200ms)
+  settle(tab)
 }
 
 // The cell that each mark of a kind is on, going by where it is in the window.
@@ -970,13 +974,7 @@ test "of 31 rolls from one cell, 30 can be taken back, which leaves one hollow m
   set_time_limit(20m)
   tab = open_without_drawing()
   tab.press("f")
-  for _ in 0..31 {
-    roll_from(tab, 220, 70)
-
-    // On a track that's swept bare, the wheel goes on with no grain rolling.
-    wait(1s)
-  }
-
+  for _ in 0..31 { roll_from(tab, 220, 70) }
   expect numbers(tab) == ["31"]
   for _ in 0..30 { tab.press("z") }
   wait(100ms)
@@ -999,7 +997,9 @@ test "the picture goes back too, and only the slide that remains has left paler 
   set_time_limit(10m)
   tab = open_without_drawing()
   roll_from(tab, 93, 27)
-  pass_time(tab, 100ms)
+
+  // The slide's dust is still clearing, so the heap's color depends on just when it's read.
+  pass_time(tab, 300ms)
   (heap, untouched) = (color_around(tab, 75.0, 104.0), color_around(tab, 175.0, 104.0))
   expect heap.g > untouched.g + 30
 
@@ -1168,8 +1168,7 @@ test "P keeps the spider's work, and Take back then goes no further than that" {
   roll_from(tab, 118, 31)
   expect score(tab)[1] == "6 of 8 bare"
   watch_a_roll(tab)
-  expect test_tabs.becomes_true(30s, () => ledger(tab)[1] == 0)
-  wait(200ms)
+  settle(tab)
   shown = score(tab)
   strike(tab, "p")
   expect not is_watching(tab) and score(tab) == shown and shown[2] == "2 rolls · par 3"
@@ -1337,7 +1336,7 @@ test "a win that builds on the spider's roll sets no record, and one after start
   set_time_limit(10m)
   tab = open_without_drawing()
   play_on_from_a_roll(tab)
-  expect test_tabs.becomes_true(30s, () => ledger(tab)[1] == 0)
+  settle(tab)
   roll_from(tab, 93, 27)
   expect_a_result_but_no_record(tab, "Cleared in 2 rolls. That's par.")
   if each(false, true) {
@@ -1500,12 +1499,7 @@ test "the spider helps with a game of 12 rolls, and the hint says how to get tha
   tab = open_without_drawing()
   tab.press("f")
   roll_from(tab, 93, 27)
-  for _ in 0..11 {
-    roll_from(tab, 220, 70)
-
-    // On a track that's swept bare, the wheel goes on with no grain rolling.
-    wait(1s)
-  }
+  for _ in 0..11 { roll_from(tab, 220, 70) }
 
   theirs: List<Text> = ["1. First Slip", "2 of 4 bare", "12 rolls · par 2"]
   expect score(tab) == theirs

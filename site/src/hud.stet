@@ -93,7 +93,8 @@ view Number(number: Int, label: Label) {
 }
 
 pub view Ledger(status: Status) {
-  <dl class="panel ledger" aria-label="Grains">
+  // `data-still` is for tests, since the counts don't show a wheel that's rolling over bare ground.
+  <dl class="panel ledger" aria-label="Grains" data-still="{status.is_still}">
     <dt>"resting"</dt><dd>{status.resting.with_commas()}</dd>
     <dt>"rolling"</dt><dd>{status.rolling.with_commas()}</dd>
     <dt>"grains"</dt><dd>{(status.resting + status.rolling).with_commas()}</dd>
