@@ -14,24 +14,32 @@ with test_tabs
 // In a window of this size, a cell is three pixels wide.
 const pixels_per_cell = 3.0
 
-fn new_tab() -> BrowserTab {
+// Drawing in software is slow, so the page draws nothing until `draw_after` asks it to.
+fn visit(width: Int, height: Int, has_touch_screen: Bool) -> BrowserTab {
   tab = open_blank_tab()
   tab.add_gpu()
-  tab.resize(768, 432)
+  if has_touch_screen { tab.add_touch_screen() }
+  tab.resize(width, height)
   tab.set_frame_rate(10)
   tab.set_gpu_drawing(false)
-  tab
-}
-
-fn open_dune() -> BrowserTab {
-  tab = new_tab()
   tab.visit("/")
-  pass_time(tab, 200ms)
   tab
 }
 
-// Drawing in software is slow, so only the last two frames are drawn.
-fn pass_time(tab: BrowserTab, time: Duration) {
+fn open_page(width: Int = 768, height: Int = 432, has_touch_screen: Bool = false) -> BrowserTab {
+  tab = visit(width, height, has_touch_screen)
+  wait(300ms)
+  tab
+}
+
+fn open_and_draw() -> BrowserTab {
+  tab = visit(768, 432, false)
+  draw_after(tab, 200ms)
+  tab
+}
+
+// Waits without drawing, and then draws two frames.
+fn draw_after(tab: BrowserTab, time: Duration) {
   tab.set_gpu_drawing(false)
   wait(time)
   tab.set_gpu_drawing(true)
@@ -61,13 +69,13 @@ fn is_turquoise(color: TestColor) -> Bool { min(color.g, color.b) > Int(color.r)
 
 test "a press starts a slide, which lays the dark bed bare, and two stones, whose rings light up" {
   set_time_limit(10m)
-  tab = open_dune()
+  tab = open_and_draw()
   before = color_of(tab, 80.0, 75.0)
   expect is_sandy(before) and is_sandy(color_of(tab, 68.0, 57.5))
   expect colors_along(tab, (74.4, 57.0), (74.4, 60.0), 7).any(is_pale)
 
   press_cell(tab, 93, 27)
-  pass_time(tab, 14s)
+  draw_after(tab, 14s)
   expect brightness(color_of(tab, 80.0, 75.0)) < brightness(before) - 80
   expect is_turquoise(color_of(tab, 68.0, 57.5)) and is_blue(color_of(tab, 107.0, 48.0))
   expect is_turquoise(color_of(tab, 74.4, 58.5))
@@ -101,13 +109,13 @@ test "the spider comes to the pointer, with its shadow, and dots show where it w
   // It arrives from the upper left, so the morning sun throws its abdomen's shadow clear of it.
   shadow_from = (214.5, 70.3)
   shadow_to = (216.5, 70.3)
-  tab = open_dune()
+  tab = open_and_draw()
   unshaded = darkest(colors_along(tab, shadow_from, shadow_to, 5))
   expect is_sandy(color_of(tab, 220.5, 70.5)) and not is_golden(color_of(tab, 220.5, 70.5))
   expect not colors_along(tab, near, far, 8).any(is_pale)
 
   point_at_cell(tab, 220, 70)
-  pass_time(tab, 3s)
+  draw_after(tab, 3s)
   expect is_golden(color_of(tab, 220.5, 70.5))
   expect darkest(colors_along(tab, shadow_from, shadow_to, 5)) < unshaded - 40
   expect colors_along(tab, near, far, 8).any(is_pale)
@@ -115,12 +123,12 @@ test "the spider comes to the pointer, with its shadow, and dots show where it w
 
 test "the wheel runs ahead of a bright, seething slide, and wind lifts dust off the crest" {
   set_time_limit(10m)
-  tab = open_dune()
+  tab = open_and_draw()
   calm = colors_along(tab, (89.0, 58.0), (96.0, 58.0), 15)
   lee = colors_along(tab, (140.0, 25.0), (220.0, 25.0), 21)
 
   press_cell(tab, 93, 27)
-  pass_time(tab, 2s)
+  draw_after(tab, 2s)
   expect colors_along(tab, (88.0, 76.5), (93.0, 76.5), 11).count(is_pale) >= 2
 
   sliding = colors_along(tab, (89.0, 58.0), (96.0, 58.0), 15)
@@ -136,25 +144,24 @@ test "the wheel runs ahead of a bright, seething slide, and wind lifts dust off 
 
 fn score(tab: BrowserTab) -> List<Text> { tab.texts(css(".scoreboard > *")) }
 
+fn dune_line(tab: BrowserTab) -> Text { score(tab)[0] }
+fn stones_line(tab: BrowserTab) -> Text { score(tab)[1] }
+fn rolls_line(tab: BrowserTab) -> Text { score(tab)[2] }
+
+// The counts of resting grains, of rolling grains and of both.
 fn ledger(tab: BrowserTab) -> List<Int> {
   tab.texts(css(".ledger dd")).map(text => text.replace(",", "").to_int() else panic("{text}"))
 }
 
-// For tests that only read the page's text.
-fn open_without_drawing() -> BrowserTab {
-  tab = new_tab()
-  tab.visit("/")
-  wait(300ms)
-  tab
-}
+fn rolling_grains(tab: BrowserTab) -> Int { ledger(tab)[1] }
 
 test "the page keeps the score and the count of grains through a whole dune" {
   set_time_limit(10m)
-  tab = open_without_drawing()
+  tab = open_page()
   total = ledger(tab)[2]
   expect score(tab) == ["1. First Slip", "0 of 4 bare", "0 rolls · par 2"]
   expect ledger(tab) == [total, 0, total] and total > 4_000_000
-  expect tab.has_text(role(:status), "Press the slope")
+  expect message(tab) == told_to_press
 
   press_cell(tab, 93, 27)
   wait(4s)
@@ -175,21 +182,21 @@ test "the page keeps the score and the count of grains through a whole dune" {
   expect score(tab) == ["2. The Gullies", "0 of 4 bare", "0 rolls · par 3"]
 
   // The record is kept, and play picks up after it.
-  tab.reload()
-  wait(300ms)
-  expect score(tab)[0] == "2. The Gullies"
+  reload(tab)
+  expect dune_line(tab) == "2. The Gullies"
+  expect listing(tab, :first_slip) == "4 stones · par 2 · best 2"
+  expect listing(tab, :gullies) == "4 stones · par 3"
   tab.click("Choose a dune")
-  expect tab.texts(css(".dunes small"))[..2] == ["4 stones · par 2 · best 2", "4 stones · par 3"]
   expect tab.count(css(".dunes .parred")) == 1
 }
 
 test "the game and its picture outlast the loss of the GPU" {
   set_time_limit(10m)
-  tab = open_without_drawing()
+  tab = open_page()
   press_cell(tab, 93, 27)
   wait(14s)
   tab.lose_gpu(missing_for: 3s)
-  pass_time(tab, 5s)
+  draw_after(tab, 5s)
   expect score(tab) == ["1. First Slip", "2 of 4 bare", "1 roll · par 2"]
   expect is_turquoise(color_of(tab, 68.0, 57.5))
 }
@@ -201,7 +208,7 @@ test "without a GPU, the page says what it needs" {
 
 test "the keys aim, roll, start over and choose a dune" {
   set_time_limit(10m)
-  tab = open_without_drawing()
+  tab = open_page()
   point_at_cell(tab, 91, 29)
   for key in ["right", "up", "space"] { tab.press(key) }
   wait(16s)
@@ -211,8 +218,7 @@ test "the keys aim, roll, start over and choose a dune" {
   wait(200ms)
   expect score(tab) == ["1. First Slip", "0 of 4 bare", "0 rolls · par 2"]
 
-  tab.press("d")
-  tab.click(css(".dunes button", showing: "One Blow"))
+  choose_dune(tab, :one_blow)
   wait(200ms)
   expect score(tab) == ["4. One Blow", "0 of 5 bare", "0 rolls · par 1"]
 
@@ -237,12 +243,12 @@ test "the keys aim, roll, start over and choose a dune" {
 // The spider carries out a press within two seconds.
 fn rolls_made(tab: BrowserTab) -> Int {
   wait(2s)
-  score(tab)[2].cut(' ').0.to_int() else panic("the score has no count of rolls")
+  rolls_line(tab).cut(' ').0.to_int() else panic("the score has no count of rolls")
 }
 
 test "letting go of a button over the slope isn't a roll" {
   set_time_limit(10m)
-  tab = open_without_drawing()
+  tab = open_page()
   tab.hover("Start over")
   tab.pointer_down()
   point_at_cell(tab, 200, 40)
@@ -252,15 +258,15 @@ test "letting go of a button over the slope isn't a roll" {
 
 test "nor is the second half of a double click on a dune's name" {
   set_time_limit(10m)
-  tab = open_without_drawing()
+  tab = open_page()
   tab.press("d")
-  tab.double_click(css(".dunes button", showing: "One Blow"))
-  expect rolls_made(tab) == 0 and score(tab)[0] == "4. One Blow"
+  tab.double_click(button_for(:one_blow))
+  expect rolls_made(tab) == 0 and dune_line(tab) == "4. One Blow"
 }
 
 test "nor is a pinch" {
   set_time_limit(10m)
-  tab = open_without_drawing()
+  tab = open_page()
   tab.finger_down(css("canvas"), 200.0, 100.0)
   tab.finger_down(css("canvas"), 600.0, 300.0, finger: 2)
   tab.finger_up(finger: 2)
@@ -270,7 +276,7 @@ test "nor is a pinch" {
 
 test "a key that's held down acts once, unless it's an arrow" {
   set_time_limit(10m)
-  tab = open_without_drawing()
+  tab = open_page()
   point_at_cell(tab, 87, 27)
   for key in ["right", "space"] {
     tab.key_down(key)
@@ -282,19 +288,19 @@ test "a key that's held down acts once, unless it's an arrow" {
     tab.key_up(key)
   }
 
-  expect rolls_made(tab) == 1 and score(tab)[1] == "2 of 4 bare"
+  expect rolls_made(tab) == 1 and stones_line(tab) == "2 of 4 bare"
 }
 
 test "Space presses a button that has the focus, and doesn't roll" {
   set_time_limit(10m)
-  tab = open_without_drawing()
+  tab = open_page()
   tab.press_in("Choose a dune", "space")
   expect rolls_made(tab) == 0 and tab.count(role(:dialog)) == 1
 }
 
 test "but it rolls after a button has been clicked, or once the arrows have aimed" {
   set_time_limit(10m)
-  tab = open_without_drawing()
+  tab = open_page()
   tab.click("Start over")
   tab.press("space")
   expect rolls_made(tab) == 1
@@ -305,9 +311,9 @@ test "but it rolls after a button has been clicked, or once the arrows have aime
   expect rolls_made(tab) == 1
 
   tab.click("Choose a dune")
-  tab.click(css(".dunes button", showing: "One Blow"))
+  tab.click(button_for(:one_blow))
   tab.press("space")
-  expect rolls_made(tab) == 1 and score(tab)[0] == "4. One Blow"
+  expect rolls_made(tab) == 1 and dune_line(tab) == "4. One Blow"
 }
 
 test "it rolls too after a dialog that was opened when nothing had the focus" {
@@ -319,7 +325,7 @@ test "it rolls too after a dialog that was opened when nothing had the focus" {
 
 test "a touch that's interrupted isn't a roll, and doesn't spoil the next one" {
   set_time_limit(10m)
-  tab = open_without_drawing()
+  tab = open_page()
   tab.finger_down(css("canvas"), 200.0, 100.0)
   tab.cancel_touch()
   expect rolls_made(tab) == 0
@@ -358,16 +364,17 @@ fn work(tab: BrowserTab, button: Str, way: Way) {
   }
 }
 
-// The toolbar's buttons are read from the page, so one that's added later is tried too.
+// They're read from the page, so one that's added later is tried too.
+fn toolbar_buttons(tab: BrowserTab) -> List<Text> {
+  List.filled_by(tab.count(css(".toolbar button")), k => css(".toolbar button:nth-child({k + 1})"))
+}
+
 test "no way of working a button costs a roll" {
   set_time_limit(20m)
-  tab = open_without_drawing()
+  tab = open_page()
   tab.resize(1000, 1200)
   point_at_cell(tab, 93, 27)
-  tools = List.filled_by(tab.count(css(".toolbar button")), k => {
-    ("", css(".toolbar button:nth-child({k + 1})"))
-  })
-
+  tools = toolbar_buttons(tab).map(button => ("", button))
   in_dialogs = [("d", css(".dunes button:first-child")), ("d", "Close"), ("?", "Close")]
   for (opener, button) in tools + in_dialogs {
     for way in Way.all {
@@ -384,7 +391,7 @@ test "no way of working a button costs a roll" {
       if needs_roll and way == :back_out { tab.press("z") }
       wait(200ms)
       if tab.count(role(:dialog)) > 0 { tab.press_in("Close", "enter") }
-      if tab.attribute("Watch the spider play", "aria-pressed") == "true" { tab.press("w") }
+      if is_watching(tab) { tab.press("w") }
       expect (button, way, rolls_made(tab)) == (button, way, 0)
     }
   }
@@ -403,7 +410,7 @@ fn tap_at(tab: BrowserTab, x: F64, y: F64) {
 
 test "a click on the toolbar's rim or just below it isn't a roll, but one further down is" {
   set_time_limit(10m)
-  tab = open_without_drawing()
+  tab = open_page()
   click_at(tab, 614.0, 45.0)
   wait(1s)
   click_at(tab, 614.0, 52.0)
@@ -414,7 +421,7 @@ test "a click on the toolbar's rim or just below it isn't a roll, but one furthe
 
 test "on a phone, a finger that lands beside Start over makes no roll, wherever it lifts" {
   set_time_limit(10m)
-  tab = open_without_drawing()
+  tab = open_page()
   tab.resize(390, 844)
   y = tab.bounding_box("Start over").y + 17.0
   tap_at(tab, 386.0, y)
@@ -427,20 +434,20 @@ test "on a phone, a finger that lands beside Start over makes no roll, wherever 
 
 test "a near miss shows that somebody is there, and doesn't end the watching" {
   set_time_limit(10m)
-  tab = open_without_drawing()
+  tab = open_page()
   tap_at(tab, 614.0, 45.0)
   wait(11s)
-  expect tab.has_text(role(:status), "Bare every ringed stone")
+  expect message(tab) == told_to_press
 
   tab.press("w")
   click_at(tab, 614.0, 45.0)
   wait(1s)
-  expect tab.has_text(role(:status), "playing by itself")
+  expect message(tab) == told_its_playing
 }
 
 test "a press goes through the score, the counts of grains and the hint" {
   set_time_limit(10m)
-  tab = open_without_drawing()
+  tab = open_page()
   grains = tab.bounding_box(css(".ledger"))
   hint = tab.bounding_box(css(".message .panel"))
   for (x, y) in [(200.0, 27.0), (grains.x + 20.0, grains.y + 20.0), (384.0, hint.y + 20.0)] {
@@ -451,10 +458,22 @@ test "a press goes through the score, the counts of grains and the hint" {
   }
 }
 
-fn open_at(dune: Dune) -> BrowserTab {
-  tab = open_without_drawing()
+fn reload(tab: BrowserTab) {
+  tab.reload()
+  wait(300ms)
+}
+
+// A dune's button in the list of dunes.
+fn button_for(dune: Dune) -> Text { css(".dunes button", showing: dune.title) }
+
+fn choose_dune(tab: BrowserTab, dune: Dune) {
   tab.press("d")
-  tab.click(css(".dunes button", showing: dune.title))
+  tab.click(button_for(dune))
+}
+
+fn open_at(dune: Dune) -> BrowserTab {
+  tab = open_page()
+  choose_dune(tab, dune)
   wait(500ms)
   tab
 }
@@ -472,12 +491,12 @@ test "a click beside Next dune isn't a roll, until the result has gone" {
   button = tab.bounding_box("Next dune")
   (x, y) = (button.x - 5.0, button.y + button.height / 2.0)
   click_at(tab, x, y)
-  expect rolls_made(tab) == 1 and score(tab)[0] == "4. One Blow"
+  expect rolls_made(tab) == 1 and dune_line(tab) == "4. One Blow"
 
   tab.click("Next dune")
   expect rolls_made(tab) == 0
   click_at(tab, x, y)
-  expect rolls_made(tab) == 1 and score(tab)[0] == "5. The Long Wall"
+  expect rolls_made(tab) == 1 and dune_line(tab) == "5. The Long Wall"
 }
 
 // The points that are `gap` pixels out from each corner of a box, and from the middle of each side.
@@ -545,49 +564,56 @@ test "no press on or near a panel with buttons does anything, unless it's on a b
 
 test "the spider's own win sets no record, and a press takes over" {
   set_time_limit(10m)
-  tab = open_without_drawing()
+  tab = open_page()
   tab.click("Watch the spider play")
   wait(200ms)
-  expect tab.has_text(role(:status), "playing by itself")
-  expect tab.attribute("Watch the spider play", "aria-pressed") == "true"
-  expect test_tabs.becomes_true(3m, () => score(tab)[0] == "2. The Gullies")
+  expect message(tab) == told_its_playing
+  expect is_watching(tab)
+  expect test_tabs.becomes_true(3m, () => dune_line(tab) == "2. The Gullies")
 
   press_cell(tab, 93, 27)
   wait(2s)
   expect score(tab) == ["1. First Slip", "0 of 4 bare", "0 rolls · par 2"]
-  tab.click("Choose a dune")
-  expect tab.texts(css(".dunes small"))[0] == "4 stones · par 2"
+  expect listing(tab, :first_slip) == "4 stones · par 2"
 }
 
-fn best_scores(tab: BrowserTab) -> List<Text> {
+// What the list of dunes says under a dune's name, which ends with any best score.
+fn listing(tab: BrowserTab, dune: Dune) -> Text {
   tab.click("Choose a dune")
   lines = tab.texts(css(".dunes small"))
   tab.click("Close")
-  lines
+  lines[Int(dune)]
 }
 
 test "a slide that the spider finishes sets no record, until the person has finished it too" {
   set_time_limit(10m)
-  tab = open_without_drawing()
-  tab.press("d")
-  tab.click(css(".dunes button", showing: "One Blow"))
+  tab = open_at(:one_blow)
   press_cell(tab, 77, 22)
   wait(20s)
   tab.press("w")
   wait(3s)
-  expect ledger(tab)[1] == 0 and score(tab)[1] == "5 of 5 bare" and not tab.is_visible("Next dune")
-  expect best_scores(tab)[3] == "5 stones · par 1"
+  expect rolling_grains(tab) == 0
+    and stones_line(tab) == "5 of 5 bare"
+    and not tab.is_visible("Next dune")
+  expect listing(tab, :one_blow) == "5 stones · par 1"
 
   tab.press("w")
-  expect ledger(tab)[1] > 0
+  expect rolling_grains(tab) > 0
   wait(3s)
   expect tab.texts(css(".won p")) == ["Cleared in 1 roll. That's par."]
-  expect best_scores(tab)[2..4] == ["5 stones · par 3", "5 stones · par 1 · best 1"]
+  expect listing(tab, :soft_pillows) == "5 stones · par 3"
+  expect listing(tab, :one_blow) == "5 stones · par 1 · best 1"
 }
+
+const told_to_press = "Press the slope to roll the spider from there. Bare every ringed stone."
+
+const told_its_playing =
+  "The spider is playing by itself. Press the slope to get your own game back."
 
 const told_to_wait = "Every stone is bare. Wait for the sand to settle to clear the dune."
 
-fn message(tab: BrowserTab) -> Text { tab.texts(css(".message p")).join(" ") }
+// The hint or the result, or "" if there's neither.
+fn message(tab: BrowserTab) -> Text { tab.texts(css(".message[role=status] p")).join(" ") }
 
 test "a dune that looks won says to wait, until the result takes its place" {
   set_time_limit(20m)
@@ -605,7 +631,7 @@ test "a dune that looks won says to wait, until the result takes its place" {
 
   expect test_tabs.becomes_true(7s, () => message(tab) != told_to_wait)
   expect message(tab) == "Cleared in 3 rolls. That's par."
-  expect best_scores(tab)[6] == "7 stones · par 3 · best 3"
+  expect listing(tab, :seven_sleepers) == "7 stones · par 3 · best 3"
 }
 
 test "the hint to wait gives way to watching, and doesn't come back once the dune is won" {
@@ -616,10 +642,10 @@ test "the hint to wait gives way to watching, and doesn't come back once the dun
 
   tab.click("Watch the spider play")
   wait(1s)
-  expect message(tab).contains("playing by itself")
+  expect message(tab) == told_its_playing
   click_at(tab, 614.0, 45.0)
   wait(1s)
-  expect message(tab).contains("playing by itself")
+  expect message(tab) == told_its_playing
 
   tab.click("Watch the spider play")
   wait(100ms)
@@ -641,7 +667,7 @@ fn is_black(color: TestColor) -> Bool { color.r < 70 and color.g < 70 }
 
 test "the wasp, a beetle and the grass are drawn where the world has them" {
   set_time_limit(10m)
-  tab = open_dune()
+  tab = open_and_draw()
 
   // The page has been open for about a third of a second.
   var world = World(), wasp = List<TestColor>()
@@ -667,32 +693,29 @@ test "the spider leaves footprints" {
   for _ in 0..120 { world.step() }
   prints = world.tracks.prints.filter(print => print.at.y > 74)[..4].map(print => print.at.to_f64())
 
-  tab = open_dune()
+  tab = open_and_draw()
   before = prints.sum(at => brightness(color_of(tab, at.x, at.y)))
   point_at_cell(tab, 128, 90)
-  pass_time(tab, 2s)
+  draw_after(tab, 2s)
   expect prints.sum(at => brightness(color_of(tab, at.x, at.y))) < before - 4 * 25
 }
 
 test "night comes, and turns the sand blue" {
   set_time_limit(20m)
-  tab = open_without_drawing()
+  tab = open_page()
   point_at_cell(tab, 93, 27)
-  pass_time(tab, 250s)
+  draw_after(tab, 250s)
   sand = color_of(tab, 80.0, 85.0)
   expect sand.b > sand.r + 30 and 100 < brightness(sand) < 350
 }
 
 test "on a phone, the dune lies on its side, and a finger rolls the spider" {
   set_time_limit(10m)
-  tab = new_tab()
-  tab.resize(432, 768)
-  tab.visit("/")
-  wait(300ms)
+  tab = open_page(width: 432, height: 768)
   tab.finger_down(css("canvas"), 200.0, 400.0)
   tab.finger_move(css("canvas"), 27.5 * pixels_per_cell, 93.5 * pixels_per_cell)
   tab.finger_up()
-  pass_time(tab, 14s)
+  draw_after(tab, 14s)
   expect score(tab) == ["1. First Slip", "2 of 4 bare", "1 roll · par 2"]
   expect is_turquoise(color_of(tab, 57.5, 68.0))
 
@@ -703,16 +726,16 @@ test "on a phone, the dune lies on its side, and a finger rolls the spider" {
 // No test can hear it, but this one does run every part of it.
 test "sound is off until it's asked for, and the game goes on with it" {
   set_time_limit(10m)
-  tab = open_without_drawing()
-  expect tab.attribute("Sound", "aria-pressed") == "false"
+  tab = open_page()
+  expect not is_on(tab, "Sound")
   tab.click("Sound")
-  expect tab.attribute("Sound", "aria-pressed") == "true"
+  expect is_on(tab, "Sound")
 
   press_cell(tab, 93, 27)
   wait(14s)
-  expect score(tab)[1] == "2 of 4 bare"
+  expect stones_line(tab) == "2 of 4 bare"
   tab.press("s")
-  expect tab.attribute("Sound", "aria-pressed") == "false"
+  expect not is_on(tab, "Sound")
 }
 
 fn mean(colors: [TestColor]) -> TestColor {
@@ -729,7 +752,7 @@ fn color_around(tab: BrowserTab, x: F64, y: F64) -> TestColor {
 
 test "a drift, the back and the pan can be told from the face, and dust hides a change of dune" {
   set_time_limit(10m)
-  tab = open_dune()
+  tab = open_and_draw()
   face = color_around(tab, 50.0, 90.0)
   expect color_around(tab, 68.0, 76.0).g > face.g + 25
   expect brightness(color_around(tab, 66.0, 18.0)) > brightness(face) + 40
@@ -737,25 +760,24 @@ test "a drift, the back and the pan can be told from the face, and dust hides a 
 
   clear = color_around(tab, 230.0, 90.0)
   pan = color_around(tab, 47.0, 121.0)
-  tab.press("d")
-  tab.click(css(".dunes button", showing: "The Gullies"))
+  choose_dune(tab, :gullies)
   wait(200ms)
   expect color_around(tab, 230.0, 90.0).g > clear.g + 40
 
   // The second dune has a rib where the first had its pan.
-  pass_time(tab, 1s)
+  draw_after(tab, 1s)
   expect color_around(tab, 47.0, 121.0).b < pan.b - 40
 }
 
 test "a stone that's only partly bare shows through the sand, but its ring doesn't light" {
   set_time_limit(10m)
-  tab = open_without_drawing()
+  tab = open_page()
   press_cell(tab, 179, 29)
   point_at_cell(tab, 220, 70)
-  pass_time(tab, 14s)
+  draw_after(tab, 14s)
 
   // The slide spreads to the third stone, and leaves a quarter of the fourth covered.
-  expect score(tab)[1] == "1 of 4 bare" and tab.count(css(".pip.bare:nth-child(3)")) == 1
+  expect stones_line(tab) == "1 of 4 bare" and tab.count(css(".pip.bare:nth-child(3)")) == 1
   expect is_blue(color_of(tab, 179.0, 38.5))
 
   // The ring fills clockwise from its top, in chalk.
@@ -765,11 +787,11 @@ test "a stone that's only partly bare shows through the sand, but its ring doesn
 
 test "the spider doesn't take over from someone who is reading the help" {
   set_time_limit(10m)
-  tab = open_without_drawing()
+  tab = open_page()
   if each(true, false) { tab.tap("How to play") } else { tab.press("?") }
   wait(11s)
   tab.click("Close")
-  expect tab.has_text(role(:status), "Bare every ringed stone")
+  expect message(tab) == told_to_press
 }
 
 const play_on = "Play on from here"
@@ -779,21 +801,17 @@ const small_screens = [
 ]
 
 test "on a small screen, no stone lies under the score, the buttons or the hint, nor do they meet" {
-  set_time_limit(10m)
-  tab = new_tab()
-  if each(false, true) { tab.add_touch_screen() }
-  is_watching = each(false, true)
-  tab.visit("/")
-  wait(300ms)
+  set_time_limit(20m)
+  tab = open_page(has_touch_screen: each(false, true))
+  watches = each(false, true)
   for dune in Dune.all {
-    tab.press("d")
-    tab.click(css(".dunes button", showing: dune.title))
-    if is_watching { tab.press("w") }
+    choose_dune(tab, dune)
+    if watches { tab.press("w") }
     stones = dune.new_game().stones
     for (width, height) in small_screens {
       tab.resize(width, height)
       wait(200ms)
-      expect tab.is_visible(play_on) == is_watching
+      expect tab.is_visible(play_on) == watches
       panels = tab.bounding_boxes(css(".panel"))
       hidden = stones.filter(stone => {
         box = box_of(stone, width, height)
@@ -819,7 +837,7 @@ fn box_of(stone: Stone, width: Int, height: Int) -> BoundingBox {
 
 test "on a small screen, each dialog opens at its top" {
   set_time_limit(10m)
-  tab = open_without_drawing()
+  tab = open_page()
   tab.resize(667, 331)
   for key in ["d", "?"] {
     tab.press(key)
@@ -832,14 +850,14 @@ test "on a small screen, each dialog opens at its top" {
 // Waits until the wheel has stopped and the sand is at rest.
 fn settle(tab: BrowserTab) {
   expect test_tabs.becomes_true(30s, () => tab.attribute(css(".ledger"), "data-still") == "true")
-  expect ledger(tab)[1] == 0
+  expect rolling_grains(tab) == 0
 }
 
 // Presses a cell, and waits for the spider to get there and for its roll to end.
 fn roll_from(tab: BrowserTab, column: Int, row: Int) {
-  before = score(tab)[2]
+  before = rolls_line(tab)
   press_cell(tab, column, row)
-  expect test_tabs.becomes_true(2s, () => score(tab)[2] != before)
+  expect test_tabs.becomes_true(2s, () => rolls_line(tab) != before)
   settle(tab)
 }
 
@@ -864,31 +882,33 @@ fn strike(tab: BrowserTab, key: Str) {
 
 test "a miss can be taken back and adjusted, and then a win can, which leaves its record" {
   set_time_limit(10m)
-  tab = open_without_drawing()
+  tab = open_page()
   expect tab.is_disabled("Take back")
   roll_from(tab, 93, 27)
   roll_from(tab, 180, 20)
-  expect score(tab)[1..] == ["3 of 4 bare", "2 rolls · par 2"]
+  expect score(tab) == ["1. First Slip", "3 of 4 bare", "2 rolls · par 2"]
   expect numbers(tab) == ["1", "2"] and pins(tab) == [(93, 27), (180, 20)] and hollows(tab) == []
   strike(tab, "z")
-  expect score(tab)[1..] == ["2 of 4 bare", "1 roll · par 2"]
+  expect score(tab) == ["1. First Slip", "2 of 4 bare", "1 roll · par 2"]
   expect numbers(tab) == ["1"] and hollows(tab) == [(180, 20)]
 
   for key in ["left", "space"] { tab.press(key) }
   won = "Cleared in 2 rolls. That's par."
   expect test_tabs.becomes_true(20s, () => message(tab) == won)
-  expect best_scores(tab)[0] == "4 stones · par 2 · best 2"
+  expect listing(tab, :first_slip) == "4 stones · par 2 · best 2"
   expect pins(tab) == [(93, 27), (178, 20)] and hollows(tab) == [(180, 20)]
 
   roll_from(tab, 220, 70)
   tab.click("Take back")
   wait(100ms)
-  expect score(tab)[2] == "2 rolls · par 2" and message(tab) == won
+  expect rolls_line(tab) == "2 rolls · par 2" and message(tab) == won
   strike(tab, "z")
-  expect score(tab)[1..] == ["2 of 4 bare", "1 roll · par 2"] and not tab.is_visible("Next dune")
-  expect best_scores(tab)[0] == "4 stones · par 2 · best 2"
+  expect score(tab) == ["1. First Slip", "2 of 4 bare", "1 roll · par 2"]
+    and not tab.is_visible("Next dune")
+  expect listing(tab, :first_slip) == "4 stones · par 2 · best 2"
   strike(tab, "z")
-  expect score(tab)[1..] == ["0 of 4 bare", "0 rolls · par 2"] and tab.is_disabled("Take back")
+  expect score(tab) == ["1. First Slip", "0 of 4 bare", "0 rolls · par 2"]
+    and tab.is_disabled("Take back")
   expect numbers(tab) == [] and hollows(tab) == [(180, 20), (220, 70), (178, 20), (93, 27)]
   strike(tab, "r")
   expect hollows(tab) == []
@@ -901,9 +921,9 @@ test "Z works at once during a slide, and Space repeats the roll, though a butto
   wait(6s)
   tab.hover("Start over")
   tab.focus("Start over")
-  expect ledger(tab)[1] > 0
+  expect rolling_grains(tab) > 0
   strike(tab, "z")
-  expect score(tab)[2] == "0 rolls · par 1" and ledger(tab) == [4_946_318, 0, 4_946_318]
+  expect rolls_line(tab) == "0 rolls · par 1" and ledger(tab) == [4_946_318, 0, 4_946_318]
 
   tab.press("space")
   expect test_tabs.becomes_true(25s, () => message(tab) == "Cleared in 1 roll. That's par.")
@@ -919,46 +939,48 @@ test "taking back a roll that was made during the wait for a win gives a better 
   expect message(tab) == told_to_wait
   roll_from(tab, 220, 70)
   expect message(tab) == "Cleared in 4 rolls. Par is 3."
-  expect best_scores(tab)[6] == "7 stones · par 3 · best 4"
+  expect listing(tab, :seven_sleepers) == "7 stones · par 3 · best 4"
 
   strike(tab, "z")
-  expect score(tab)[2] == "3 rolls · par 3" and ledger(tab)[1] > 0 and message(tab) == told_to_wait
+  expect rolls_line(tab) == "3 rolls · par 3"
+    and rolling_grains(tab) > 0
+    and message(tab) == told_to_wait
   expect test_tabs.becomes_true(10s, () => message(tab) == "Cleared in 3 rolls. That's par.")
-  expect best_scores(tab)[6] == "7 stones · par 3 · best 3"
+  expect listing(tab, :seven_sleepers) == "7 stones · par 3 · best 3"
 }
 
 test "Z cancels a press, or ends the watching, before it takes back any roll" {
   set_time_limit(10m)
-  tab = open_without_drawing()
+  tab = open_page()
   roll_from(tab, 93, 27)
   press_cell(tab, 220, 70)
   wait(200ms)
   tab.press("z")
-  expect rolls_made(tab) == 1 and score(tab)[1] == "2 of 4 bare" and hollows(tab) == []
+  expect rolls_made(tab) == 1 and stones_line(tab) == "2 of 4 bare" and hollows(tab) == []
 
   tab.press("w")
-  expect test_tabs.becomes_true(10s, () => score(tab)[2] == "2 rolls · par 2")
+  expect test_tabs.becomes_true(10s, () => rolls_line(tab) == "2 rolls · par 2")
   expect numbers(tab) == [] and hollows(tab) == []
   strike(tab, "z")
-  expect score(tab)[1..] == ["2 of 4 bare", "1 roll · par 2"] and numbers(tab) == ["1"]
-  expect tab.attribute("Watch the spider play", "aria-pressed") == "false"
+  expect score(tab) == ["1. First Slip", "2 of 4 bare", "1 roll · par 2"] and numbers(tab) == ["1"]
+  expect not is_watching(tab)
   strike(tab, "z")
-  expect score(tab)[2] == "0 rolls · par 2"
+  expect rolls_line(tab) == "0 rolls · par 2"
 }
 
 test "the button can cancel a first press, and end the watching of a game with no rolls" {
   set_time_limit(10m)
-  tab = open_without_drawing()
+  tab = open_page()
   if each(true, false) { press_cell(tab, 220, 70) } else { tab.press("w") }
   wait(100ms)
   tab.click("Take back")
   expect rolls_made(tab) == 0 and tab.is_disabled("Take back")
-  expect tab.has_text(role(:status), "Bare every ringed stone")
+  expect message(tab) == told_to_press
 }
 
 test "a press on the disabled button does nothing, and doesn't reach the slope" {
   set_time_limit(10m)
-  tab = open_without_drawing()
+  tab = open_page()
   before = tab.screen()
 
   // A hover would wait for the button to be enabled.
@@ -972,19 +994,19 @@ test "a press on the disabled button does nothing, and doesn't reach the slope" 
 
 test "of 31 rolls from one cell, 30 can be taken back, which leaves one hollow mark" {
   set_time_limit(20m)
-  tab = open_without_drawing()
+  tab = open_page()
   tab.press("f")
   for _ in 0..31 { roll_from(tab, 220, 70) }
   expect numbers(tab) == ["31"]
   for _ in 0..30 { tab.press("z") }
   wait(100ms)
-  expect score(tab)[2] == "1 roll · par 2" and tab.is_disabled("Take back")
+  expect rolls_line(tab) == "1 roll · par 2" and tab.is_disabled("Take back")
   expect numbers(tab) == [] and hollows(tab) == [(220, 70)]
 }
 
 test "holding Z takes back only one roll" {
   set_time_limit(10m)
-  tab = open_without_drawing()
+  tab = open_page()
   for _ in 0..2 { roll_from(tab, 220, 70) }
   tab.key_down("z")
   for _ in 0..3 { tab.key_repeat("z") }
@@ -995,26 +1017,26 @@ test "holding Z takes back only one roll" {
 // Sand that has moved is paler, by about 35 in green. The light shifts a little meanwhile.
 test "the picture goes back too, and only the slide that remains has left paler sand" {
   set_time_limit(10m)
-  tab = open_without_drawing()
+  tab = open_page()
   roll_from(tab, 93, 27)
 
   // The slide's dust is still clearing, so the heap's color depends on just when it's read.
-  pass_time(tab, 300ms)
+  draw_after(tab, 300ms)
   (heap, untouched) = (color_around(tab, 75.0, 104.0), color_around(tab, 175.0, 104.0))
   expect heap.g > untouched.g + 30
 
   press_cell(tab, 178, 20)
-  pass_time(tab, 6s)
+  draw_after(tab, 6s)
   expect color_around(tab, 175.0, 104.0).g > untouched.g + 30
   tab.press("z")
-  pass_time(tab, 1s)
+  draw_after(tab, 1s)
   expect (color_around(tab, 75.0, 104.0).g - heap.g).abs() < 15
   expect (color_around(tab, 175.0, 104.0).g - untouched.g).abs() < 15
 }
 
 test "a press goes through a mark without snapping to it, and marks turn with a phone" {
   set_time_limit(10m)
-  tab = open_without_drawing()
+  tab = open_page()
   roll_from(tab, 220, 70)
   roll_from(tab, 221, 74)
   expect pins(tab) == [(220, 70), (221, 74)]
@@ -1025,12 +1047,11 @@ test "a press goes through a mark without snapping to it, and marks turn with a 
   tab.resize(432, 768)
   wait(200ms)
   expect pins(tab) == [(70, 220), (75, 221)] and hollows(tab) == [(74, 221)]
-  tab.reload()
-  wait(300ms)
+  reload(tab)
   expect pins(tab) == [] and hollows(tab) == [] and tab.is_disabled("Take back")
 }
 
-fn is_hurried(tab: BrowserTab) -> Bool { tab.attribute("Hurry", "aria-pressed") == "true" }
+fn is_hurried(tab: BrowserTab) -> Bool { is_on(tab, "Hurry") }
 
 test "Hurry starts off, shortens the wait for a win, and lasts until a reload" {
   set_time_limit(10m)
@@ -1040,7 +1061,7 @@ test "Hurry starts off, shortens the wait for a win, and lasts until a reload" {
   expect is_hurried(tab)
 
   press_cell(tab, 77, 22)
-  expect test_tabs.becomes_true(2s, () => score(tab)[2] == "1 roll · par 1")
+  expect test_tabs.becomes_true(2s, () => rolls_line(tab) == "1 roll · par 1")
   wait(5s)
   expect not tab.is_visible("Next dune")
   wait(400ms)
@@ -1048,16 +1069,15 @@ test "Hurry starts off, shortens the wait for a win, and lasts until a reload" {
 
   tab.click("Next dune")
   strike(tab, "w")
-  expect score(tab)[0] == "5. The Long Wall" and is_hurried(tab)
-  for is_on in [false, true] {
+  expect dune_line(tab) == "5. The Long Wall" and is_hurried(tab)
+  for hurries in [false, true] {
     tab.click("Hurry")
     wait(100ms)
-    expect is_hurried(tab) == is_on and message(tab).contains("playing by itself")
+    expect is_hurried(tab) == hurries and message(tab) == told_its_playing
   }
 
-  tab.reload()
-  wait(300ms)
-  expect tab.attribute("Hurry", "aria-pressed") == "false"
+  reload(tab)
+  expect not is_hurried(tab)
 }
 
 fn is_score_faded(tab: BrowserTab) -> Bool { tab.count(css(".scoreboard.faded")) == 1 }
@@ -1076,7 +1096,7 @@ test "the score fades for the aim and the aiming spider, and a mark lies over it
   expect board.overlaps(spot)
   if each(true, false) {
     tab.point_at(css("canvas"), x, y)
-    pass_time(tab, 3s)
+    draw_after(tab, 3s)
     expect is_score_faded(tab) and is_golden(tab.color_at(css("canvas"), x, y))
     tab.set_gpu_drawing(false)
     tab.press("space")
@@ -1094,7 +1114,7 @@ test "the score fades for the aim and the aiming spider, and a mark lies over it
 
 test "the score stays faded until the spider has left it for a new aim" {
   set_time_limit(10m)
-  tab = open_without_drawing()
+  tab = open_page()
   tab.resize(375, 553)
   tab.point_at(css("canvas"), 120.0, 40.0)
   wait(4s)
@@ -1109,7 +1129,7 @@ fn has_crosshair(tab: BrowserTab) -> Bool { tab.count(css("canvas.near-buttons")
 
 test "a pointer on or near a panel with buttons has no crosshair, and leaves the aim alone" {
   set_time_limit(10m)
-  tab = open_without_drawing()
+  tab = open_page()
   tools = tab.bounding_box(css(".toolbar"))
   (gap, is_near) = each((-2.0, true), (5.0, true), (9.0, false))
   point_at_cell(tab, 220, 70)
@@ -1140,7 +1160,7 @@ test "the crosshair goes and comes with the result, under a pointer that keeps s
 
 test "the aim that Take back gives outlasts a pointer that wanders about the toolbar" {
   set_time_limit(10m)
-  tab = open_without_drawing()
+  tab = open_page()
   roll_from(tab, 220, 70)
   tab.click("Take back")
   tab.point_at(css("canvas"), 614.0, 50.0)
@@ -1150,15 +1170,19 @@ test "the aim that Take back gives outlasts a pointer that wanders about the too
   expect rolls_made(tab) == 1 and pins(tab) == [(220, 70)] and hollows(tab) == []
 }
 
-fn is_watching(tab: BrowserTab) -> Bool {
-  tab.attribute("Watch the spider play", "aria-pressed") == "true"
+fn is_on(tab: BrowserTab, button: Str) -> Bool {
+  state = tab.attribute(button, "aria-pressed")
+  expect state == "true" or state == "false"
+  state == "true"
 }
+
+fn is_watching(tab: BrowserTab) -> Bool { is_on(tab, "Watch the spider play") }
 
 // Watches until the spider's next wheel is rolling.
 fn watch_a_roll(tab: BrowserTab) {
-  before = score(tab)[2]
+  before = rolls_line(tab)
   tab.press("w")
-  expect test_tabs.becomes_true(10s, () => score(tab)[2] != before)
+  expect test_tabs.becomes_true(10s, () => rolls_line(tab) != before)
   wait(200ms)
 }
 
@@ -1166,18 +1190,18 @@ test "P keeps the spider's work, and Take back then goes no further than that" {
   set_time_limit(10m)
   tab = open_at(:great_fall)
   roll_from(tab, 118, 31)
-  expect score(tab)[1] == "6 of 8 bare"
+  expect stones_line(tab) == "6 of 8 bare"
   watch_a_roll(tab)
   settle(tab)
   shown = score(tab)
   strike(tab, "p")
-  expect not is_watching(tab) and score(tab) == shown and shown[2] == "2 rolls · par 3"
+  expect not is_watching(tab) and score(tab) == shown and rolls_line(tab) == "2 rolls · par 3"
   expect pins(tab) == [] and hollows(tab) == [] and tab.is_disabled("Take back")
   wait(20s)
   expect score(tab) == shown
 
   roll_from(tab, 20, 80)
-  expect score(tab)[2] == "3 rolls · par 3" and numbers(tab) == ["3"] and pins(tab) == [(20, 80)]
+  expect rolls_line(tab) == "3 rolls · par 3" and numbers(tab) == ["3"] and pins(tab) == [(20, 80)]
   strike(tab, "z")
   expect score(tab) == shown and tab.is_disabled("Take back")
   expect pins(tab) == [] and hollows(tab) == [(20, 80)]
@@ -1187,12 +1211,12 @@ test "the button lets the spider's wheel roll on, and no way of working it adds 
   set_time_limit(10m)
   tab = open_at(:great_fall)
   watch_a_roll(tab)
-  expect ledger(tab)[1] > 0
+  expect rolling_grains(tab) > 0
   work(tab, play_on, each(Way.double_click, :double_tap, :space, :held_enter))
   wait(200ms)
-  expect not is_watching(tab) and not tab.is_visible(play_on) and ledger(tab)[1] > 0
+  expect not is_watching(tab) and not tab.is_visible(play_on) and rolling_grains(tab) > 0
   wait(35s)
-  expect score(tab)[2] == "1 roll · par 3" and ledger(tab) == [5_104_420, 0, 5_104_420]
+  expect rolls_line(tab) == "1 roll · par 3" and ledger(tab) == [5_104_420, 0, 5_104_420]
 
   tab.press("space")
   expect rolls_made(tab) == 2
@@ -1200,23 +1224,23 @@ test "the button lets the spider's wheel roll on, and no way of working it adds 
 
 test "P while the spider is still aiming makes no roll, and keeps the earlier one and its mark" {
   set_time_limit(10m)
-  tab = open_without_drawing()
+  tab = open_page()
   roll_from(tab, 93, 27)
   tab.press("w")
   wait(1s)
   tab.press("p")
   wait(10s)
-  expect score(tab)[1..] == ["2 of 4 bare", "1 roll · par 2"] and numbers(tab) == ["1"]
+  expect score(tab) == ["1. First Slip", "2 of 4 bare", "1 roll · par 2"] and numbers(tab) == ["1"]
   strike(tab, "z")
-  expect score(tab)[2] == "0 rolls · par 2"
+  expect rolls_line(tab) == "0 rolls · par 2"
 }
 
 test "P works when the spider began by itself, and makes its later dune the person's" {
   set_time_limit(10m)
-  tab = open_without_drawing()
-  expect test_tabs.becomes_true(90s, () => score(tab)[2] == "1 roll · par 3")
+  tab = open_page()
+  expect test_tabs.becomes_true(90s, () => rolls_line(tab) == "1 roll · par 3")
   strike(tab, "p")
-  expect score(tab)[0] == "2. The Gullies" and score(tab)[2] == "1 roll · par 3"
+  expect dune_line(tab) == "2. The Gullies" and rolls_line(tab) == "1 roll · par 3"
   expect not is_watching(tab)
   tab.click("Start over")
   wait(200ms)
@@ -1237,13 +1261,13 @@ test "the button is only there while watching, and a press on the slope still gi
   wait(1s)
   expect is_watching(tab) and tab.is_visible(play_on)
   click_at(tab, 384.0, 216.0)
-  expect rolls_made(tab) == 1 and score(tab)[1] == "6 of 8 bare" and numbers(tab) == ["1"]
+  expect rolls_made(tab) == 1 and stones_line(tab) == "6 of 8 bare" and numbers(tab) == ["1"]
   expect not tab.is_visible(play_on) and tab.screen() == theirs
 }
 
 test "no press on or near the hint ends the watching, unless it's on the button" {
   set_time_limit(10m)
-  tab = open_without_drawing()
+  tab = open_page()
   tab.resize(390, 844)
   tab.press("w")
   wait(200ms)
@@ -1259,7 +1283,7 @@ test "no press on or near the hint ends the watching, unless it's on the button"
 
 test "backing out of the button doesn't play on, and nor does a Space after that" {
   set_time_limit(10m)
-  tab = open_without_drawing()
+  tab = open_page()
   watch_a_roll(tab)
   work(tab, play_on, :back_out)
   wait(200ms)
@@ -1270,7 +1294,7 @@ test "backing out of the button doesn't play on, and nor does a Space after that
 
 test "the crosshair goes and comes with the button, under a pointer that keeps still" {
   set_time_limit(10m)
-  tab = open_without_drawing()
+  tab = open_page()
   tab.point_at(css("canvas"), 300.0, 400.0)
   for (key, has_button) in [("w", true), ("p", false)] {
     tab.press(key)
@@ -1281,22 +1305,25 @@ test "the crosshair goes and comes with the button, under a pointer that keeps s
 
 test "playing on into the spider's win gives the result and Next dune, but no record" {
   set_time_limit(10m)
-  tab = open_without_drawing()
+  tab = open_page()
   tab.press("w")
-  expect test_tabs.becomes_true(90s, () => score(tab)[1] == "4 of 4 bare" and ledger(tab)[1] == 0)
+  expect test_tabs.becomes_true(
+    90s,
+    () => stones_line(tab) == "4 of 4 bare" and rolling_grains(tab) == 0,
+  )
   wait(200ms)
   tab.double_click(play_on)
   wait(200ms)
   expect message(tab).starts_with("Cleared in") and message(tab).ends_with("sets no record.")
-  expect best_scores(tab)[0] == "4 stones · par 2"
+  expect listing(tab, :first_slip) == "4 stones · par 2"
   tab.click("Next dune")
   wait(200ms)
-  expect score(tab)[0] == "2. The Gullies"
+  expect dune_line(tab) == "2. The Gullies"
 }
 
 test "a mark's number keeps off the stone that was rolled at, and off its ring, in any window" {
   set_time_limit(10m)
-  tab = open_without_drawing()
+  tab = open_page()
   roll_from(tab, 179, 29)
   stone = Dune.first_slip.new_game().stones[3]
   expect (stone.column, stone.row) == (179, 37)
@@ -1328,33 +1355,32 @@ fn play_on_from_a_roll(tab: BrowserTab) {
 
 fn expect_a_result_but_no_record(tab: BrowserTab, words: Str) {
   expect test_tabs.becomes_true(30s, () => tab.is_visible("Next dune"))
-  expect best_scores(tab)[0] == "4 stones · par 2"
+  expect listing(tab, :first_slip) == "4 stones · par 2"
   expect message(tab) == "{words} The spider helped, so it sets no record."
 }
 
 test "a win that builds on the spider's roll sets no record, and one after starting over does" {
   set_time_limit(10m)
-  tab = open_without_drawing()
+  tab = open_page()
   play_on_from_a_roll(tab)
   settle(tab)
   roll_from(tab, 93, 27)
   expect_a_result_but_no_record(tab, "Cleared in 2 rolls. That's par.")
   if each(false, true) {
-    tab.reload()
-    wait(300ms)
-    expect best_scores(tab)[0] == "4 stones · par 2"
+    reload(tab)
+    expect listing(tab, :first_slip) == "4 stones · par 2"
   }
 
   strike(tab, "r")
   roll_from(tab, 93, 27)
   roll_from(tab, 178, 20)
   expect message(tab) == "Cleared in 2 rolls. That's par."
-  expect best_scores(tab)[0] == "4 stones · par 2 · best 2"
+  expect listing(tab, :first_slip) == "4 stones · par 2 · best 2"
 }
 
 test "a roll far from any stone doesn't turn the spider's winning slide into a record" {
   set_time_limit(10m)
-  tab = open_without_drawing()
+  tab = open_page()
   roll_from(tab, 93, 27)
   play_on_from_a_roll(tab)
   wait(4s)
@@ -1364,14 +1390,14 @@ test "a roll far from any stone doesn't turn the spider's winning slide into a r
 
 test "playing on before the spider has rolled still lets a win set a record" {
   set_time_limit(10m)
-  tab = open_without_drawing()
+  tab = open_page()
   roll_from(tab, 93, 27)
   tab.press("w")
   wait(1s)
   strike(tab, "p")
   roll_from(tab, 178, 20)
   expect message(tab) == "Cleared in 2 rolls. That's par."
-  expect best_scores(tab)[0] == "4 stones · par 2 · best 2"
+  expect listing(tab, :first_slip) == "4 stones · par 2 · best 2"
 }
 
 // The button has to come after the one that has the focus, if any has.
@@ -1386,7 +1412,7 @@ fn tab_to(tab: BrowserTab, button: Str) {
 
 test "Space rolls once the mouse has aimed, and presses a tabbed button if the mouse keeps still" {
   set_time_limit(10m)
-  tab = open_without_drawing()
+  tab = open_page()
   roll_from(tab, 93, 27)
   tab_to(tab, "Start over")
   has_aimed = each(true, false)
@@ -1401,14 +1427,14 @@ test "Space rolls once the mouse has aimed, and presses a tabbed button if the m
 
 test "Space rolls after backing out of Next dune and aiming" {
   set_time_limit(10m)
-  tab = open_without_drawing()
+  tab = open_page()
   roll_from(tab, 93, 27)
   roll_from(tab, 178, 20)
   work(tab, "Next dune", :back_out)
   point_at_cell(tab, 220, 70)
   wait(3s)
   tab.press("space")
-  expect rolls_made(tab) == 3 and score(tab)[0] == "1. First Slip"
+  expect rolls_made(tab) == 3 and dune_line(tab) == "1. First Slip"
 }
 
 // Ways of coming to a button that don't entitle it to the next Space.
@@ -1437,7 +1463,6 @@ fn approach(tab: BrowserTab, button: Str, how: Approach) {
   }
 }
 
-// The buttons are read from the page, so one that's added later is tried too.
 test "Space presses no button that a pointer came to, nor any once the person has aimed" {
   set_time_limit(20m)
   tab = open_at(:one_blow)
@@ -1446,15 +1471,11 @@ test "Space presses no button that a pointer came to, nor any once the person ha
   point_at_cell(tab, 220, 70)
   wait(3s)
   before = tab.screen()
-  tools = List.filled_by(tab.count(css(".toolbar button")), k => {
-    css(".toolbar button:nth-child({k + 1})")
-  })
-
   how = each(Approach.all)
-  for button in tools + [css(".message button")] {
+  for button in toolbar_buttons(tab) + [css(".message button")] {
     approach(tab, button, how)
     tab.press("space")
-    has_rolled = test_tabs.becomes_true(2s, () => score(tab)[2] == "2 rolls · par 1")
+    has_rolled = test_tabs.becomes_true(2s, () => rolls_line(tab) == "2 rolls · par 1")
     expect (how, button, has_rolled) == (how, button, true)
     strike(tab, "z")
     expect tab.screen() == before
@@ -1463,16 +1484,16 @@ test "Space presses no button that a pointer came to, nor any once the person ha
 
 test "nor does it play on, but gives the person their own game back" {
   set_time_limit(10m)
-  tab = open_without_drawing()
+  tab = open_page()
   watch_a_roll(tab)
   approach(tab, play_on, each(Approach.all))
   strike(tab, "space")
-  expect score(tab)[2] == "0 rolls · par 2" and not is_watching(tab)
+  expect rolls_line(tab) == "0 rolls · par 2" and not is_watching(tab)
 }
 
 test "a pointer that's still, or is on or near a panel with buttons, leaves Space to the button" {
   set_time_limit(10m)
-  tab = open_without_drawing()
+  tab = open_page()
   tools = tab.bounding_box(css(".toolbar"))
   point_at_cell(tab, 220, 70)
   tab_to(tab, "Hurry")
@@ -1496,7 +1517,7 @@ test "a pointer that's still, or is on or near a panel with buttons, leaves Spac
 
 test "the spider helps with a game of 12 rolls, and the hint says how to get that game back" {
   set_time_limit(10m)
-  tab = open_without_drawing()
+  tab = open_page()
   tab.press("f")
   roll_from(tab, 93, 27)
   for _ in 0..11 { roll_from(tab, 220, 70) }
@@ -1505,22 +1526,14 @@ test "the spider helps with a game of 12 rolls, and the hint says how to get tha
   expect score(tab) == theirs
   tab.press("f")
   watch_a_roll(tab)
-  expect (score(tab)[0], score(tab)[2]) == ("1. First Slip", "13 rolls · par 2")
-  expect message(tab)
-    == "The spider is playing by itself. Press the slope to get your own game back."
+  expect (dune_line(tab), rolls_line(tab)) == ("1. First Slip", "13 rolls · par 2")
+  expect message(tab) == told_its_playing
 
   click_at(tab, 384.0, 216.0)
   expect rolls_made(tab) == 12 and score(tab) == theirs and not is_watching(tab)
 }
 
-fn open_on_a_phone() -> BrowserTab {
-  tab = new_tab()
-  tab.add_touch_screen()
-  tab.resize(390, 844)
-  tab.visit("/")
-  wait(300ms)
-  tab
-}
+fn open_on_a_phone() -> BrowserTab { open_page(width: 390, height: 844, has_touch_screen: true) }
 
 // Puts a finger on whatever is at a pixel of the window, which has to be part of `target`.
 fn put_finger(tab: BrowserTab, finger: Int, target: Str, x: F64, y: F64) {
