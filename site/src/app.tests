@@ -1,71 +1,26 @@
 import sim { always }
-import test_tabs { BoundingBox, BrowserTab, TestColor, css, open_blank_tab, role, wait }
+import test_tabs { BoundingBox, BrowserTab, TestColor, becomes_true, css, open_tab, role, wait }
 import ./dunes { Dune }
 import ./framing { Framing }
-import ./stones { Stone }
 import ./grass
-import ./insects
-import ./world { World }
 import ./grid
+import ./insects
+import ./stones { Stone }
 import ./wheel
+import ./world { World }
+import ./page_tests/colors {
+  brightness, color_around, color_of, colors_along, darkest, is_black, is_blue, is_golden, is_pale,
+  is_sandy, is_turquoise,
+}
+import ./page_tests/helpers {
+  Way, button_for, choose_dune, click_at, draw_after, dune_line, hollows, is_hurried, is_on,
+  is_watching, ledger, listing, message, numbers, open_and_draw, open_at, open_page, pins,
+  pixels_per_cell, play_on, point_at_cell, press_cell, reload, roll_from, rolling_grains,
+  rolls_line, rolls_made, score, settle, stones_line, strike, tab_to, tap_at, told_its_playing,
+  told_to_press, told_to_wait, toolbar_buttons, watch_a_roll, work,
+}
 
 with test_tabs
-
-// In a window of this size, a cell is three pixels wide.
-const pixels_per_cell = 3.0
-
-// Drawing in software is slow, so the page draws nothing until `draw_after` asks it to.
-fn visit(width: Int, height: Int, has_touch_screen: Bool) -> BrowserTab {
-  tab = open_blank_tab()
-  tab.add_gpu()
-  if has_touch_screen { tab.add_touch_screen() }
-  tab.resize(width, height)
-  tab.set_frame_rate(10)
-  tab.set_gpu_drawing(false)
-  tab.visit("/")
-  tab
-}
-
-fn open_page(width: Int = 768, height: Int = 432, has_touch_screen: Bool = false) -> BrowserTab {
-  tab = visit(width, height, has_touch_screen)
-  wait(300ms)
-  tab
-}
-
-fn open_and_draw() -> BrowserTab {
-  tab = visit(768, 432, false)
-  draw_after(tab, 200ms)
-  tab
-}
-
-// Waits without drawing, and then draws two frames.
-fn draw_after(tab: BrowserTab, time: Duration) {
-  tab.set_gpu_drawing(false)
-  wait(time)
-  tab.set_gpu_drawing(true)
-  wait(200ms)
-}
-
-fn point_at_cell(tab: BrowserTab, column: Int, row: Int) {
-  (x, y) = ((F64(column) + 0.5) * pixels_per_cell, (F64(row) + 0.5) * pixels_per_cell)
-  tab.point_at(css("canvas"), x, y)
-}
-
-fn press_cell(tab: BrowserTab, column: Int, row: Int) {
-  point_at_cell(tab, column, row)
-  tab.pointer_down()
-  tab.pointer_up()
-}
-
-fn color_of(tab: BrowserTab, x: F64, y: F64) -> TestColor {
-  tab.color_at(css("canvas"), x * pixels_per_cell, y * pixels_per_cell)
-}
-
-fn brightness(color: TestColor) -> Int { Int(color.r) + color.g + color.b }
-
-fn is_sandy(color: TestColor) -> Bool { color.r > color.g > color.b and brightness(color) > 300 }
-
-fn is_turquoise(color: TestColor) -> Bool { min(color.g, color.b) > Int(color.r) + 40 }
 
 test "a press starts a slide, which lays the dark bed bare, and two stones, whose rings light up" {
   set_time_limit(10m)
@@ -82,22 +37,6 @@ test "a press starts a slide, which lays the dark bed bare, and two stones, whos
 
   // The sand has gone to a heap at the foot, and the stones on the right are still buried.
   expect is_sandy(color_of(tab, 75.0, 104.0)) and is_sandy(color_of(tab, 143.0, 58.0))
-}
-
-fn is_blue(color: TestColor) -> Bool { color.b > Int(max(color.r, color.g)) + 40 }
-
-fn is_pale(color: TestColor) -> Bool { color.r > 225 and color.g > 200 }
-
-fn is_golden(color: TestColor) -> Bool { color.r > 215 and color.g > 170 and color.b < 170 }
-
-fn darkest(colors: [TestColor]) -> Int { colors.map(brightness).min() else panic("no colors") }
-
-// The colors at even steps along a line, whose ends are given in cells.
-fn colors_along(tab: BrowserTab, from: (F64, F64), to: (F64, F64), count: Int) -> List<TestColor> {
-  List.filled_by(count, k => {
-    share = F64(k) / F64(count - 1)
-    color_of(tab, from.0 + (to.0 - from.0) * share, from.1 + (to.1 - from.1) * share)
-  })
 }
 
 test "the spider comes to the pointer, with its shadow, and dots show where it would roll" {
@@ -141,19 +80,6 @@ test "the wheel runs ahead of a bright, seething slide, and wind lifts dust off 
   dusty = colors_along(tab, (140.0, 25.0), (220.0, 25.0), 21)
   expect dusty.sum(brightness) > lee.sum(brightness) + 200
 }
-
-fn score(tab: BrowserTab) -> List<Text> { tab.texts(css(".scoreboard > *")) }
-
-fn dune_line(tab: BrowserTab) -> Text { score(tab)[0] }
-fn stones_line(tab: BrowserTab) -> Text { score(tab)[1] }
-fn rolls_line(tab: BrowserTab) -> Text { score(tab)[2] }
-
-// The counts of resting grains, of rolling grains and of both.
-fn ledger(tab: BrowserTab) -> List<Int> {
-  tab.texts(css(".ledger dd")).map(text => text.replace(",", "").to_int() else panic("{text}"))
-}
-
-fn rolling_grains(tab: BrowserTab) -> Int { ledger(tab)[1] }
 
 test "the page keeps the score and the count of grains through a whole dune" {
   set_time_limit(10m)
@@ -202,7 +128,7 @@ test "the game and its picture outlast the loss of the GPU" {
 }
 
 test "without a GPU, the page says what it needs" {
-  tab = test_tabs.open_tab("/")
+  tab = open_tab("/")
   expect tab.is_visible("This page needs WebGPU.")
 }
 
@@ -238,12 +164,6 @@ test "the keys aim, roll, start over and choose a dune" {
 
   tab.click("Close")
   expect tab.count(role(:dialog)) == 0
-}
-
-// The spider carries out a press within two seconds.
-fn rolls_made(tab: BrowserTab) -> Int {
-  wait(2s)
-  rolls_line(tab).cut(' ').0.to_int() else panic("the score has no count of rolls")
 }
 
 test "letting go of a button over the slope isn't a roll" {
@@ -333,42 +253,6 @@ test "a touch that's interrupted isn't a roll, and doesn't spoil the next one" {
   expect rolls_made(tab) == 1
 }
 
-type Way = double_click | double_tap | back_out | space | held_enter
-
-fn work(tab: BrowserTab, button: Str, way: Way) {
-  box = tab.bounding_box(button)
-  match way {
-    :double_click => tab.double_click(button)
-    :double_tap => {
-      tab.tap(button)
-      wait(200ms)
-      if tab.count(button) > 0 { return }
-      tab.finger_down(css("canvas"), box.x + box.width / 2.0 + 5.0, box.y + box.height / 2.0)
-      tab.finger_up()
-    }
-
-    :back_out => {
-      tab.hover(button)
-      tab.pointer_down()
-      tab.point_at(if tab.count(role(:dialog)) > 0 { button } else { css("canvas") }, 2.0, 2.0)
-      tab.pointer_up()
-    }
-
-    :space => tab.press_in(button, "space")
-    :held_enter => {
-      tab.focus(button)
-      tab.key_down("enter")
-      tab.key_repeat("enter")
-      tab.key_up("enter")
-    }
-  }
-}
-
-// They're read from the page, so one that's added later is tried too.
-fn toolbar_buttons(tab: BrowserTab) -> List<Text> {
-  List.filled_by(tab.count(css(".toolbar button")), k => css(".toolbar button:nth-child({k + 1})"))
-}
-
 test "no way of working a button costs a roll" {
   set_time_limit(20m)
   tab = open_page()
@@ -395,17 +279,6 @@ test "no way of working a button costs a roll" {
       expect (button, way, rolls_made(tab)) == (button, way, 0)
     }
   }
-}
-
-fn click_at(tab: BrowserTab, x: F64, y: F64) {
-  tab.point_at(css("canvas"), x, y)
-  tab.pointer_down()
-  tab.pointer_up()
-}
-
-fn tap_at(tab: BrowserTab, x: F64, y: F64) {
-  tab.finger_down(css("canvas"), x, y)
-  tab.finger_up()
 }
 
 test "a click on the toolbar's rim or just below it isn't a roll, but one further down is" {
@@ -458,30 +331,10 @@ test "a press goes through the score, the counts of grains and the hint" {
   }
 }
 
-fn reload(tab: BrowserTab) {
-  tab.reload()
-  wait(300ms)
-}
-
-// A dune's button in the list of dunes.
-fn button_for(dune: Dune) -> Text { css(".dunes button", showing: dune.title) }
-
-fn choose_dune(tab: BrowserTab, dune: Dune) {
-  tab.press("d")
-  tab.click(button_for(dune))
-}
-
-fn open_at(dune: Dune) -> BrowserTab {
-  tab = open_page()
-  choose_dune(tab, dune)
-  wait(500ms)
-  tab
-}
-
 fn win_one_blow() -> BrowserTab {
   tab = open_at(:one_blow)
   press_cell(tab, 77, 22)
-  expect test_tabs.becomes_true(30s, () => tab.is_visible("Next dune"))
+  expect becomes_true(30s, () => tab.is_visible("Next dune"))
   tab
 }
 
@@ -569,20 +422,12 @@ test "the spider's own win sets no record, and a press takes over" {
   wait(200ms)
   expect message(tab) == told_its_playing
   expect is_watching(tab)
-  expect test_tabs.becomes_true(3m, () => dune_line(tab) == "2. The Gullies")
+  expect becomes_true(3m, () => dune_line(tab) == "2. The Gullies")
 
   press_cell(tab, 93, 27)
   wait(2s)
   expect score(tab) == ["1. First Slip", "0 of 4 bare", "0 rolls · par 2"]
   expect listing(tab, :first_slip) == "4 stones · par 2"
-}
-
-// What the list of dunes says under a dune's name, which ends with any best score.
-fn listing(tab: BrowserTab, dune: Dune) -> Text {
-  tab.click("Choose a dune")
-  lines = tab.texts(css(".dunes small"))
-  tab.click("Close")
-  lines[Int(dune)]
 }
 
 test "a slide that the spider finishes sets no record, until the person has finished it too" {
@@ -605,23 +450,13 @@ test "a slide that the spider finishes sets no record, until the person has fini
   expect listing(tab, :one_blow) == "5 stones · par 1 · best 1"
 }
 
-const told_to_press = "Press the slope to roll the spider from there. Bare every ringed stone."
-
-const told_its_playing =
-  "The spider is playing by itself. Press the slope to get your own game back."
-
-const told_to_wait = "Every stone is bare. Wait for the sand to settle to clear the dune."
-
-// The hint or the result, or "" if there's neither.
-fn message(tab: BrowserTab) -> Text { tab.texts(css(".message[role=status] p")).join(" ") }
-
 test "a dune that looks won says to wait, until the result takes its place" {
   set_time_limit(20m)
   tab = open_at(:seven_sleepers)
   for (column, row) in [(118, 25), (214, 20)] {
     press_cell(tab, column, row)
-    expect test_tabs.becomes_true(2s, () => message(tab) == "")
-    expect test_tabs.becomes_true(30s, () => message(tab) != "")
+    expect becomes_true(2s, () => message(tab) == "")
+    expect becomes_true(30s, () => message(tab) != "")
   }
 
   press_cell(tab, 64, 25)
@@ -629,7 +464,7 @@ test "a dune that looks won says to wait, until the result takes its place" {
   expect score(tab) == ["7. Seven Sleepers", "7 of 7 bare", "3 rolls · par 3"]
   expect message(tab) == told_to_wait
 
-  expect test_tabs.becomes_true(7s, () => message(tab) != told_to_wait)
+  expect becomes_true(7s, () => message(tab) != told_to_wait)
   expect message(tab) == "Cleared in 3 rolls. That's par."
   expect listing(tab, :seven_sleepers) == "7 stones · par 3 · best 3"
 }
@@ -638,7 +473,7 @@ test "the hint to wait gives way to watching, and doesn't come back once the dun
   set_time_limit(10m)
   tab = open_at(:one_blow)
   press_cell(tab, 77, 22)
-  expect test_tabs.becomes_true(30s, () => message(tab) == told_to_wait)
+  expect becomes_true(30s, () => message(tab) == told_to_wait)
 
   tab.click("Watch the spider play")
   wait(1s)
@@ -651,7 +486,7 @@ test "the hint to wait gives way to watching, and doesn't come back once the dun
   wait(100ms)
   expect message(tab) == told_to_wait
   won = "Cleared in 1 roll. That's par."
-  expect test_tabs.becomes_true(3s, () => message(tab) == won)
+  expect becomes_true(3s, () => message(tab) == won)
 
   press_cell(tab, 220, 70)
   always(
@@ -662,8 +497,6 @@ test "the hint to wait gives way to watching, and doesn't come back once the dun
     },
   )
 }
-
-fn is_black(color: TestColor) -> Bool { color.r < 70 and color.g < 70 }
 
 test "the wasp, a beetle and the grass are drawn where the world has them" {
   set_time_limit(10m)
@@ -738,18 +571,6 @@ test "sound is off until it's asked for, and the game goes on with it" {
   expect not is_on(tab, "Sound")
 }
 
-fn mean(colors: [TestColor]) -> TestColor {
-  TestColor {
-    r: colors.sum(color => color.r) / colors.size,
-    g: colors.sum(color => color.g) / colors.size,
-    b: colors.sum(color => color.b) / colors.size,
-  }
-}
-
-fn color_around(tab: BrowserTab, x: F64, y: F64) -> TestColor {
-  mean(colors_along(tab, (x - 1.5, y), (x + 1.5, y), 5))
-}
-
 test "a drift, the back and the pan can be told from the face, and dust hides a change of dune" {
   set_time_limit(10m)
   tab = open_and_draw()
@@ -793,8 +614,6 @@ test "the spider doesn't take over from someone who is reading the help" {
   tab.click("Close")
   expect message(tab) == told_to_press
 }
-
-const play_on = "Play on from here"
 
 const small_screens = [
   (375, 553), (360, 640), (390, 844), (667, 331), (568, 320), (768, 432), (844, 330),
@@ -847,39 +666,6 @@ test "on a small screen, each dialog opens at its top" {
   }
 }
 
-// Waits until the wheel has stopped and the sand is at rest.
-fn settle(tab: BrowserTab) {
-  expect test_tabs.becomes_true(30s, () => tab.attribute(css(".ledger"), "data-still") == "true")
-  expect rolling_grains(tab) == 0
-}
-
-// Presses a cell, and waits for the spider to get there and for its roll to end.
-fn roll_from(tab: BrowserTab, column: Int, row: Int) {
-  before = rolls_line(tab)
-  press_cell(tab, column, row)
-  expect test_tabs.becomes_true(2s, () => rolls_line(tab) != before)
-  settle(tab)
-}
-
-// The cell that each mark of a kind is on, going by where it is in the window.
-fn marked(tab: BrowserTab, kind: Str) -> List<(Int, Int)> {
-  if tab.count(css(kind)) == 0 { return [] }
-  tab.bounding_boxes(css(kind)).map(box => {
-    (x, y) = (box.x + box.width / 2.0, box.y + box.height / 2.0)
-    ((x / pixels_per_cell).to_int_clamped(), (y / pixels_per_cell).to_int_clamped())
-  })
-}
-
-fn hollows(tab: BrowserTab) -> List<(Int, Int)> { marked(tab, ".hollow") }
-fn pins(tab: BrowserTab) -> List<(Int, Int)> { marked(tab, ".numbered") }
-fn numbers(tab: BrowserTab) -> List<Text> { tab.texts(css(".marks b")) }
-
-// Presses a key, and waits for the next frame.
-fn strike(tab: BrowserTab, key: Str) {
-  tab.press(key)
-  wait(100ms)
-}
-
 test "a miss can be taken back and adjusted, and then a win can, which leaves its record" {
   set_time_limit(10m)
   tab = open_page()
@@ -894,7 +680,7 @@ test "a miss can be taken back and adjusted, and then a win can, which leaves it
 
   for key in ["left", "space"] { tab.press(key) }
   won = "Cleared in 2 rolls. That's par."
-  expect test_tabs.becomes_true(20s, () => message(tab) == won)
+  expect becomes_true(20s, () => message(tab) == won)
   expect listing(tab, :first_slip) == "4 stones · par 2 · best 2"
   expect pins(tab) == [(93, 27), (178, 20)] and hollows(tab) == [(180, 20)]
 
@@ -926,7 +712,7 @@ test "Z works at once during a slide, and Space repeats the roll, though a butto
   expect rolls_line(tab) == "0 rolls · par 1" and ledger(tab) == [4_946_318, 0, 4_946_318]
 
   tab.press("space")
-  expect test_tabs.becomes_true(25s, () => message(tab) == "Cleared in 1 roll. That's par.")
+  expect becomes_true(25s, () => message(tab) == "Cleared in 1 roll. That's par.")
 }
 
 test "taking back a roll that was made during the wait for a win gives a better win" {
@@ -945,7 +731,7 @@ test "taking back a roll that was made during the wait for a win gives a better 
   expect rolls_line(tab) == "3 rolls · par 3"
     and rolling_grains(tab) > 0
     and message(tab) == told_to_wait
-  expect test_tabs.becomes_true(10s, () => message(tab) == "Cleared in 3 rolls. That's par.")
+  expect becomes_true(10s, () => message(tab) == "Cleared in 3 rolls. That's par.")
   expect listing(tab, :seven_sleepers) == "7 stones · par 3 · best 3"
 }
 
@@ -959,7 +745,7 @@ test "Z cancels a press, or ends the watching, before it takes back any roll" {
   expect rolls_made(tab) == 1 and stones_line(tab) == "2 of 4 bare" and hollows(tab) == []
 
   tab.press("w")
-  expect test_tabs.becomes_true(10s, () => rolls_line(tab) == "2 rolls · par 2")
+  expect becomes_true(10s, () => rolls_line(tab) == "2 rolls · par 2")
   expect numbers(tab) == [] and hollows(tab) == []
   strike(tab, "z")
   expect score(tab) == ["1. First Slip", "2 of 4 bare", "1 roll · par 2"] and numbers(tab) == ["1"]
@@ -1051,8 +837,6 @@ test "a press goes through a mark without snapping to it, and marks turn with a 
   expect pins(tab) == [] and hollows(tab) == [] and tab.is_disabled("Take back")
 }
 
-fn is_hurried(tab: BrowserTab) -> Bool { is_on(tab, "Hurry") }
-
 test "Hurry starts off, shortens the wait for a win, and lasts until a reload" {
   set_time_limit(10m)
   tab = open_at(:one_blow)
@@ -1061,7 +845,7 @@ test "Hurry starts off, shortens the wait for a win, and lasts until a reload" {
   expect is_hurried(tab)
 
   press_cell(tab, 77, 22)
-  expect test_tabs.becomes_true(2s, () => rolls_line(tab) == "1 roll · par 1")
+  expect becomes_true(2s, () => rolls_line(tab) == "1 roll · par 1")
   wait(5s)
   expect not tab.is_visible("Next dune")
   wait(400ms)
@@ -1150,7 +934,7 @@ test "the crosshair goes and comes with the result, under a pointer that keeps s
   press_cell(tab, 77, 22)
   tab.point_at(css("canvas"), 300.0, 400.0)
   expect has_crosshair(tab)
-  expect test_tabs.becomes_true(10s, () => tab.is_visible("Next dune"))
+  expect becomes_true(10s, () => tab.is_visible("Next dune"))
   wait(200ms)
   expect not has_crosshair(tab)
   tab.press("z")
@@ -1168,22 +952,6 @@ test "the aim that Take back gives outlasts a pointer that wanders about the too
   tap_at(tab, 614.0, 50.0)
   tab.press("space")
   expect rolls_made(tab) == 1 and pins(tab) == [(220, 70)] and hollows(tab) == []
-}
-
-fn is_on(tab: BrowserTab, button: Str) -> Bool {
-  state = tab.attribute(button, "aria-pressed")
-  expect state == "true" or state == "false"
-  state == "true"
-}
-
-fn is_watching(tab: BrowserTab) -> Bool { is_on(tab, "Watch the spider play") }
-
-// Watches until the spider's next wheel is rolling.
-fn watch_a_roll(tab: BrowserTab) {
-  before = rolls_line(tab)
-  tab.press("w")
-  expect test_tabs.becomes_true(10s, () => rolls_line(tab) != before)
-  wait(200ms)
 }
 
 test "P keeps the spider's work, and Take back then goes no further than that" {
@@ -1238,7 +1006,7 @@ test "P while the spider is still aiming makes no roll, and keeps the earlier on
 test "P works when the spider began by itself, and makes its later dune the person's" {
   set_time_limit(10m)
   tab = open_page()
-  expect test_tabs.becomes_true(90s, () => rolls_line(tab) == "1 roll · par 3")
+  expect becomes_true(90s, () => rolls_line(tab) == "1 roll · par 3")
   strike(tab, "p")
   expect dune_line(tab) == "2. The Gullies" and rolls_line(tab) == "1 roll · par 3"
   expect not is_watching(tab)
@@ -1307,10 +1075,7 @@ test "playing on into the spider's win gives the result and Next dune, but no re
   set_time_limit(10m)
   tab = open_page()
   tab.press("w")
-  expect test_tabs.becomes_true(
-    90s,
-    () => stones_line(tab) == "4 of 4 bare" and rolling_grains(tab) == 0,
-  )
+  expect becomes_true(90s, () => stones_line(tab) == "4 of 4 bare" and rolling_grains(tab) == 0)
   wait(200ms)
   tab.double_click(play_on)
   wait(200ms)
@@ -1354,7 +1119,7 @@ fn play_on_from_a_roll(tab: BrowserTab) {
 }
 
 fn expect_a_result_but_no_record(tab: BrowserTab, words: Str) {
-  expect test_tabs.becomes_true(30s, () => tab.is_visible("Next dune"))
+  expect becomes_true(30s, () => tab.is_visible("Next dune"))
   expect listing(tab, :first_slip) == "4 stones · par 2"
   expect message(tab) == "{words} The spider helped, so it sets no record."
 }
@@ -1400,16 +1165,6 @@ test "playing on before the spider has rolled still lets a win set a record" {
   expect listing(tab, :first_slip) == "4 stones · par 2 · best 2"
 }
 
-// The button has to come after the one that has the focus, if any has.
-fn tab_to(tab: BrowserTab, button: Str) {
-  for _ in 0..tab.count(css("button")) {
-    tab.press("tab")
-    if tab.is_focused(button) { return }
-  }
-
-  panic("Tab didn't reach {button}")
-}
-
 test "Space rolls once the mouse has aimed, and presses a tabbed button if the mouse keeps still" {
   set_time_limit(10m)
   tab = open_page()
@@ -1421,7 +1176,7 @@ test "Space rolls once the mouse has aimed, and presses a tabbed button if the m
   tab.press("space")
   expect rolls_made(tab) == if has_aimed { 2 } else { 0 }
   if has_aimed {
-    expect test_tabs.becomes_true(20s, () => message(tab) == "Cleared in 2 rolls. That's par.")
+    expect becomes_true(20s, () => message(tab) == "Cleared in 2 rolls. That's par.")
   }
 }
 
@@ -1475,7 +1230,7 @@ test "Space presses no button that a pointer came to, nor any once the person ha
   for button in toolbar_buttons(tab) + [css(".message button")] {
     approach(tab, button, how)
     tab.press("space")
-    has_rolled = test_tabs.becomes_true(2s, () => rolls_line(tab) == "2 rolls · par 1")
+    has_rolled = becomes_true(2s, () => rolls_line(tab) == "2 rolls · par 1")
     expect (how, button, has_rolled) == (how, button, true)
     strike(tab, "z")
     expect tab.screen() == before
