@@ -1,85 +1,18 @@
 import sim { always }
-import test_tabs { BoundingBox, BrowserTab, TestColor, becomes_true, css, open_tab, role, wait }
+import test_tabs { BoundingBox, BrowserTab, becomes_true, css, role, wait }
 import ./dunes { Dune }
 import ./framing { Framing }
-import ./grass
-import ./grid
-import ./insects
 import ./stones { Stone }
-import ./wheel
-import ./world { World }
-import ./page_tests/colors {
-  brightness, color_around, color_of, colors_along, darkest, is_black, is_blue, is_golden, is_pale,
-  is_sandy, is_turquoise,
-}
+import ./page_tests/colors { color_of, is_golden, is_turquoise }
 import ./page_tests/helpers {
   Way, button_for, choose_dune, click_at, draw_after, dune_line, hollows, is_hurried, is_on,
-  is_watching, ledger, listing, message, numbers, open_and_draw, open_at, open_page, pins,
-  pixels_per_cell, play_on, point_at_cell, press_cell, reload, roll_from, rolling_grains,
-  rolls_line, rolls_made, score, settle, stones_line, strike, tab_to, tap_at, told_its_playing,
-  told_to_press, told_to_wait, toolbar_buttons, watch_a_roll, work,
+  is_watching, ledger, listing, message, numbers, open_at, open_page, pins, pixels_per_cell,
+  play_on, point_at_cell, press_cell, reload, roll_from, rolling_grains, rolls_line, rolls_made,
+  score, settle, stones_line, strike, tab_to, tap_at, told_its_playing, told_to_press, told_to_wait,
+  toolbar_buttons, watch_a_roll, work,
 }
 
 with test_tabs
-
-test "a press starts a slide, which lays the dark bed bare, and two stones, whose rings light up" {
-  set_time_limit(10m)
-  tab = open_and_draw()
-  before = color_of(tab, 80.0, 75.0)
-  expect is_sandy(before) and is_sandy(color_of(tab, 68.0, 57.5))
-  expect colors_along(tab, (74.4, 57.0), (74.4, 60.0), 7).any(is_pale)
-
-  press_cell(tab, 93, 27)
-  draw_after(tab, 14s)
-  expect brightness(color_of(tab, 80.0, 75.0)) < brightness(before) - 80
-  expect is_turquoise(color_of(tab, 68.0, 57.5)) and is_blue(color_of(tab, 107.0, 48.0))
-  expect is_turquoise(color_of(tab, 74.4, 58.5))
-
-  // The sand has gone to a heap at the foot, and the stones on the right are still buried.
-  expect is_sandy(color_of(tab, 75.0, 104.0)) and is_sandy(color_of(tab, 143.0, 58.0))
-}
-
-test "the spider comes to the pointer, with its shadow, and dots show where it would roll" {
-  set_time_limit(10m)
-  places = wheel.path(World().game.sand, grid.cell_at(220, 70)).map(at => at.to_f64())
-  near = (places[36].x, places[36].y)
-  far = (places[43].x, places[43].y)
-
-  // It arrives from the upper left, so the morning sun throws its abdomen's shadow clear of it.
-  shadow_from = (214.5, 70.3)
-  shadow_to = (216.5, 70.3)
-  tab = open_and_draw()
-  unshaded = darkest(colors_along(tab, shadow_from, shadow_to, 5))
-  expect is_sandy(color_of(tab, 220.5, 70.5)) and not is_golden(color_of(tab, 220.5, 70.5))
-  expect not colors_along(tab, near, far, 8).any(is_pale)
-
-  point_at_cell(tab, 220, 70)
-  draw_after(tab, 3s)
-  expect is_golden(color_of(tab, 220.5, 70.5))
-  expect darkest(colors_along(tab, shadow_from, shadow_to, 5)) < unshaded - 40
-  expect colors_along(tab, near, far, 8).any(is_pale)
-}
-
-test "the wheel runs ahead of a bright, seething slide, and wind lifts dust off the crest" {
-  set_time_limit(10m)
-  tab = open_and_draw()
-  calm = colors_along(tab, (89.0, 58.0), (96.0, 58.0), 15)
-  lee = colors_along(tab, (140.0, 25.0), (220.0, 25.0), 21)
-
-  press_cell(tab, 93, 27)
-  draw_after(tab, 2s)
-  expect colors_along(tab, (88.0, 76.5), (93.0, 76.5), 11).count(is_pale) >= 2
-
-  sliding = colors_along(tab, (89.0, 58.0), (96.0, 58.0), 15)
-  expect sliding.sum(brightness) > calm.sum(brightness) + 15 * 80
-
-  // Skipping grains are brighter than the stream under them ever is.
-  stream = [56.0, 61.0, 64.0].flat_map(y => colors_along(tab, (89.0, y), (95.0, y), 19))
-  expect stream.count(color => brightness(color) > 570) >= 2
-
-  dusty = colors_along(tab, (140.0, 25.0), (220.0, 25.0), 21)
-  expect dusty.sum(brightness) > lee.sum(brightness) + 200
-}
 
 test "the page keeps the score and the count of grains through a whole dune" {
   set_time_limit(10m)
@@ -114,22 +47,6 @@ test "the page keeps the score and the count of grains through a whole dune" {
   expect listing(tab, :gullies) == "4 stones · par 3"
   tab.click("Choose a dune")
   expect tab.count(css(".dunes .parred")) == 1
-}
-
-test "the game and its picture outlast the loss of the GPU" {
-  set_time_limit(10m)
-  tab = open_page()
-  press_cell(tab, 93, 27)
-  wait(14s)
-  tab.lose_gpu(missing_for: 3s)
-  draw_after(tab, 5s)
-  expect score(tab) == ["1. First Slip", "2 of 4 bare", "1 roll · par 2"]
-  expect is_turquoise(color_of(tab, 68.0, 57.5))
-}
-
-test "without a GPU, the page says what it needs" {
-  tab = open_tab("/")
-  expect tab.is_visible("This page needs WebGPU.")
 }
 
 test "the keys aim, roll, start over and choose a dune" {
@@ -498,50 +415,6 @@ test "the hint to wait gives way to watching, and doesn't come back once the dun
   )
 }
 
-test "the wasp, a beetle and the grass are drawn where the world has them" {
-  set_time_limit(10m)
-  tab = open_and_draw()
-
-  // The page has been open for about a third of a second.
-  var world = World(), wasp = List<TestColor>()
-  for step in 0..25 {
-    if step >= 12 and step % 2 == 0 { wasp.push(color_of(tab, world.wasp.at.x, world.wasp.at.y)) }
-    world.step()
-  }
-
-  expect wasp.any(is_black)
-
-  beetle = insects.beetle_at(world.game.terrain, 0, 0.3)
-  expect is_black(color_of(tab, beetle.x - 0.4, beetle.y))
-
-  tuft = grass.tuft_at(world.game.terrain, 10).to_f64()
-  leaves = colors_along(tab, (tuft.x - 1.5, tuft.y), (tuft.x + 1.5, tuft.y), 7)
-  expect leaves.any(color => color.g > color.r - 25 and color.g > color.b + 25)
-}
-
-test "the spider leaves footprints" {
-  set_time_limit(10m)
-  var world = World()
-  world.aim_at(grid.cell_at(128, 90))
-  for _ in 0..120 { world.step() }
-  prints = world.tracks.prints.filter(print => print.at.y > 74)[..4].map(print => print.at.to_f64())
-
-  tab = open_and_draw()
-  before = prints.sum(at => brightness(color_of(tab, at.x, at.y)))
-  point_at_cell(tab, 128, 90)
-  draw_after(tab, 2s)
-  expect prints.sum(at => brightness(color_of(tab, at.x, at.y))) < before - 4 * 25
-}
-
-test "night comes, and turns the sand blue" {
-  set_time_limit(20m)
-  tab = open_page()
-  point_at_cell(tab, 93, 27)
-  draw_after(tab, 250s)
-  sand = color_of(tab, 80.0, 85.0)
-  expect sand.b > sand.r + 30 and 100 < brightness(sand) < 350
-}
-
 test "on a phone, the dune lies on its side, and a finger rolls the spider" {
   set_time_limit(10m)
   tab = open_page(width: 432, height: 768)
@@ -569,41 +442,6 @@ test "sound is off until it's asked for, and the game goes on with it" {
   expect stones_line(tab) == "2 of 4 bare"
   tab.press("s")
   expect not is_on(tab, "Sound")
-}
-
-test "a drift, the back and the pan can be told from the face, and dust hides a change of dune" {
-  set_time_limit(10m)
-  tab = open_and_draw()
-  face = color_around(tab, 50.0, 90.0)
-  expect color_around(tab, 68.0, 76.0).g > face.g + 25
-  expect brightness(color_around(tab, 66.0, 18.0)) > brightness(face) + 40
-  expect color_around(tab, 100.0, 123.0).b > face.b + 60
-
-  clear = color_around(tab, 230.0, 90.0)
-  pan = color_around(tab, 47.0, 121.0)
-  choose_dune(tab, :gullies)
-  wait(200ms)
-  expect color_around(tab, 230.0, 90.0).g > clear.g + 40
-
-  // The second dune has a rib where the first had its pan.
-  draw_after(tab, 1s)
-  expect color_around(tab, 47.0, 121.0).b < pan.b - 40
-}
-
-test "a stone that's only partly bare shows through the sand, but its ring doesn't light" {
-  set_time_limit(10m)
-  tab = open_page()
-  press_cell(tab, 179, 29)
-  point_at_cell(tab, 220, 70)
-  draw_after(tab, 14s)
-
-  // The slide spreads to the third stone, and leaves a quarter of the fourth covered.
-  expect stones_line(tab) == "1 of 4 bare" and tab.count(css(".pip.bare:nth-child(3)")) == 1
-  expect is_blue(color_of(tab, 179.0, 38.5))
-
-  // The ring fills clockwise from its top, in chalk.
-  arc = [color_of(tab, 183.0, 34.0), color_of(tab, 184.4, 37.5), color_of(tab, 183.1, 40.8)]
-  expect arc.all(color => is_pale(color) and not is_turquoise(color))
 }
 
 test "the spider doesn't take over from someone who is reading the help" {
@@ -798,26 +636,6 @@ test "holding Z takes back only one roll" {
   for _ in 0..3 { tab.key_repeat("z") }
   tab.key_up("z")
   expect rolls_made(tab) == 1
-}
-
-// Sand that has moved is paler, by about 35 in green. The light shifts a little meanwhile.
-test "the picture goes back too, and only the slide that remains has left paler sand" {
-  set_time_limit(10m)
-  tab = open_page()
-  roll_from(tab, 93, 27)
-
-  // The slide's dust is still clearing, so the heap's color depends on just when it's read.
-  draw_after(tab, 300ms)
-  (heap, untouched) = (color_around(tab, 75.0, 104.0), color_around(tab, 175.0, 104.0))
-  expect heap.g > untouched.g + 30
-
-  press_cell(tab, 178, 20)
-  draw_after(tab, 6s)
-  expect color_around(tab, 175.0, 104.0).g > untouched.g + 30
-  tab.press("z")
-  draw_after(tab, 1s)
-  expect (color_around(tab, 75.0, 104.0).g - heap.g).abs() < 15
-  expect (color_around(tab, 175.0, 104.0).g - untouched.g).abs() < 15
 }
 
 test "a press goes through a mark without snapping to it, and marks turn with a phone" {

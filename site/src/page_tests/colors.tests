@@ -7,7 +7,12 @@ pub fn color_of(tab: BrowserTab, x: F64, y: F64) -> TestColor {
 }
 
 // The colors at even steps along a line, whose ends are given in cells.
-pub fn colors_along(tab: BrowserTab, from: (F64, F64), to: (F64, F64), count: Int) -> List<TestColor> {
+pub fn colors_along(
+  tab: BrowserTab,
+  from: (F64, F64),
+  to: (F64, F64),
+  count: Int,
+) -> List<TestColor> {
   List.filled_by(count, k => {
     share = F64(k) / F64(count - 1)
     color_of(tab, from.0 + (to.0 - from.0) * share, from.1 + (to.1 - from.1) * share)
@@ -30,7 +35,9 @@ pub fn brightness(color: TestColor) -> Int { Int(color.r) + color.g + color.b }
 
 pub fn darkest(colors: [TestColor]) -> Int { colors.map(brightness).min() else panic("no colors") }
 
-pub fn is_sandy(color: TestColor) -> Bool { color.r > color.g > color.b and brightness(color) > 300 }
+pub fn is_sandy(color: TestColor) -> Bool {
+  color.r > color.g > color.b and brightness(color) > 300
+}
 
 pub fn is_turquoise(color: TestColor) -> Bool { min(color.g, color.b) > Int(color.r) + 40 }
 

@@ -28,7 +28,11 @@ fn visit(width: Int, height: Int, has_touch_screen: Bool) -> BrowserTab {
   tab
 }
 
-pub fn open_page(width: Int = 768, height: Int = 432, has_touch_screen: Bool = false) -> BrowserTab {
+pub fn open_page(
+  width: Int = 768,
+  height: Int = 432,
+  has_touch_screen: Bool = false,
+) -> BrowserTab {
   tab = visit(width, height, has_touch_screen)
   wait(300ms)
   tab
