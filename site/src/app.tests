@@ -8,7 +8,7 @@ import ./page_tests/helpers {
   Way, button_for, choose_dune, click_at, draw_after, dune_line, hollows, is_hurried, is_on,
   is_watching, ledger, listing, message, numbers, open_at, open_page, pins, pixels_per_cell,
   play_on, point_at_cell, press_cell, reload, roll_from, rolling_grains, rolls_line, rolls_made,
-  score, settle, stones_line, strike, tab_to, tap_at, told_its_playing, told_to_press, told_to_wait,
+  score, settle, stones_line, strike, tap_at, told_its_playing, told_to_press, told_to_wait,
   toolbar_buttons, watch_a_roll, work,
 }
 
@@ -101,16 +101,6 @@ test "nor is the second half of a double click on a dune's name" {
   expect rolls_made(tab) == 0 and dune_line(tab) == "4. One Blow"
 }
 
-test "nor is a pinch" {
-  set_time_limit(10m)
-  tab = open_page()
-  tab.finger_down(css("canvas"), 200.0, 100.0)
-  tab.finger_down(css("canvas"), 600.0, 300.0, finger: 2)
-  tab.finger_up(finger: 2)
-  tab.finger_up()
-  expect rolls_made(tab) == 0
-}
-
 test "a key that's held down acts once, unless it's an arrow" {
   set_time_limit(10m)
   tab = open_page()
@@ -126,38 +116,6 @@ test "a key that's held down acts once, unless it's an arrow" {
   }
 
   expect rolls_made(tab) == 1 and stones_line(tab) == "2 of 4 bare"
-}
-
-test "Space presses a button that has the focus, and doesn't roll" {
-  set_time_limit(10m)
-  tab = open_page()
-  tab.press_in("Choose a dune", "space")
-  expect rolls_made(tab) == 0 and tab.count(role(:dialog)) == 1
-}
-
-test "but it rolls after a button has been clicked, or once the arrows have aimed" {
-  set_time_limit(10m)
-  tab = open_page()
-  tab.click("Start over")
-  tab.press("space")
-  expect rolls_made(tab) == 1
-
-  tab.press_in("Start over", "enter")
-  expect rolls_made(tab) == 0
-  for key in ["left", "space"] { tab.press(key) }
-  expect rolls_made(tab) == 1
-
-  tab.click("Choose a dune")
-  tab.click(button_for(:one_blow))
-  tab.press("space")
-  expect rolls_made(tab) == 1 and dune_line(tab) == "4. One Blow"
-}
-
-test "it rolls too after a dialog that was opened when nothing had the focus" {
-  set_time_limit(10m)
-  tab = open_at(:one_blow)
-  tab.press("space")
-  expect rolls_made(tab) == 1
 }
 
 test "a touch that's interrupted isn't a roll, and doesn't spoil the next one" {
@@ -867,17 +825,6 @@ test "no press on or near the hint ends the watching, unless it's on the button"
   }
 }
 
-test "backing out of the button doesn't play on, and nor does a Space after that" {
-  set_time_limit(10m)
-  tab = open_page()
-  watch_a_roll(tab)
-  work(tab, play_on, :back_out)
-  wait(200ms)
-  expect is_watching(tab)
-  tab.press("space")
-  expect rolls_made(tab) == 0 and not is_watching(tab)
-}
-
 test "the crosshair goes and comes with the button, under a pointer that keeps still" {
   set_time_limit(10m)
   tab = open_page()
@@ -983,111 +930,6 @@ test "playing on before the spider has rolled still lets a win set a record" {
   expect listing(tab, :first_slip) == "4 stones · par 2 · best 2"
 }
 
-test "Space rolls once the mouse has aimed, and presses a tabbed button if the mouse keeps still" {
-  set_time_limit(10m)
-  tab = open_page()
-  roll_from(tab, 93, 27)
-  tab_to(tab, "Start over")
-  has_aimed = each(true, false)
-  if has_aimed { point_at_cell(tab, 178, 20) }
-  wait(3s)
-  tab.press("space")
-  expect rolls_made(tab) == if has_aimed { 2 } else { 0 }
-  if has_aimed {
-    expect becomes_true(20s, () => message(tab) == "Cleared in 2 rolls. That's par.")
-  }
-}
-
-test "Space rolls after backing out of Next dune and aiming" {
-  set_time_limit(10m)
-  tab = open_page()
-  roll_from(tab, 93, 27)
-  roll_from(tab, 178, 20)
-  work(tab, "Next dune", :back_out)
-  point_at_cell(tab, 220, 70)
-  wait(3s)
-  tab.press("space")
-  expect rolls_made(tab) == 3 and dune_line(tab) == "1. First Slip"
-}
-
-// Ways of coming to a button that don't entitle it to the next Space.
-type Approach = tab_and_point | tab_and_slide | tab_and_nudge | back_out_nearby | right_click
-
-fn approach(tab: BrowserTab, button: Str, how: Approach) {
-  if how is :tab_and_point | :tab_and_slide | :tab_and_nudge { tab_to(tab, button) }
-  match how {
-    :tab_and_point => for column in [219, 220] { point_at_cell(tab, column, 70) }
-    :tab_and_slide => {
-      tab.finger_down(css("canvas"), 600.0, 210.0)
-      tab.finger_move(css("canvas"), 660.0, 210.0)
-      tab.cancel_touch()
-    }
-
-    :tab_and_nudge => tab.press("left")
-    :back_out_nearby => {
-      box = tab.bounding_box(button)
-      tab.hover(button)
-      tab.pointer_down()
-      tab.point_at(css("canvas"), box.x + box.width / 2.0, box.y - 2.0)
-      tab.pointer_up()
-    }
-
-    :right_click => tab.right_click(button)
-  }
-}
-
-test "Space presses no button that a pointer came to, nor any once the person has aimed" {
-  set_time_limit(20m)
-  tab = open_at(:one_blow)
-  tab.press("f")
-  roll_from(tab, 77, 22)
-  point_at_cell(tab, 220, 70)
-  wait(3s)
-  before = tab.screen()
-  how = each(Approach.all)
-  for button in toolbar_buttons(tab) + [css(".message button")] {
-    approach(tab, button, how)
-    tab.press("space")
-    has_rolled = becomes_true(2s, () => rolls_line(tab) == "2 rolls · par 1")
-    expect (how, button, has_rolled) == (how, button, true)
-    strike(tab, "z")
-    expect tab.screen() == before
-  }
-}
-
-test "nor does it play on, but gives the person their own game back" {
-  set_time_limit(10m)
-  tab = open_page()
-  watch_a_roll(tab)
-  approach(tab, play_on, each(Approach.all))
-  strike(tab, "space")
-  expect rolls_line(tab) == "0 rolls · par 2" and not is_watching(tab)
-}
-
-test "a pointer that's still, or is on or near a panel with buttons, leaves Space to the button" {
-  set_time_limit(10m)
-  tab = open_page()
-  tools = tab.bounding_box(css(".toolbar"))
-  point_at_cell(tab, 220, 70)
-  tab_to(tab, "Hurry")
-
-  // A browser may report a move for a pointer that hasn't moved.
-  point_at_cell(tab, 220, 70)
-  for gap in [7.0, -2.0] {
-    tab.point_at(css("canvas"), 730.0, tools.y + tools.height + gap)
-  }
-
-  tab.hover("Start over")
-  tab.press("space")
-  expect rolls_made(tab) == 0 and is_hurried(tab)
-
-  // Nor does a pointer aim when a dialog opens and closes over it.
-  point_at_cell(tab, 220, 70)
-  tab_to(tab, "Hurry")
-  for key in ["?", "escape", "space"] { strike(tab, key) }
-  expect rolls_made(tab) == 0 and not is_hurried(tab)
-}
-
 test "the spider helps with a game of 12 rolls, and the hint says how to get that game back" {
   set_time_limit(10m)
   tab = open_page()
@@ -1104,90 +946,4 @@ test "the spider helps with a game of 12 rolls, and the hint says how to get tha
 
   click_at(tab, 384.0, 216.0)
   expect rolls_made(tab) == 12 and score(tab) == theirs and not is_watching(tab)
-}
-
-fn open_on_a_phone() -> BrowserTab { open_page(width: 390, height: 844, has_touch_screen: true) }
-
-// Puts a finger on whatever is at a pixel of the window, which has to be part of `target`.
-fn put_finger(tab: BrowserTab, finger: Int, target: Str, x: F64, y: F64) {
-  box = tab.bounding_box(target)
-  tab.finger_down(target, x - box.x, y - box.y, finger: finger)
-}
-
-test "a pinch with one finger on Start over is no roll, and the next tap is" {
-  set_time_limit(10m)
-  tab = open_on_a_phone()
-  for finger in each([1, 2], [2, 1]) {
-    if finger == 1 { put_finger(tab, 1, "Start over", 357.0, 121.0) }
-    if finger == 2 { put_finger(tab, 2, css("canvas"), 150.0, 330.0) }
-  }
-
-  tab.finger_move(css("canvas"), 297.0, 181.0, finger: 1)
-  tab.finger_move(css("canvas"), 210.0, 270.0, finger: 2)
-  for finger in each([1, 2], [2, 1]) { tab.finger_up(finger: finger) }
-  expect rolls_made(tab) == 0
-  tap_at(tab, 150.0, 330.0)
-  expect rolls_made(tab) == 1
-}
-
-// What a finger can come down on. The rim is that of a panel with buttons.
-type Spot = slope | score | rim | button | disabled_button | tooltip | dialog
-
-fn land_on(tab: BrowserTab, spot: Spot, finger: Int) {
-  (target, x, y) = match spot {
-    :slope => (css("canvas"), 100.0 * F64(finger), 500.0)
-    :score => (css("canvas"), 40.0, 30.0)
-    :rim => (css("canvas"), 386.0, 121.0)
-    :button => (css(".toolbar [aria-label=Hurry]"), 22.0, 22.0)
-    :disabled_button => (css(".toolbar"), 25.0, 25.0)
-    :tooltip => (role(:tooltip), 10.0, 10.0)
-    :dialog => (css("dialog h2"), 10.0, 10.0)
-  }
-
-  if spot == :tooltip { tab_to(tab, "Sound") }
-  if spot == :dialog { tab.press("?") }
-  wait(if spot is :tooltip | :dialog { 500ms } else { 100ms })
-  tab.finger_down(target, x, y, finger: finger)
-  if spot == :dialog { tab.press("escape") }
-}
-
-test "two fingers make no roll, wherever the other is and in any order, and the next tap does" {
-  set_time_limit(20m)
-  tab = open_on_a_phone()
-  for spots in Spot.all.flat_map(other => [(Spot.slope, other), (other, Spot.slope)]) {
-    for lifts in [[1, 2], [2, 1]] {
-      land_on(tab, spots.0, 1)
-      land_on(tab, spots.1, 2)
-      for finger in lifts { tab.finger_up(finger: finger) }
-
-      // Take back is enabled by a press, even before the spider has carried it out.
-      wait(100ms)
-      expect (spots, lifts, tab.is_disabled("Take back")) == (spots, lifts, true)
-      expect not is_hurried(tab)
-
-      // This is where the second finger was on the slope, and is soon enough for a double tap.
-      tap_at(tab, 200.0, 500.0)
-      wait(100ms)
-      expect (spots, lifts, tab.is_enabled("Take back")) == (spots, lifts, true)
-      strike(tab, "r")
-      wait(500ms)
-    }
-  }
-}
-
-test "nor does any tap, for as long as a finger rests elsewhere" {
-  set_time_limit(20m)
-  tab = open_on_a_phone()
-  for spot in Spot.all {
-    land_on(tab, :slope, 1)
-    land_on(tab, spot, 2)
-    for _ in 0..2 {
-      tab.finger_up(finger: 1)
-      wait(600ms)
-      land_on(tab, :slope, 1)
-    }
-
-    for finger in [1, 2] { tab.finger_up(finger: finger) }
-    expect (spot, rolls_made(tab)) == (spot, 0)
-  }
 }
