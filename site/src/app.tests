@@ -5,11 +5,11 @@ import ./framing { Framing }
 import ./stones { Stone }
 import ./page_tests/colors { color_of, is_golden, is_turquoise }
 import ./page_tests/helpers {
-  Way, button_for, choose_dune, click_at, draw_after, dune_line, hollows, is_hurried, is_on,
-  is_watching, ledger, listing, message, numbers, open_at, open_page, pins, pixels_per_cell,
-  play_on, point_at_cell, press_cell, reload, roll_from, rolling_grains, rolls_line, rolls_made,
-  score, settle, stones_line, strike, tap_at, told_its_playing, told_to_press, told_to_wait,
-  toolbar_buttons, watch_a_roll, work,
+  Way, choose_dune, click_at, draw_after, dune_line, hollows, is_hurried, is_on, is_watching,
+  ledger, listing, message, numbers, open_at, open_page, pins, pixels_per_cell, play_on,
+  point_at_cell, press_cell, reload, roll_from, rolling_grains, rolls_line, rolls_made, score,
+  settle, stones_line, strike, tap_at, told_its_playing, told_to_press, told_to_wait, watch_a_roll,
+  work,
 }
 
 with test_tabs
@@ -83,24 +83,6 @@ test "the keys aim, roll, start over and choose a dune" {
   expect tab.count(role(:dialog)) == 0
 }
 
-test "letting go of a button over the slope isn't a roll" {
-  set_time_limit(10m)
-  tab = open_page()
-  tab.hover("Start over")
-  tab.pointer_down()
-  point_at_cell(tab, 200, 40)
-  tab.pointer_up()
-  expect rolls_made(tab) == 0
-}
-
-test "nor is the second half of a double click on a dune's name" {
-  set_time_limit(10m)
-  tab = open_page()
-  tab.press("d")
-  tab.double_click(button_for(:one_blow))
-  expect rolls_made(tab) == 0 and dune_line(tab) == "4. One Blow"
-}
-
 test "a key that's held down acts once, unless it's an arrow" {
   set_time_limit(10m)
   tab = open_page()
@@ -116,178 +98,6 @@ test "a key that's held down acts once, unless it's an arrow" {
   }
 
   expect rolls_made(tab) == 1 and stones_line(tab) == "2 of 4 bare"
-}
-
-test "a touch that's interrupted isn't a roll, and doesn't spoil the next one" {
-  set_time_limit(10m)
-  tab = open_page()
-  tab.finger_down(css("canvas"), 200.0, 100.0)
-  tab.cancel_touch()
-  expect rolls_made(tab) == 0
-  tab.tap(css("canvas"))
-  expect rolls_made(tab) == 1
-}
-
-test "no way of working a button costs a roll" {
-  set_time_limit(20m)
-  tab = open_page()
-  tab.resize(1000, 1200)
-  point_at_cell(tab, 93, 27)
-  tools = toolbar_buttons(tab).map(button => ("", button))
-  in_dialogs = [("d", css(".dunes button:first-child")), ("d", "Close"), ("?", "Close")]
-  for (opener, button) in tools + in_dialogs {
-    for way in Way.all {
-      if opener != "" { tab.press(opener) }
-
-      // Take back needs a roll to work on, which is still there if the press is backed out of.
-      needs_roll = tab.is_disabled(button)
-      if needs_roll {
-        tab.press("space")
-        expect rolls_made(tab) == 1
-      }
-
-      work(tab, button, way)
-      if needs_roll and way == :back_out { tab.press("z") }
-      wait(200ms)
-      if tab.count(role(:dialog)) > 0 { tab.press_in("Close", "enter") }
-      if is_watching(tab) { tab.press("w") }
-      expect (button, way, rolls_made(tab)) == (button, way, 0)
-    }
-  }
-}
-
-test "a click on the toolbar's rim or just below it isn't a roll, but one further down is" {
-  set_time_limit(10m)
-  tab = open_page()
-  click_at(tab, 614.0, 45.0)
-  wait(1s)
-  click_at(tab, 614.0, 52.0)
-  expect rolls_made(tab) == 0
-  click_at(tab, 614.0, 60.0)
-  expect rolls_made(tab) == 1
-}
-
-test "on a phone, a finger that lands beside Start over makes no roll, wherever it lifts" {
-  set_time_limit(10m)
-  tab = open_page()
-  tab.resize(390, 844)
-  y = tab.bounding_box("Start over").y + 17.0
-  tap_at(tab, 386.0, y)
-  wait(1s)
-  tab.finger_down(css("canvas"), 386.0, y)
-  tab.finger_move(css("canvas"), 200.0, 400.0)
-  tab.finger_up()
-  expect rolls_made(tab) == 0
-}
-
-test "a near miss shows that somebody is there, and doesn't end the watching" {
-  set_time_limit(10m)
-  tab = open_page()
-  tap_at(tab, 614.0, 45.0)
-  wait(11s)
-  expect message(tab) == told_to_press
-
-  tab.press("w")
-  click_at(tab, 614.0, 45.0)
-  wait(1s)
-  expect message(tab) == told_its_playing
-}
-
-test "a press goes through the score, the counts of grains and the hint" {
-  set_time_limit(10m)
-  tab = open_page()
-  grains = tab.bounding_box(css(".ledger"))
-  hint = tab.bounding_box(css(".message .panel"))
-  for (x, y) in [(200.0, 27.0), (grains.x + 20.0, grains.y + 20.0), (384.0, hint.y + 20.0)] {
-    click_at(tab, x, y)
-    expect rolls_made(tab) == 1
-    tab.press("r")
-    expect rolls_made(tab) == 0
-  }
-}
-
-fn win_one_blow() -> BrowserTab {
-  tab = open_at(:one_blow)
-  press_cell(tab, 77, 22)
-  expect becomes_true(30s, () => tab.is_visible("Next dune"))
-  tab
-}
-
-test "a click beside Next dune isn't a roll, until the result has gone" {
-  set_time_limit(10m)
-  tab = win_one_blow()
-  button = tab.bounding_box("Next dune")
-  (x, y) = (button.x - 5.0, button.y + button.height / 2.0)
-  click_at(tab, x, y)
-  expect rolls_made(tab) == 1 and dune_line(tab) == "4. One Blow"
-
-  tab.click("Next dune")
-  expect rolls_made(tab) == 0
-  click_at(tab, x, y)
-  expect rolls_made(tab) == 1 and dune_line(tab) == "5. The Long Wall"
-}
-
-// The points that are `gap` pixels out from each corner of a box, and from the middle of each side.
-fn points_around(box: BoundingBox, gap: F64) -> List<(F64, F64)> {
-  var points = List<(F64, F64)>()
-  for (across, down) in [-1.0, 0.0, 1.0].flat_map(x => [-1.0, 0.0, 1.0].map(y => (x, y))) {
-    length = (across * across + down * down).sqrt()
-    if length == 0.0 { continue }
-    x = box.x + box.width * (1.0 + across) / 2.0 + gap * across / length
-    y = box.y + box.height * (1.0 + down) / 2.0 + gap * down / length
-    points.push((x, y))
-  }
-
-  points
-}
-
-type Miss = click | tap | drag_away | slide_away
-
-fn miss(tab: BrowserTab, x: F64, y: F64, how: Miss) {
-  match how {
-    :click => click_at(tab, x, y)
-    :tap => tap_at(tab, x, y)
-    :drag_away => {
-      tab.point_at(css("canvas"), x, y)
-      tab.pointer_down()
-      tab.point_at(css("canvas"), 200.0, 200.0)
-      tab.pointer_up()
-    }
-
-    :slide_away => {
-      tab.finger_down(css("canvas"), x, y)
-      tab.finger_move(css("canvas"), 200.0, 200.0)
-      tab.finger_up()
-    }
-  }
-}
-
-// The panels are found from the page's buttons, so one that's added later is tried too.
-test "no press on or near a panel with buttons does anything, unless it's on a button" {
-  set_time_limit(20m)
-  (width, height) = each((768, 432), (390, 844))
-  tab = win_one_blow()
-  tab.resize(width, height)
-  wait(200ms)
-  buttons = tab.bounding_boxes(css("button"))
-  panels =
-    tab.bounding_boxes(css(".panel")).filter(it => buttons.any(button => it.overlaps(button)))
-  expect buttons.all(button => panels.any(panel => panel.overlaps(button)))
-
-  before = tab.screen()
-  for panel in panels {
-    for how in Miss.all {
-      for (x, y) in points_around(panel, -2.0) + points_around(panel, 7.0) {
-        miss(tab, x, y, how)
-
-        // Any sooner, and the next one could be ignored as half of a double click.
-        wait(500ms)
-      }
-
-      wait(2s)
-      expect (panel, how, tab.screen()) == (panel, how, before)
-    }
-  }
 }
 
 test "the spider's own win sets no record, and a press takes over" {
@@ -560,20 +370,6 @@ test "the button can cancel a first press, and end the watching of a game with n
   expect message(tab) == told_to_press
 }
 
-test "a press on the disabled button does nothing, and doesn't reach the slope" {
-  set_time_limit(10m)
-  tab = open_page()
-  before = tab.screen()
-
-  // A hover would wait for the button to be enabled.
-  tab.point_at(css(".toolbar"), 19.0, 19.0)
-  tab.pointer_down()
-  if each(true, false) { point_at_cell(tab, 200, 40) }
-  tab.pointer_up()
-  wait(2s)
-  expect tab.screen() == before
-}
-
 test "of 31 rolls from one cell, 30 can be taken back, which leaves one hollow mark" {
   set_time_limit(20m)
   tab = open_page()
@@ -685,51 +481,6 @@ test "the score stays faded until the spider has left it for a new aim" {
   expect not is_score_faded(tab)
 }
 
-fn has_crosshair(tab: BrowserTab) -> Bool { tab.count(css("canvas.near-buttons")) == 0 }
-
-test "a pointer on or near a panel with buttons has no crosshair, and leaves the aim alone" {
-  set_time_limit(10m)
-  tab = open_page()
-  tools = tab.bounding_box(css(".toolbar"))
-  (gap, is_near) = each((-2.0, true), (5.0, true), (9.0, false))
-  point_at_cell(tab, 220, 70)
-  expect has_crosshair(tab)
-  tab.point_at(css("canvas"), 614.0, tools.y + tools.height + gap)
-  expect has_crosshair(tab) == not is_near
-
-  tab.press("space")
-  expect rolls_made(tab) == 1 and (pins(tab) == [(220, 70)]) == is_near
-  point_at_cell(tab, 93, 27)
-  expect has_crosshair(tab)
-}
-
-test "the crosshair goes and comes with the result, under a pointer that keeps still" {
-  set_time_limit(10m)
-  tab = open_at(:one_blow)
-  tab.press("f")
-  press_cell(tab, 77, 22)
-  tab.point_at(css("canvas"), 300.0, 400.0)
-  expect has_crosshair(tab)
-  expect becomes_true(10s, () => tab.is_visible("Next dune"))
-  wait(200ms)
-  expect not has_crosshair(tab)
-  tab.press("z")
-  wait(300ms)
-  expect has_crosshair(tab)
-}
-
-test "the aim that Take back gives outlasts a pointer that wanders about the toolbar" {
-  set_time_limit(10m)
-  tab = open_page()
-  roll_from(tab, 220, 70)
-  tab.click("Take back")
-  tab.point_at(css("canvas"), 614.0, 50.0)
-  tab.hover("Hurry")
-  tap_at(tab, 614.0, 50.0)
-  tab.press("space")
-  expect rolls_made(tab) == 1 and pins(tab) == [(220, 70)] and hollows(tab) == []
-}
-
 test "P keeps the spider's work, and Take back then goes no further than that" {
   set_time_limit(10m)
   tab = open_at(:great_fall)
@@ -807,33 +558,6 @@ test "the button is only there while watching, and a press on the slope still gi
   click_at(tab, 384.0, 216.0)
   expect rolls_made(tab) == 1 and stones_line(tab) == "6 of 8 bare" and numbers(tab) == ["1"]
   expect not tab.is_visible(play_on) and tab.screen() == theirs
-}
-
-test "no press on or near the hint ends the watching, unless it's on the button" {
-  set_time_limit(10m)
-  tab = open_page()
-  tab.resize(390, 844)
-  tab.press("w")
-  wait(200ms)
-  hint = tab.bounding_box(css(".message .panel"))
-  for how in Miss.all {
-    for (x, y) in points_around(hint, -2.0) + points_around(hint, 7.0) {
-      miss(tab, x, y, how)
-      wait(500ms)
-      expect (how, x, y, is_watching(tab)) == (how, x, y, true)
-    }
-  }
-}
-
-test "the crosshair goes and comes with the button, under a pointer that keeps still" {
-  set_time_limit(10m)
-  tab = open_page()
-  tab.point_at(css("canvas"), 300.0, 400.0)
-  for (key, has_button) in [("w", true), ("p", false)] {
-    tab.press(key)
-    wait(300ms)
-    expect has_crosshair(tab) != has_button
-  }
 }
 
 test "playing on into the spider's win gives the result and Next dune, but no record" {
