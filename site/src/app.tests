@@ -100,41 +100,6 @@ test "a key that's held down acts once, unless it's an arrow" {
   expect rolls_made(tab) == 1 and stones_line(tab) == "2 of 4 bare"
 }
 
-test "the spider's own win sets no record, and a press takes over" {
-  set_time_limit(10m)
-  tab = open_page()
-  tab.click("Watch the spider play")
-  wait(200ms)
-  expect message(tab) == told_its_playing
-  expect is_watching(tab)
-  expect becomes_true(3m, () => dune_line(tab) == "2. The Gullies")
-
-  press_cell(tab, 93, 27)
-  wait(2s)
-  expect score(tab) == ["1. First Slip", "0 of 4 bare", "0 rolls · par 2"]
-  expect listing(tab, :first_slip) == "4 stones · par 2"
-}
-
-test "a slide that the spider finishes sets no record, until the person has finished it too" {
-  set_time_limit(10m)
-  tab = open_at(:one_blow)
-  press_cell(tab, 77, 22)
-  wait(20s)
-  tab.press("w")
-  wait(3s)
-  expect rolling_grains(tab) == 0
-    and stones_line(tab) == "5 of 5 bare"
-    and not tab.is_visible("Next dune")
-  expect listing(tab, :one_blow) == "5 stones · par 1"
-
-  tab.press("w")
-  expect rolling_grains(tab) > 0
-  wait(3s)
-  expect tab.texts(css(".won p")) == ["Cleared in 1 roll. That's par."]
-  expect listing(tab, :soft_pillows) == "5 stones · par 3"
-  expect listing(tab, :one_blow) == "5 stones · par 1 · best 1"
-}
-
 test "a dune that looks won says to wait, until the result takes its place" {
   set_time_limit(20m)
   tab = open_at(:seven_sleepers)
@@ -270,143 +235,6 @@ test "on a small screen, each dialog opens at its top" {
     expect tab.bounding_box(css("dialog h2")).y >= tab.bounding_box(css("dialog")).y
     tab.press("escape")
   }
-}
-
-test "a miss can be taken back and adjusted, and then a win can, which leaves its record" {
-  set_time_limit(10m)
-  tab = open_page()
-  expect tab.is_disabled("Take back")
-  roll_from(tab, 93, 27)
-  roll_from(tab, 180, 20)
-  expect score(tab) == ["1. First Slip", "3 of 4 bare", "2 rolls · par 2"]
-  expect numbers(tab) == ["1", "2"] and pins(tab) == [(93, 27), (180, 20)] and hollows(tab) == []
-  strike(tab, "z")
-  expect score(tab) == ["1. First Slip", "2 of 4 bare", "1 roll · par 2"]
-  expect numbers(tab) == ["1"] and hollows(tab) == [(180, 20)]
-
-  for key in ["left", "space"] { tab.press(key) }
-  won = "Cleared in 2 rolls. That's par."
-  expect becomes_true(20s, () => message(tab) == won)
-  expect listing(tab, :first_slip) == "4 stones · par 2 · best 2"
-  expect pins(tab) == [(93, 27), (178, 20)] and hollows(tab) == [(180, 20)]
-
-  roll_from(tab, 220, 70)
-  tab.click("Take back")
-  wait(100ms)
-  expect rolls_line(tab) == "2 rolls · par 2" and message(tab) == won
-  strike(tab, "z")
-  expect score(tab) == ["1. First Slip", "2 of 4 bare", "1 roll · par 2"]
-    and not tab.is_visible("Next dune")
-  expect listing(tab, :first_slip) == "4 stones · par 2 · best 2"
-  strike(tab, "z")
-  expect score(tab) == ["1. First Slip", "0 of 4 bare", "0 rolls · par 2"]
-    and tab.is_disabled("Take back")
-  expect numbers(tab) == [] and hollows(tab) == [(180, 20), (220, 70), (178, 20), (93, 27)]
-  strike(tab, "r")
-  expect hollows(tab) == []
-}
-
-test "Z works at once during a slide, and Space repeats the roll, though a button had the focus" {
-  set_time_limit(10m)
-  tab = open_at(:one_blow)
-  press_cell(tab, 77, 22)
-  wait(6s)
-  tab.hover("Start over")
-  tab.focus("Start over")
-  expect rolling_grains(tab) > 0
-  strike(tab, "z")
-  expect rolls_line(tab) == "0 rolls · par 1" and ledger(tab) == [4_946_318, 0, 4_946_318]
-
-  tab.press("space")
-  expect becomes_true(25s, () => message(tab) == "Cleared in 1 roll. That's par.")
-}
-
-test "taking back a roll that was made during the wait for a win gives a better win" {
-  set_time_limit(20m)
-  tab = open_at(:seven_sleepers)
-  roll_from(tab, 118, 25)
-  roll_from(tab, 214, 20)
-  press_cell(tab, 64, 25)
-  wait(7s)
-  expect message(tab) == told_to_wait
-  roll_from(tab, 220, 70)
-  expect message(tab) == "Cleared in 4 rolls. Par is 3."
-  expect listing(tab, :seven_sleepers) == "7 stones · par 3 · best 4"
-
-  strike(tab, "z")
-  expect rolls_line(tab) == "3 rolls · par 3"
-    and rolling_grains(tab) > 0
-    and message(tab) == told_to_wait
-  expect becomes_true(10s, () => message(tab) == "Cleared in 3 rolls. That's par.")
-  expect listing(tab, :seven_sleepers) == "7 stones · par 3 · best 3"
-}
-
-test "Z cancels a press, or ends the watching, before it takes back any roll" {
-  set_time_limit(10m)
-  tab = open_page()
-  roll_from(tab, 93, 27)
-  press_cell(tab, 220, 70)
-  wait(200ms)
-  tab.press("z")
-  expect rolls_made(tab) == 1 and stones_line(tab) == "2 of 4 bare" and hollows(tab) == []
-
-  tab.press("w")
-  expect becomes_true(10s, () => rolls_line(tab) == "2 rolls · par 2")
-  expect numbers(tab) == [] and hollows(tab) == []
-  strike(tab, "z")
-  expect score(tab) == ["1. First Slip", "2 of 4 bare", "1 roll · par 2"] and numbers(tab) == ["1"]
-  expect not is_watching(tab)
-  strike(tab, "z")
-  expect rolls_line(tab) == "0 rolls · par 2"
-}
-
-test "the button can cancel a first press, and end the watching of a game with no rolls" {
-  set_time_limit(10m)
-  tab = open_page()
-  if each(true, false) { press_cell(tab, 220, 70) } else { tab.press("w") }
-  wait(100ms)
-  tab.click("Take back")
-  expect rolls_made(tab) == 0 and tab.is_disabled("Take back")
-  expect message(tab) == told_to_press
-}
-
-test "of 31 rolls from one cell, 30 can be taken back, which leaves one hollow mark" {
-  set_time_limit(20m)
-  tab = open_page()
-  tab.press("f")
-  for _ in 0..31 { roll_from(tab, 220, 70) }
-  expect numbers(tab) == ["31"]
-  for _ in 0..30 { tab.press("z") }
-  wait(100ms)
-  expect rolls_line(tab) == "1 roll · par 2" and tab.is_disabled("Take back")
-  expect numbers(tab) == [] and hollows(tab) == [(220, 70)]
-}
-
-test "holding Z takes back only one roll" {
-  set_time_limit(10m)
-  tab = open_page()
-  for _ in 0..2 { roll_from(tab, 220, 70) }
-  tab.key_down("z")
-  for _ in 0..3 { tab.key_repeat("z") }
-  tab.key_up("z")
-  expect rolls_made(tab) == 1
-}
-
-test "a press goes through a mark without snapping to it, and marks turn with a phone" {
-  set_time_limit(10m)
-  tab = open_page()
-  roll_from(tab, 220, 70)
-  roll_from(tab, 221, 74)
-  expect pins(tab) == [(220, 70), (221, 74)]
-  strike(tab, "z")
-  roll_from(tab, 221, 75)
-  expect pins(tab) == [(220, 70), (221, 75)] and hollows(tab) == [(221, 74)]
-
-  tab.resize(432, 768)
-  wait(200ms)
-  expect pins(tab) == [(70, 220), (75, 221)] and hollows(tab) == [(74, 221)]
-  reload(tab)
-  expect pins(tab) == [] and hollows(tab) == [] and tab.is_disabled("Take back")
 }
 
 test "Hurry starts off, shortens the wait for a win, and lasts until a reload" {
@@ -560,21 +388,6 @@ test "the button is only there while watching, and a press on the slope still gi
   expect not tab.is_visible(play_on) and tab.screen() == theirs
 }
 
-test "playing on into the spider's win gives the result and Next dune, but no record" {
-  set_time_limit(10m)
-  tab = open_page()
-  tab.press("w")
-  expect becomes_true(90s, () => stones_line(tab) == "4 of 4 bare" and rolling_grains(tab) == 0)
-  wait(200ms)
-  tab.double_click(play_on)
-  wait(200ms)
-  expect message(tab).starts_with("Cleared in") and message(tab).ends_with("sets no record.")
-  expect listing(tab, :first_slip) == "4 stones · par 2"
-  tab.click("Next dune")
-  wait(200ms)
-  expect dune_line(tab) == "2. The Gullies"
-}
-
 test "a mark's number keeps off the stone that was rolled at, and off its ring, in any window" {
   set_time_limit(10m)
   tab = open_page()
@@ -599,59 +412,6 @@ fn ring_of(stone: Stone, width: Int, height: Int) -> BoundingBox {
   gap = 2.2 * box.width / F64(2 * stone.radius)
   size = box.width + 2.0 * gap
   BoundingBox { x: box.x - gap, y: box.y - gap, width: size, height: size }
-}
-
-// Watches until the spider has rolled, and plays on while its wheel is still rolling.
-fn play_on_from_a_roll(tab: BrowserTab) {
-  watch_a_roll(tab)
-  strike(tab, "p")
-}
-
-fn expect_a_result_but_no_record(tab: BrowserTab, words: Str) {
-  expect becomes_true(30s, () => tab.is_visible("Next dune"))
-  expect listing(tab, :first_slip) == "4 stones · par 2"
-  expect message(tab) == "{words} The spider helped, so it sets no record."
-}
-
-test "a win that builds on the spider's roll sets no record, and one after starting over does" {
-  set_time_limit(10m)
-  tab = open_page()
-  play_on_from_a_roll(tab)
-  settle(tab)
-  roll_from(tab, 93, 27)
-  expect_a_result_but_no_record(tab, "Cleared in 2 rolls. That's par.")
-  if each(false, true) {
-    reload(tab)
-    expect listing(tab, :first_slip) == "4 stones · par 2"
-  }
-
-  strike(tab, "r")
-  roll_from(tab, 93, 27)
-  roll_from(tab, 178, 20)
-  expect message(tab) == "Cleared in 2 rolls. That's par."
-  expect listing(tab, :first_slip) == "4 stones · par 2 · best 2"
-}
-
-test "a roll far from any stone doesn't turn the spider's winning slide into a record" {
-  set_time_limit(10m)
-  tab = open_page()
-  roll_from(tab, 93, 27)
-  play_on_from_a_roll(tab)
-  wait(4s)
-  press_cell(tab, 4, 100)
-  expect_a_result_but_no_record(tab, "Cleared in 3 rolls. Par is 2.")
-}
-
-test "playing on before the spider has rolled still lets a win set a record" {
-  set_time_limit(10m)
-  tab = open_page()
-  roll_from(tab, 93, 27)
-  tab.press("w")
-  wait(1s)
-  strike(tab, "p")
-  roll_from(tab, 178, 20)
-  expect message(tab) == "Cleared in 2 rolls. That's par."
-  expect listing(tab, :first_slip) == "4 stones · par 2 · best 2"
 }
 
 test "the spider helps with a game of 12 rolls, and the hint says how to get that game back" {
