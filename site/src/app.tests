@@ -1,8 +1,8 @@
 // The page as a whole, and its keys. page_tests/ has the rest of its tests, by subject.
 import test_tabs { becomes_true, css, role, wait }
 import ./page_tests/helpers {
-  choose_dune, dune_line, is_hurried, is_on, ledger, listing, message, open_at, open_page,
-  point_at_cell, press_cell, reload, rolls_line, rolls_made, score, stones_line, strike,
+  choose_dune, dune_line, is_hurried, is_on, ledger, listing, message, open_at, open_page, pins,
+  point_at_cell, press_cell, reload, roll_from, rolls_line, rolls_made, score, stones_line, strike,
   told_its_playing, told_to_press,
 }
 
@@ -43,6 +43,17 @@ test "the page keeps the score and the count of grains through a whole dune" {
   expect tab.count(css(".dunes .parred")) == 1
 }
 
+test "the last dune leads back to the first, and keeps its best score" {
+  set_time_limit(10m)
+  tab = open_at(:great_fall)
+  for (column, row) in [(118, 31), (218, 25), (98, 28)] { roll_from(tab, column, row) }
+  expect message(tab) == "Cleared in 3 rolls. That's par."
+  tab.click("Next dune")
+  wait(200ms)
+  expect score(tab) == ["1. First Slip", "0 of 4 bare", "0 rolls · par 2"]
+  expect listing(tab, :great_fall) == "8 stones · par 3 · best 3"
+}
+
 test "the keys aim, roll, start over and choose a dune" {
   set_time_limit(10m)
   tab = open_page()
@@ -75,6 +86,14 @@ test "the keys aim, roll, start over and choose a dune" {
 
   tab.click("Close")
   expect tab.count(role(:dialog)) == 0
+}
+
+test "starting over forgets the aim, so Space rolls from where the spider stands" {
+  set_time_limit(10m)
+  tab = open_page()
+  roll_from(tab, 93, 27)
+  for key in ["r", "space"] { tab.press(key) }
+  expect rolls_made(tab) == 1 and pins(tab) == [(128, 32)]
 }
 
 test "a key that's held down acts once, unless it's an arrow" {

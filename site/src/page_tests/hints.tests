@@ -2,11 +2,30 @@
 import sim { always }
 import test_tabs { becomes_true, wait }
 import ./helpers {
-  click_at, listing, message, open_at, press_cell, rolls_made, score, settle, told_its_playing,
-  told_to_wait,
+  click_at, listing, message, open_at, open_page, press_cell, roll_from, rolls_made, score, settle,
+  told_its_playing, told_to_wait,
 }
 
 with test_tabs
+
+test "the hint gives advice after the first two rolls, and again at five over par" {
+  set_time_limit(10m)
+  tab = open_page()
+  hints: List<Text> = [
+    "Pale drifts are deep. A slide that reaches one eats uphill and spreads.",
+    "A stone counts only with no grain left on it.",
+    "",
+    "",
+    "",
+    "",
+    "Heaped sand is slow to shift. You can always start over.",
+  ]
+
+  for k, hint in hints {
+    roll_from(tab, 220, 70)
+    expect (k, message(tab)) == (k, hint)
+  }
+}
 
 test "a dune that looks won says to wait, until the result takes its place" {
   set_time_limit(20m)

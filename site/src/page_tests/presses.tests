@@ -2,8 +2,8 @@
 import test_tabs { BoundingBox, BrowserTab, becomes_true, css, role, wait }
 import ./helpers {
   Way, button_for, click_at, dune_line, hollows, is_watching, message, open_at, open_page, pins,
-  point_at_cell, press_cell, roll_from, rolls_made, tap_at, told_its_playing, told_to_press,
-  toolbar_buttons, work,
+  point_at_cell, press_cell, roll_from, rolls_line, rolls_made, tap_at, told_its_playing,
+  told_to_press, toolbar_buttons, work,
 }
 
 with test_tabs
@@ -75,6 +75,33 @@ test "a touch that's interrupted isn't a roll, and doesn't spoil the next one" {
   expect rolls_made(tab) == 0
   tab.tap(css("canvas"))
   expect rolls_made(tab) == 1
+}
+
+test "a finger and a mouse that are on the slope together make no roll, and the next click does" {
+  set_time_limit(10m)
+  tab = open_page()
+  point_at_cell(tab, 93, 27)
+  tab.pointer_down()
+  tap_at(tab, 600.0, 210.0)
+  tab.pointer_up()
+  wait(3s)
+  expect rolls_line(tab) == "0 rolls · par 2"
+  roll_from(tab, 93, 27)
+  expect rolls_line(tab) == "1 roll · par 2" and pins(tab) == [(93, 27)]
+}
+
+test "a right click is no roll, and a press that's dragged to the toolbar rolls from its last aim" {
+  set_time_limit(10m)
+  tab = open_page()
+  tab.right_click(css("canvas"))
+  expect rolls_made(tab) == 0
+
+  point_at_cell(tab, 200, 60)
+  tab.pointer_down()
+  point_at_cell(tab, 220, 70)
+  tab.point_at(css("canvas"), 614.0, 50.0)
+  tab.pointer_up()
+  expect rolls_made(tab) == 1 and pins(tab) == [(220, 70)]
 }
 
 // ## On a button

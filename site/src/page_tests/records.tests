@@ -2,7 +2,8 @@
 import test_tabs { BrowserTab, becomes_true, css, wait }
 import ./helpers {
   dune_line, is_watching, listing, message, open_at, open_page, play_on, press_cell, reload,
-  roll_from, rolling_grains, score, settle, stones_line, strike, told_its_playing, watch_a_roll,
+  roll_from, rolling_grains, rolls_line, score, settle, stones_line, strike, told_its_playing,
+  told_to_wait, watch_a_roll,
 }
 
 with test_tabs
@@ -108,4 +109,36 @@ test "playing on before the spider has rolled still lets a win set a record" {
   roll_from(tab, 178, 20)
   expect message(tab) == "Cleared in 2 rolls. That's par."
   expect listing(tab, :first_slip) == "4 stones · par 2 · best 2"
+}
+
+test "a press that watching overtakes becomes the spider's roll, so its win sets no record" {
+  set_time_limit(10m)
+  tab = open_at(:one_blow)
+  press_cell(tab, 77, 22)
+  tab.press("w")
+  wait(3s)
+  expect rolls_line(tab) == "1 roll · par 1"
+  strike(tab, "p")
+  settle(tab)
+  expect message(tab) == "Cleared in 1 roll. That's par. The spider helped, so it sets no record."
+  expect listing(tab, :one_blow) == "5 stones · par 1"
+}
+
+test "playing on keeps a win that settled while watching, unless the spider has left its dune" {
+  set_time_limit(10m)
+  tab = open_at(:one_blow)
+  tab.press("f")
+  press_cell(tab, 77, 22)
+  expect becomes_true(10s, () => message(tab) == told_to_wait)
+  tab.press("w")
+  is_in_time = each(true, false)
+  wait(if is_in_time { 2s } else { 6s })
+  strike(tab, "p")
+  if is_in_time {
+    expect message(tab) == "Cleared in 1 roll. That's par."
+    expect listing(tab, :one_blow) == "5 stones · par 1 · best 1"
+  } else {
+    expect dune_line(tab) == "5. The Long Wall" and not is_watching(tab)
+    expect listing(tab, :one_blow) == "5 stones · par 1"
+  }
 }

@@ -1,9 +1,10 @@
 // Watching the spider play, and playing on from where it has got to.
 import test_tabs { becomes_true, css, wait }
 import ./helpers {
-  Way, click_at, dune_line, hollows, is_watching, ledger, message, numbers, open_at, open_page,
-  pins, play_on, roll_from, rolling_grains, rolls_line, rolls_made, score, settle, stones_line,
-  strike, told_its_playing, told_to_press, watch_a_roll, work,
+  Way, click_at, dune_line, hollows, is_hurried, is_watching, ledger, listing, message, numbers,
+  open_at, open_page, pins, play_on, point_at_cell, roll_from, rolling_grains, rolls_line,
+  rolls_made, score, settle, stones_line, strike, told_its_playing, told_to_press, watch_a_roll,
+  work,
 }
 
 with test_tabs
@@ -15,6 +16,24 @@ test "the spider doesn't take over from someone who is reading the help" {
   wait(11s)
   tab.click("Close")
   expect message(tab) == told_to_press
+}
+
+test "Hurry and a moving mouse don't end the watching, and an arrow gives the game back" {
+  set_time_limit(10m)
+  tab = open_page()
+  roll_from(tab, 93, 27)
+  watch_a_roll(tab)
+  expect rolls_line(tab) == "2 rolls · par 2"
+  tab.press("f")
+  point_at_cell(tab, 220, 70)
+  wait(200ms)
+  expect is_watching(tab) and is_hurried(tab)
+
+  strike(tab, "left")
+  expect score(tab) == ["1. First Slip", "2 of 4 bare", "1 roll · par 2"]
+  expect not is_watching(tab) and pins(tab) == [(93, 27)]
+  roll_from(tab, 178, 20)
+  expect listing(tab, :first_slip) == "4 stones · par 2 · best 2"
 }
 
 test "the spider helps with a game of 12 rolls, and the hint says how to get that game back" {
