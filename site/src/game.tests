@@ -82,7 +82,7 @@ test "a roll made during a slide counts, and the dune is won when both have ende
   expect bare_stones(game) == 2 and game.won_in == 2
 }
 
-test "it counts even if the first slide would have been enough" {
+test "a roll made during a slide counts even if the first slide would have been enough" {
   var hasty = plain_game([60])
   roll_in_haste(edit hasty, 60, 20)
   expect bare_stones(hasty) == 1 and hasty.won_in is none
@@ -93,7 +93,7 @@ test "it counts even if the first slide would have been enough" {
   expect patient.won_in == 1 and hasty.won_in == 2
 }
 
-test "it can bury the last stone again, and then the dune was never won" {
+test "a roll made during a slide can bury the last stone again, and then the dune was never won" {
   var hasty = plain_game([])
   hasty.stones.push(Stone { column: 190, row: 102, radius: 3 })
   roll_in_haste(edit hasty, 190, 70)

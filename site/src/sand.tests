@@ -32,7 +32,7 @@ test "sand just short of the starting angle stays where it is" {
   expect sand.resting.all(grains => grains == 100)
 }
 
-test "so does the sand on a ridge, whichever way it runs, and on a slope that meets a wall" {
+test "sand stays on a ridge, whichever way that runs, and on a slope that meets a wall" {
   (across, down, top) = each((740, 0, 128), (0, 740, 0), (444, 592, 128), (740, 0, 0))
   bed = List.filled_by(cell_count, cell => {
     i32(-(column_of(cell) - top).abs() * across - (row_of(cell) - 70).abs() * down)
@@ -42,7 +42,7 @@ test "so does the sand on a ridge, whichever way it runs, and on a slope that me
   expect not sand.step()
 }
 
-test "but one rolling grain brings down sand that has so little to lean on" {
+test "one rolling grain brings down sand that has little to lean on" {
   bed = List.filled_by(cell_count, cell => i32(-(column_of(cell) - 128).abs() * 700))
   var sand = Sand.new(bed, List.filled(cell_count, u32(100)))
   sand.strike(cell_at(128, 70), 1)

@@ -2,9 +2,32 @@ import shading { vec2 }
 import ./grid { cell_at }
 import ./history { Mark }
 import ./terrain { center_of }
+import ./world { point_of }
 
 fn run_for(edit session: Session, seconds: Int) {
   for _ in 0..seconds * steps_per_second { session.step() }
+}
+
+fn press(edit session: Session, column: Int, row: Int) {
+  session.apply(:point(point_of(column, row)))
+  session.apply(:roll)
+}
+
+// Presses a cell, and steps until the wheel is released from it.
+pub fn release(edit session: Session, column: Int, row: Int) {
+  press(edit session, column, row)
+  while session.world.game.wheel is none { session.step() }
+}
+
+// Steps until the wheel has stopped and the sand is at rest.
+pub fn settle(edit session: Session) {
+  while not session.world.game.is_still() { session.step() }
+}
+
+pub fn watch_until_it_rolls(edit session: Session) {
+  rolls = session.world.game.rolls
+  session.apply(:watch)
+  while session.world.game.rolls == rolls { session.step() }
 }
 
 test "left alone, the spider starts to play, and goes on to the next dune" {
@@ -18,7 +41,7 @@ test "left alone, the spider starts to play, and goes on to the next dune" {
   expect session.world.dune == :gullies and session.world.game.rolls > 0
 }
 
-test "it doesn't interrupt someone who has touched the page" {
+test "the spider doesn't interrupt someone who has touched the page" {
   var session = Session(:first_slip, 1)
   session.apply(:point(vec2(0.5, 0.5)))
   run_for(edit session, 20)
@@ -41,37 +64,33 @@ test "the person gets their own game back after watching" {
   expect not session.is_watching() and session.world.game == theirs and theirs.rolls == 1
 }
 
-fn press(edit session: Session, cell: Cell) {
-  session.apply(:point(center_of(cell) / vec2(grid.columns, grid.rows)))
-  session.apply(:roll)
-}
-
 // The claims say that no other roll is made. This says that the one that was asked for is.
 test "a press becomes a roll from that cell within two seconds, even from the far side" {
-  (from, to) = each((cell_at(4, 30), cell_at(251, 90)), (cell_at(251, 90), cell_at(4, 30)))
+  (from, to) = each(((4, 30), (251, 90)), ((251, 90), (4, 30)))
   var session = Session(:first_slip, 1)
-  session.apply(:point(center_of(from) / vec2(grid.columns, grid.rows)))
+  session.apply(:point(point_of(from.0, from.1)))
   run_for(edit session, 4)
-  expect session.world.spider.at == center_of(from)
+  expect session.world.spider.at == center_of(cell_at(from.0, from.1))
 
-  press(edit session, to)
+  press(edit session, to.0, to.1)
   session.apply(each(Input.leave, :nudge(vec2(0, 2)), :roll))
   for _ in 0..2 * steps_per_second {
     if session.world.game.rolls == 0 { session.step() }
   }
 
-  expect session.world.game.rolls == 1 and session.world.game.wheel?.at == center_of(to)
+  expect session.world.game.rolls == 1
+  expect session.world.game.wheel?.at == center_of(cell_at(to.0, to.1))
 }
 
 test "a press is ignored while the wheel rolls, but not while only the sand does" {
   set_time_limit(3m)
   var session = Session(:first_slip, 1)
-  press(edit session, cell_at(93, 27))
+  press(edit session, 93, 27)
   run_for(edit session, 2)
-  press(edit session, cell_at(30, 60))
+  press(edit session, 30, 60)
   while session.world.game.wheel is not none { session.step() }
 
-  press(edit session, cell_at(178, 20))
+  press(edit session, 178, 20)
   while session.world.game.rolls == 1 { session.step() }
   expect session.world.game.wheel?.at == vec2(178.5, 20.5)
   expect session.world.game.sand.rolling.any(grains => grains > 0)
@@ -82,7 +101,7 @@ test "a press is ignored while the wheel rolls, but not while only the sand does
 
 test "a press that the spider hasn't carried out yet costs nothing if the person stops to watch" {
   var session = Session(:first_slip, 1)
-  press(edit session, cell_at(20, 60))
+  press(edit session, 20, 60)
   session.apply(:watch)
   run_for(edit session, 2)
   expect session.world.game.rolls == 1
@@ -99,16 +118,6 @@ test "starting over while the spider is on a later dune goes back to the person'
   while session.world.dune == :one_blow { session.step() }
   session.apply(:start_over)
   expect session.world.dune == :one_blow and session.world.game == Dune.one_blow.new_game()
-}
-
-// Presses a cell, and steps until the wheel is released from it.
-fn release(edit session: Session, column: Int, row: Int) {
-  press(edit session, cell_at(column, row))
-  while session.world.game.wheel is none { session.step() }
-}
-
-fn settle(edit session: Session) {
-  while not session.world.game.is_still() { session.step() }
 }
 
 test "a roll that's taken back leaves every cell as on a new dune, and can be made again" {
@@ -148,7 +157,7 @@ test "taking back a press only cancels it, even once the spider has begun to fol
   settle(edit session)
   before = copy session.world
 
-  press(edit session, cell_at(220, 70))
+  press(edit session, 220, 70)
   while session.world.spider.fold < each(0.0, 0.9) { session.step() }
   session.apply(:leave)
   session.apply(:take_back)
@@ -223,7 +232,7 @@ test "a press during a slide has the same outcome in a hurry, even if that ends 
   var plain = Session(:first_slip, 1)
   release(edit plain, 93, 27)
   while plain.world.game.wheel is not none { plain.step() }
-  press(edit plain, cell_at(110, 35))
+  press(edit plain, 110, 35)
 
   var hurried = copy plain
   hurried.apply(:hurry)
@@ -237,7 +246,7 @@ test "a press during a slide has the same outcome in a hurry, even if that ends 
 test "the day, the wasp and the spider's walk on a still dune keep their pace in a hurry" {
   set_time_limit(3m)
   var plain = Session(:first_slip, 1)
-  press(edit plain, cell_at(20, 30))
+  press(edit plain, 20, 30)
   var hurried = copy plain
   hurried.apply(:hurry)
   for _ in 0..20 {
@@ -282,12 +291,6 @@ test "on a machine that can't keep up, a hurried slide is slower, and ends the s
 
   settle(edit plain)
   expect steps / steps_per_second == 8 and session.world.game == plain.world.game
-}
-
-fn watch_until_it_rolls(edit session: Session) {
-  rolls = session.world.game.rolls
-  session.apply(:watch)
-  while session.world.game.rolls == rolls { session.step() }
 }
 
 test "playing on keeps the spider's sand, and only later rolls can be taken back" {
@@ -341,7 +344,7 @@ test "playing on before the spider's release makes no roll, and keeps every roll
 
   // The spider is aiming, or has begun to fold, or is on its way to a press that was overtaken.
   (is_overtaken, fold) = each((false, 0.0), (false, 0.9), (true, 0.0))
-  if is_overtaken { press(edit session, cell_at(240, 30)) }
+  if is_overtaken { press(edit session, 240, 30) }
   session.apply(:watch)
   for _ in 0..10 { session.step() }
   while session.world.spider.fold < fold { session.step() }
@@ -372,7 +375,7 @@ test "playing on from a later dune makes it the person's, even with as many roll
 
 test "playing on does nothing for someone who isn't watching, even to a press that's on its way" {
   var session = Session(:first_slip, 1)
-  press(edit session, cell_at(20, 60))
+  press(edit session, 20, 60)
   before = copy session.world
   session.apply(:play_on)
   expect not session.is_watching() and session.world.game == before.game

@@ -1,8 +1,5 @@
-import shading { vec2 }
 import ./game { steps_per_second }
-import ./grid
-import ./session { Input }
-import ./terrain { center_of }
+import ./session { Input, release, settle, watch_until_it_rolls }
 
 test "a new dune has every grain at rest, and no stone bare" {
   status = Status(Session(:first_slip, 1))
@@ -43,10 +40,6 @@ test "a win is noted once, even if it comes in the frame that the person stops w
   expect back.new_score(watching) == 1 and back.new_score(back) is none
 }
 
-fn settle(edit session: Session) {
-  while not session.world.game.is_still() { session.step() }
-}
-
 // The spider has just released the roll that clears First Slip.
 fn at_the_spiders_last_roll() -> Session {
   var session = Session(:first_slip, 1)
@@ -78,7 +71,7 @@ test "the spider's win has a result but is never noted, whenever the person play
   }
 }
 
-test "nor is it noted if the person makes the last roll, though their result counts that" {
+test "the spider's win isn't noted if the person adds a last roll, though the result counts that" {
   set_time_limit(3m)
   var session = at_the_spiders_last_roll()
   rolls = session.world.game.rolls
@@ -118,8 +111,7 @@ test "a win is the person's if the spider only rolls after it, with a press that
 test "a dune that the spider has only started can set a record, whatever it did on the last" {
   set_time_limit(3m)
   var session = Session(:soft_pillows, 1)
-  session.apply(:watch)
-  while session.world.game.rolls == 0 { session.step() }
+  watch_until_it_rolls(edit session)
   for input in [Input.play_on, :watch] { session.apply(input) }
   while session.world.dune == :soft_pillows { session.step() }
 
@@ -130,13 +122,6 @@ test "a dune that the spider has only started can set a record, whatever it did 
 }
 
 const told_to_wait = "Every stone is bare. Wait for the sand to settle to clear the dune."
-
-// Presses a cell, and steps until the wheel is released from it.
-fn release(edit session: Session, column: Int, row: Int) {
-  session.apply(:point(center_of(grid.cell_at(column, row)) / vec2(grid.columns, grid.rows)))
-  session.apply(:roll)
-  while session.world.game.wheel is none { session.step() }
-}
 
 // Steps to the end of a slide, and gives the times at which the hint to wait came and went, to the
 // nearest tenth of a second.

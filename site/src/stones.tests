@@ -43,7 +43,7 @@ test "one grain on the very edge keeps a stone from counting" {
   expect stone.bare_share(one_grain_at(column, row)) == 36.0 / 37.0
 }
 
-test "so does a grain that's rolling" {
+test "a grain that's rolling keeps a stone from counting" {
   var sand = one_grain_at(50, 40)
   sand.strike(cell_at(50, 40), 1)
   expect not stone.is_bare(sand)

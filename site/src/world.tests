@@ -4,13 +4,14 @@ fn run_for(edit world: World, seconds: F64) {
   for _ in 0..(seconds / step_seconds).to_int_clamped() { world.step() }
 }
 
-fn point_at_cell(edit world: World, column: Int, row: Int) {
-  world.point_at(center_of(cell_at(column, row)) / vec2(grid.columns, grid.rows))
+// Where a cell is, in a window that has the dune's own shape.
+pub fn point_of(column: Int, row: Int) -> Vec2 {
+  center_of(cell_at(column, row)) / vec2(grid.columns, grid.rows)
 }
 
 test "the spider follows the pointer, and its walking disturbs nothing" {
   var world = World()
-  point_at_cell(edit world, 60, 70)
+  world.point_at(point_of(60, 70))
   run_for(edit world, 4.0)
   expect world.spider.at == vec2(60.5, 70.5)
   expect world.game == World().game
@@ -18,9 +19,9 @@ test "the spider follows the pointer, and its walking disturbs nothing" {
 
 test "the wheel starts from the cell that was pressed, even if the pointer moves on" {
   var world = World()
-  point_at_cell(edit world, 60, 70)
+  world.point_at(point_of(60, 70))
   world.roll()
-  point_at_cell(edit world, 200, 40)
+  world.point_at(point_of(200, 40))
   world.roll()
   for _ in 0..90 {
     if world.game.wheel is none { world.step() }
@@ -41,7 +42,7 @@ test "an aim that's off the face is moved onto it" {
 
 test "the arrow keys move the aim as the window shows it, even on its side" {
   var world = World()
-  point_at_cell(edit world, 60, 70)
+  world.point_at(point_of(60, 70))
   world.nudge_aim(vec2(3, 0))
   expect world.aim == cell_at(63, 70)
   world.resize(0.5)
