@@ -3,14 +3,14 @@ import browser
 import page { Rect }
 import shading { Vec2, vec2 }
 import ./controls
-import ./presses { Landing, Presses }
+import ./presses { Landing, Pixel, Presses }
 import ./session { Input }
 import ./stage
 
 var presses = Presses()
 
 // Where a pointer was last seen over the slope, and whether that's too near a button to roll from.
-var last_seen: Landing? = none
+var last_seen: Pixel? = none
 pub var is_near_buttons = false
 
 // Where the pointer is, from (0, 0) to (1, 1) across the window.
@@ -18,8 +18,17 @@ fn point_of(event: PointerEvent) -> Vec2 {
   vec2(F32(event.x / max(event.width, 1.0)), F32(event.y / max(event.height, 1.0)))
 }
 
+fn pixel_of(event: PointerEvent) -> Pixel { Pixel { x: event.client_x, y: event.client_y } }
+
+// A finger is the primary one only if no other was down.
+fn is_pinch(event: Event) -> Bool { event.as<browser.PointerEvent>()?.is_primary == false }
+
 fn landing_of(event: PointerEvent) -> Landing {
-  Landing { x: event.client_x, y: event.client_y, ms: event.time_stamp }
+  Landing {
+    at: pixel_of(event),
+    ms: event.time_stamp,
+    is_pinch: browser.event_of(event.handle) is some(landed) and is_pinch(landed),
+  }
 }
 
 // They're measured each time, since they come and go, and the window changes size.
@@ -45,7 +54,7 @@ task follow_message {
 
 // On or near a panel with buttons, a pointer leaves the aim as it is.
 fn steer(event: PointerEvent, input: Input) {
-  @last_seen = landing_of(event)
+  @last_seen = pixel_of(event)
   look_for_buttons()
   stage.send(if @is_near_buttons { :touch } else { input })
 }
@@ -53,17 +62,16 @@ fn steer(event: PointerEvent, input: Input) {
 // Like the arrows, this takes the focus off any button, so that Space then rolls. A browser may
 // also report a move for a pointer that's keeping still, which doesn't count.
 pub fn aim(event: PointerEvent) {
-  is_still = @last_seen is some(at) and (at.x, at.y) == (event.client_x, event.client_y)
+  is_still = @last_seen == pixel_of(event)
   steer(event, :point(point_of(event)))
   if not is_still and not @is_near_buttons and controls.is_a_button_focused() {
     Window.focus("slope")
   }
 }
 
-// This hears every pointer come down, even on a tooltip or a notice, and before any other handler
-// does. A finger is the primary one only if no other was down.
+// A second finger can come down where no handler hears it, as on a tooltip or a notice.
 pub fn listen_for_pinches() {
-  document.on_pointerdown(event => @presses.note_landing(not event.is_primary), capture: true)
+  document.on_pointerdown(event => if is_pinch(event) { @presses.note_pinch() }, capture: true)
 }
 
 pub fn land_on_control(event: PointerEvent) {

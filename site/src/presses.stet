@@ -7,30 +7,30 @@ const double_click_ms = 500.0
 const double_click_pixels = 24.0
 const near_miss_pixels = 8.0
 
-// Where in the window a pointer came down, in pixels, and when.
-pub data Landing { x: F64, y: F64, ms: F64 }
+// A place in the window, from its top left corner.
+pub data Pixel { x: F64, y: F64 }
 
-fn Landing.repeats(self, first: Landing) -> Bool {
-  @ms - first.ms < double_click_ms
-    and (@x - first.x).abs() < double_click_pixels
-    and (@y - first.y).abs() < double_click_pixels
-}
-
-pub fn Landing.is_near(self, panel: Rect) -> Bool {
+pub fn Pixel.is_near(self, panel: Rect) -> Bool {
   across = max(0.0, max(panel.x - @x, @x - (panel.x + panel.width)))
   down = max(0.0, max(panel.y - @y, @y - (panel.y + panel.height)))
   across * across + down * down <= near_miss_pixels * near_miss_pixels
 }
 
-// `held` has the pointers that are down on the slope, and `presser` is the one whose lift would be
-// a press. `first_click` is the landing that the next one could make a double click of.
-// `is_pinch` says that the latest pointer to come down, on anything, joined another finger.
-pub type Presses {
-  held: Set<Int> = Set(),
-  presser: Int? = none,
-  first_click: Landing? = none,
-  is_pinch: Bool = false,
+// Where and when a pointer came down. `is_pinch` is the browser's word that it's a finger, and that
+// another was down already, on anything.
+pub data Landing { at: Pixel, ms: F64, is_pinch: Bool = false }
+
+fn Landing.repeats(self, first: Landing) -> Bool {
+  @ms - first.ms < double_click_ms
+    and (@at.x - first.at.x).abs() < double_click_pixels
+    and (@at.y - first.at.y).abs() < double_click_pixels
 }
+
+// `held` has the pointers that are down on the slope. A landing's `is_pinch` can't stand in for it,
+// since a mouse and a finger aren't a pinch, nor it for `is_pinch`, since a finger can be down
+// elsewhere. `presser` is the pointer whose lift would be a press, and `first_click` is the landing
+// that the next one could make a double click of.
+pub type Presses { held: Set<Int> = Set(), presser: Int? = none, first_click: Landing? = none }
   // A press comes only from a pointer that came down on the slope, and has had it to itself.
   claim every pointer: Int {
     if @presser == pointer {
@@ -38,9 +38,10 @@ pub type Presses {
     }
   }
   claim every pub method except [land_on_slope] { @presser is none or @presser == old @presser }
-  // No finger of a pinch makes a press, or turns the tap that follows into half of a double click.
-  claim if @is_pinch { @presser is none and @first_click is none }
-  claim every pub method except [note_landing] { @is_pinch == old @is_pinch }
+  // Only a landing begins a double click.
+  claim every pub method except [land_on_slope, land_on_control] {
+    @first_click is none or identical(@first_click, old @first_click)
+  }
 
 pub fn Presses.new() -> Presses {
   claim result.presser is none
@@ -48,40 +49,46 @@ pub fn Presses.new() -> Presses {
   Presses {}
 }
 
-// This comes first whenever a pointer comes down, whatever it's on.
-pub fn Presses.note_landing(edit self, is_pinch: Bool) {
-  claim @is_pinch == is_pinch
+// No finger of a pinch makes a press, or turns the tap that follows into half of a double click.
+// It makes no difference whether one of the `land_` methods hears of that finger too.
+pub fn Presses.note_pinch(edit self) {
+  claim @presser is none and @first_click is none
 
-  @is_pinch = is_pinch
-  if is_pinch { (@presser, @first_click) = (none, none) }
+  (@presser, @first_click) = (none, none)
 }
 
 // `panels` are the ones with buttons, which lie over the slope.
 pub fn Presses.land_on_slope(edit self, pointer: Int, landing: Landing, panels: [Rect]) {
+  claim if landing.is_pinch { @presser is none and @first_click is none }
+
   // A pointer that was reaching for a button makes no press, wherever it lifts.
   claim every panel in panels {
-    if landing.is_near(panel) { @presser is none }
+    if landing.at.is_near(panel) { @presser is none }
   }
 
   // Anywhere else a single click is a press.
   claim if old @held.size == 0
-      and not @is_pinch
+      and not landing.is_pinch
       and not (old @first_click is some(first) and landing.repeats(first)) {
-    @presser == pointer or any panel in panels { landing.is_near(panel) }
+    @presser == pointer or any panel in panels { landing.at.is_near(panel) }
   }
 
+  // Any press that had begun no longer has the slope to itself.
+  @presser = none
   _ = @held.add(pointer)
-  if @is_pinch { return }
+  if landing.is_pinch { return @note_pinch() }
 
-  is_near_miss = panels.any(panel => landing.is_near(panel))
+  is_near_miss = panels.any(panel => landing.at.is_near(panel))
   is_second_click = @first_click is some(first) and landing.repeats(first)
   is_alone = @held.size == 1
-  @presser = if is_alone and not is_second_click and not is_near_miss { pointer } else { none }
+  if is_alone and not is_second_click and not is_near_miss { @presser = pointer }
   @first_click = if is_second_click and not is_near_miss { none } else { landing }
 }
 
 pub fn Presses.land_on_control(edit self, landing: Landing) {
-  if not @is_pinch { @first_click = landing }
+  claim if landing.is_pinch { @presser is none and @first_click is none }
+
+  if landing.is_pinch { @note_pinch() } else { @first_click = landing }
 }
 
 // Returns whether it was a press. Each landing makes at most one.

@@ -1,25 +1,37 @@
-const first = Landing { x: 100.0, y: 100.0, ms: 1000.0 }
+fn landing_at(x: F64, y: F64, ms: F64 = 1000.0) -> Landing { Landing { at: Pixel { x, y }, ms } }
+
+const first = landing_at(100.0, 100.0)
 
 const panels: List<Rect> = [
   Rect { x: 600.0, y: 10.0, width: 160.0, height: 40.0 },
   Rect { x: 200.0, y: 370.0, width: 350.0, height: 50.0 },
 ]
 
+// Puts a pointer on the slope, or else on a control. As on the page, a pinch is heard twice.
+fn land(edit presses: Presses, pointer: Int, landing: Landing, is_on_slope: Bool = true) {
+  if landing.is_pinch { presses.note_pinch() }
+  if is_on_slope {
+    presses.land_on_slope(pointer, landing, panels)
+  } else {
+    presses.land_on_control(landing)
+  }
+}
+
 fn click(edit presses: Presses, landing: Landing) -> Bool {
-  presses.land_on_slope(1, landing, panels)
+  land(edit presses, 1, landing)
   presses.lift(1)
 }
 
 test "a click that follows one on a control is a press, unless it's both near and soon" {
   (landing, is_press) = each(
-    (Landing { x: 77.0, y: 123.0, ms: 1499.0 }, false),
+    (landing_at(77.0, 123.0, ms: 1499.0), false),
     (Landing { ..first, ms: 1500.0 }, true),
-    (Landing { ..first, x: 76.0 }, true),
-    (Landing { ..first, y: 124.0 }, true),
+    (landing_at(76.0, 100.0), true),
+    (landing_at(100.0, 124.0), true),
   )
 
   var presses = Presses()
-  presses.land_on_control(first)
+  land(edit presses, 1, first, is_on_slope: false)
   expect click(edit presses, landing) == is_press
 }
 
@@ -30,19 +42,22 @@ test "someone who keeps on tapping isn't ignored" {
   }
 }
 
-test "no finger of several is a press, and the next one on its own is" {
+// A mouse, a pen and a finger aren't a pinch, as three fingers are.
+test "no pointer of several is a press, and the next one on its own is" {
+  are_fingers = each(true, false)
   var presses = Presses()
-  for finger in 1..=3 {
-    presses.land_on_slope(finger, Landing { ..first, x: F64(finger) * 50.0 }, panels)
+  for pointer in 1..=3 {
+    landing = landing_at(F64(pointer) * 50.0, 100.0)
+    land(edit presses, pointer, Landing { ..landing, is_pinch: are_fingers and pointer > 1 })
   }
 
-  for finger in each([1, 2, 3], [3, 2, 1]) { expect not presses.lift(finger) }
+  for pointer in each([1, 2, 3], [3, 2, 1]) { expect not presses.lift(pointer) }
   expect click(edit presses, Landing { ..first, ms: 2000.0 })
 }
 
 test "a mouse whose lift was never heard can still press" {
   var presses = Presses()
-  presses.land_on_slope(1, first, panels)
+  land(edit presses, 1, first)
   expect click(edit presses, Landing { ..first, ms: 2000.0 })
 }
 
@@ -62,7 +77,7 @@ test "a click is a press only if it's more than 8 pixels from every panel with b
   )
 
   var presses = Presses()
-  expect click(edit presses, Landing { ..first, x, y }) == is_press
+  expect click(edit presses, landing_at(x, y)) == is_press
 }
 
 test "hurried stabs at a button make no press, even if the last one strays further" {
@@ -70,16 +85,24 @@ test "hurried stabs at a button make no press, even if the last one strays furth
   misses = each(1, 2, 3)
   for k in 0..=misses {
     y = if k < misses { 55.0 } else { 65.0 }
-    expect not click(edit presses, Landing { x: 700.0, y, ms: F64(k) * 200.0 })
+    expect not click(edit presses, landing_at(700.0, y, ms: F64(k) * 200.0))
   }
 }
 
-test "a pinch is no press when one of its fingers is beside a button" {
-  beside = Landing { ..first, x: 700.0, y: 55.0 }
+test "two pointers make no press when one of them is beside a button" {
+  beside = landing_at(700.0, 55.0)
+  (earlier, later) = each((first, beside), (beside, first))
   var presses = Presses()
-  for finger, landing in each([first, beside], [beside, first]) {
-    presses.land_on_slope(finger, landing, panels)
-  }
-
+  land(edit presses, 0, earlier)
+  land(edit presses, 1, Landing { ..later, is_pinch: each(true, false) })
   expect not presses.lift(0) and not presses.lift(1)
+}
+
+test "a pinch is no press with either finger on a control, and a quick tap after it is" {
+  is_first_on_slope = each(true, false)
+  var presses = Presses()
+  land(edit presses, 1, first, is_on_slope: is_first_on_slope)
+  land(edit presses, 2, Landing { ..first, is_pinch: true }, is_on_slope: not is_first_on_slope)
+  expect not presses.lift(1) and not presses.lift(2)
+  expect click(edit presses, first)
 }
