@@ -5,6 +5,7 @@ import ./controls
 import ./hud
 import ./pointer
 import ./records { Records }
+import ./space
 import ./stage
 import ./status { Status }
 import ./zoom
@@ -41,12 +42,9 @@ view Page() {
     if stage.has_gpu == false {
       <div class="message"><p class="panel" role="alert">"This page needs WebGPU."</p></div>
     } else if stage.status is some(status) {
-      // Space belongs to a button that has the focus, so the game's keys don't hear it.
       <div
         on.pointerdown={pointer.land_on_control(event)}
-        on.keydown={
-          if event.key == " " and controls.is_a_button_focused() { event.stop_propagation() }
-        }
+        on.keydown={space.leave_to_focused_button(event)}
       >
         <hud.Scoreboard status={status}/>
         <hud.Marks status={status}/>

@@ -1,5 +1,4 @@
 // The buttons, the keys and the dialogs that they open.
-import browser
 import icons { Icon }
 import shading { Vec2, vec2 }
 import widgets/dialog
@@ -7,6 +6,7 @@ import widgets/shortcuts { Command }
 import ./dunes { Dune }
 import ./pointer
 import ./sound
+import ./space
 import ./stage
 
 type Action =
@@ -47,7 +47,6 @@ const nudge: F32 = 2
 
 var listener = shortcuts.Listener()
 var popup: Popup? = none
-live can_take_back = stage.status?.can_take_back == true
 
 pub fn press(key: KeyEvent) {
   stage.send(:touch)
@@ -73,24 +72,21 @@ fn run(action: Action) {
   }
 }
 
-// A dialog that was opened by a key may leave the focus on what's around the buttons.
-pub fn is_a_button_focused() -> Bool { document.query_selector("button:focus") is not none }
-
-// Aiming takes the focus off any button, so that Space then rolls.
 fn aim(by: Vec2) {
-  Window.focus("slope")
+  space.note_aim(:arrow)
   stage.send(:nudge(by))
 }
 
-// Taking back aims too.
 fn take_back() {
-  if @can_take_back { Window.focus("slope") }
+  space.note_aim(:take_back)
   stage.send(:take_back)
 }
 
 pub view Toolbar() {
   <nav class="panel toolbar" aria-label="Game">
-    <Tool action={:take_back} is_disabled={not @can_take_back}><Icon name={icons.undo_2}/></Tool>
+    <Tool action={:take_back} is_disabled={not stage.can_take_back}>
+      <Icon name={icons.undo_2}/>
+    </Tool>
     <Tool action={:hurry} is_on={stage.status?.is_hurried}><Icon name={icons.fast_forward}/></Tool>
     <Tool action={:start_over}><Icon name={icons.rotate_ccw}/></Tool>
     <Tool action={:watch} is_on={stage.status?.is_watching}><Icon name={icons.eye}/></Tool>
@@ -107,7 +103,6 @@ pub view Toolbar() {
 view Tool(action: Action, is_on: Bool? = none, is_disabled: Bool = false, children: view()) {
   command = commands.first_where(it => it.id == action) else return
 
-  // A click leaves the focus where it was, or the next Space would press this again.
   <button
     class="ghost icon"
     aria-label={command.label}
@@ -115,7 +110,7 @@ view Tool(action: Action, is_on: Bool? = none, is_disabled: Bool = false, childr
     disabled={is_disabled}
     data-tip={command.label}
     data-tip-keys={command.keys.upper_ascii()}
-    on.mousedown={event.prevent_default()}
+    on.mousedown={space.keep_focus_off_button(event)}
     on.click={run(action)}
   >
     children()

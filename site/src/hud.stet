@@ -1,6 +1,7 @@
 // The words and figures that float over the dune.
 import page { Rect }
 import ./labels { Label, rings_from }
+import ./space
 import ./stage
 import ./status { Status, verdict }
 import ./terrain { center_of }
@@ -102,8 +103,7 @@ pub view Ledger(status: Status) {
 }
 
 pub view Message(status: Status) {
-  // A press that's backed out of mustn't leave the focus here, or Space would discard the game.
-  <div class="message" role="status" on.mousedown={event.prevent_default()}>
+  <div class="message" role="status" on.mousedown={space.keep_focus_off_button(event)}>
     if status.score is some(rolls) {
       <div class="panel won">
         <p>

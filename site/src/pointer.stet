@@ -2,9 +2,9 @@
 import browser
 import page { Rect }
 import shading { Vec2, vec2 }
-import ./controls
 import ./presses { Landing, Pixel, Presses }
 import ./session { Input }
+import ./space
 import ./stage
 
 var presses = Presses()
@@ -59,14 +59,11 @@ fn steer(event: PointerEvent, input: Input) {
   stage.send(if @is_near_buttons { :touch } else { input })
 }
 
-// Like the arrows, this takes the focus off any button, so that Space then rolls. A browser may
-// also report a move for a pointer that's keeping still, which doesn't count.
+// A browser may also report a move for a pointer that's keeping still, which isn't aiming.
 pub fn aim(event: PointerEvent) {
   is_still = @last_seen == pixel_of(event)
   steer(event, :point(point_of(event)))
-  if not is_still and not @is_near_buttons and controls.is_a_button_focused() {
-    Window.focus("slope")
-  }
+  if not is_still and not @is_near_buttons { space.note_aim(:pointer) }
 }
 
 // A second finger can come down where no handler hears it, as on a tooltip or a notice.

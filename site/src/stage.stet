@@ -12,6 +12,7 @@ import ./world { step_seconds }
 
 pub var has_gpu: Bool? = none
 pub var status: Status? = none
+pub live can_take_back = @status?.can_take_back == true
 pub live records = storage.slot("records", Records())
 
 // Handlers leave these for the next frame, which is what has the world.
