@@ -16,20 +16,20 @@ data Abandoned { cell: Cell, is_retried: Bool = false }
 pub data Mark { cell: Cell, number: Int? }
 
 // `kept` has the rolls that can be taken back, and `turns` has every roll that hasn't been, since
-// the game's `start`. In each list the latest is last. `sealed` is how many rolls had been made
-// when the person last took the game over from the spider, and `unaided` is how many of those came
-// before the spider's first.
+// the game's `start`. In each list the latest is last. The first `sealed` rolls can never be taken
+// back. `spiders_first_roll` is the number of the first that was taken over from the spider, if any
+// was.
 pub type History {
   pub readonly kept: List<Roll> = [],
   abandoned: List<Abandoned> = [],
   pub readonly sealed: Int = 0,
-  pub readonly unaided: Int = 0,
+  pub readonly spiders_first_roll: Int? = none,
   pub readonly start: ProofOnly<Game>,
   pub readonly turns: ProofOnly<List<Turn>> = proof_only([]),
 }
   claim @kept.size <= 30 and @kept.size <= @turns.size and @abandoned.size <= 5
   claim 0 <= @sealed <= @turns.size - @kept.size
-  claim @sealed == 0 or 0 <= @unaided < @sealed
+  claim if @spiders_first_roll is some(number) { 1 <= number <= @sealed }
   claim every method except [seal] { @is_sealed_like(old self) }
   claim @start.is_still()
   claim every method { identical(@start, old @start) }
@@ -64,11 +64,13 @@ pub spec fn History.matches(self, other: History) -> Bool {
 }
 
 pub spec fn History.is_sealed_like(self, other: History) -> Bool {
-  @sealed == other.sealed and @unaided == other.unaided
+  @sealed == other.sealed and @spiders_first_roll == other.spiders_first_roll
 }
 
 // Whether none of the game's first so many rolls is one that was taken over from the spider.
-pub fn History.is_unaided(self, rolls: Int) -> Bool { @sealed == 0 or rolls <= @unaided }
+pub fn History.is_unaided(self, rolls: Int) -> Bool {
+  if @spiders_first_roll is some(number) { rolls < number } else { true }
+}
 
 pub fn History.step(edit self, edit game: Game) {
   proved require @explains(game)
@@ -116,15 +118,18 @@ pub fn History.take_back(edit self, edit game: Game) -> Cell? {
   cell
 }
 
-// Puts the rolls so far beyond taking back, and clears every mark. The spider has made all but the
-// first `inherited` of them.
-pub fn History.seal(edit self, game: Game, inherited: Int) {
-  proved require @explains(game) and (game.rolls == 0 or 0 <= inherited < game.rolls)
+// Puts the rolls so far beyond taking back, and clears every mark. The spider has just made the
+// latest `spiders_rolls` of them.
+pub fn History.seal(edit self, game: Game, spiders_rolls: Int) {
+  proved require @explains(game) and 0 <= spiders_rolls <= game.rolls
 
   claim @explains(game) and @turns == old @turns
   claim @sealed == game.rolls and @kept.is_empty() and @marks().is_empty()
 
-  if @sealed == 0 { @unaided = inherited }
+  if @spiders_first_roll is none and spiders_rolls > 0 {
+    @spiders_first_roll = game.rolls - spiders_rolls + 1
+  }
+
   @sealed = game.rolls
   @kept.clear()
   @abandoned.clear()

@@ -109,7 +109,7 @@ pub view Message(status: Status) {
         <p>
           <strong>"Cleared in {rolls.with_noun("roll", "rolls")}."</strong>
           " {verdict(rolls, status.dune.par)}"
-          if status.own_score is none {
+          if status.unaided_score is none {
             <small>" The spider helped, so it sets no record."</small>
           }
         </p>

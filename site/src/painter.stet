@@ -14,15 +14,15 @@ import ./spray
 import ./strokes { Stroke }
 import ./world { World }
 
-// `try_number` is the game that the relief was made for, and `rolls` is its count at the last
-// frame.
-pub type Painter { relief: Relief, try_number: Int, rolls: Int, motes: gpu.Buffer<spray.Mote> }
+// `games_shown` is the world's count when the relief was made, which is done afresh for each game
+// that's shown. `rolls` is that game's count at the last frame.
+pub type Painter { relief: Relief, games_shown: Int, rolls: Int, motes: gpu.Buffer<spray.Mote> }
 
 pub fn Painter.new(world: World) -> Painter {
   rolls = world.game.rolls
   Painter {
     relief: Relief(world.game.sand, rolls),
-    try_number: world.tries,
+    games_shown: world.games_shown,
     rolls,
     motes: spray.new(),
   }
@@ -30,7 +30,7 @@ pub fn Painter.new(world: World) -> Painter {
 
 // `seconds` is the time since the last frame.
 pub fn Painter.draw(edit self, world: World, canvas: HTMLCanvasElement, seconds: F32) {
-  if @try_number != world.tries { self = Painter(world) }
+  if @games_shown != world.games_shown { self = Painter(world) }
 
   (sky, framing, age) = (world.sky(), world.framing, world.age)
 

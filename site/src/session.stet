@@ -37,21 +37,20 @@ const most_rolls = 12
 // In a hurry, the wheel and the sand take this many steps to everything else's one.
 const hurried_pace = 4
 
-// The person's game is put aside while they watch. `try_number` is which of the world's tries it
-// was, and `waited` is how long the dune has been still.
-type Watch { dune: Dune, game: Game, history: History, try_number: Int, waited: Int = 0 }
+// The person's game is put aside while they watch, and the spider goes on with a copy of it.
+// `games_shown` is the world's count when it did, and `waited` is how long the dune has been still.
+type Watch { dune: Dune, game: Game, history: History, games_shown: Int, waited: Int = 0 }
   claim is_played_fairly(@dune, @game, @history)
 
 // Whether the spider has made a roll or started a dune. The dune's name wouldn't tell, since the
 // spider can go all the way round.
 fn Watch.is_left_behind(self, world: World) -> Bool {
-  world.tries != @try_number or world.game.rolls != @game.rolls
+  world.games_shown != @games_shown or world.game.rolls != @game.rolls
 }
 
-// How many of the rolls on the screen were there when the watching began. The rest are the
-// spider's.
-fn Watch.inherited_rolls(self, world: World) -> Int {
-  if world.tries == @try_number { @game.rolls } else { 0 }
+// How many of the rolls on the screen the spider has made since the watching began.
+fn Watch.spiders_rolls(self, world: World) -> Int {
+  if world.games_shown == @games_shown { world.game.rolls - @game.rolls } else { world.game.rolls }
 }
 
 // `untouched_for` counts steps from the opening of the page, and is none after the first input.
@@ -65,14 +64,14 @@ pub type Session {
   claim @untouched_for is none or (@watch is none and not @is_hurried)
   // Until the spider rolls or starts a dune, the rolls and marks on the screen are the person's.
   claim if @watch is some(watch) {
-    @world.tries >= watch.try_number
-      and (@world.tries > watch.try_number or @world.game.rolls >= watch.game.rolls)
+    @world.games_shown >= watch.games_shown
+      and (@world.games_shown > watch.games_shown or @world.game.rolls >= watch.game.rolls)
       and (watch.is_left_behind(@world)
         or (@world.dune == watch.dune and @world.history.matches(watch.history)))
   }
   // Only playing on seals anything.
   claim if @watch is some(watch) {
-    if @world.tries == watch.try_number {
+    if @world.games_shown == watch.games_shown {
       @world.history.is_sealed_like(watch.history)
     } else {
       @world.history.sealed == 0
@@ -90,7 +89,8 @@ pub type Session {
       and @own_order() == (old self).own_order()
   }
 
-// The dune and the game that are the person's, whoever is playing just now.
+// The dune and the game that are the person's, whoever is playing just now. Once they've played on,
+// their own game may hold rolls of the spider's, which `History.is_unaided` tells.
 pub spec fn Session.own_dune(self) -> Dune {
   if @watch is some(watch) { watch.dune } else { @world.dune }
 }
@@ -169,7 +169,8 @@ pub fn Session.apply(edit self, input: Input) {
   // Playing on keeps their rolls and marks if the spider has neither rolled nor started a dune.
   // Otherwise every roll is sealed, so none of the spider's can be taken back.
   claim if input is :play_on and before.watch is some(watch) {
-    if before.world.tries == watch.try_number and before.world.game.rolls == watch.game.rolls {
+    if before.world.games_shown == watch.games_shown
+        and before.world.game.rolls == watch.game.rolls {
       @own_dune() == before.own_dune() and @own_history().matches(before.own_history())
     } else {
       @own_history().sealed == @own_game().rolls
@@ -185,7 +186,7 @@ pub fn Session.apply(edit self, input: Input) {
   claim if input is :play_on and before.watch is some(watch) {
     every rolls: Size {
       made = min(rolls, before.world.game.rolls)
-      were_theirs = before.world.tries == watch.try_number
+      were_theirs = before.world.games_shown == watch.games_shown
         and made <= before.own_game().rolls
         and before.own_history().is_unaided(made)
       @own_history().is_unaided(rolls) == (made == 0 or were_theirs)
@@ -267,7 +268,7 @@ fn Session.start_watching(edit self) {
     dune: @world.dune,
     game: @world.game,
     history: @world.history,
-    try_number: @world.tries,
+    games_shown: @world.games_shown,
   }
 
   @world.stop_aiming()
@@ -283,7 +284,7 @@ fn Session.interrupt(edit self, input: Input) {
     :play_on => {
       @world.cancel_order()
       @world.stop_aiming()
-      if watch.is_left_behind(@world) { @world.seal_history(watch.inherited_rolls(@world)) }
+      if watch.is_left_behind(@world) { @world.seal_history(watch.spiders_rolls(@world)) }
     }
 
     else => @world.take_up(watch.dune, watch.game, watch.history)
@@ -314,8 +315,8 @@ pub fn Session.step(edit self, has_time: Bool = true) {
 
   // The spider leaves a dune only if it's cleared, or after 12 rolls there since the watching
   // began. The game that it leaves is up to four steps on, in a hurry.
-  claim if before.watch is some(watch) and @world.tries != before.world.tries {
-    theirs = if before.world.tries == watch.try_number { before.own_game().rolls } else { 0 }
+  claim if before.watch is some(watch) and @world.games_shown != before.world.games_shown {
+    theirs = if before.world.games_shown == watch.games_shown { before.own_game().rolls } else { 0 }
     any steps in 1..=4 {
       left = before.world.after(steps).game
       left.won_in is not none or left.rolls >= theirs + 12
@@ -347,8 +348,7 @@ pub fn Session.step(edit self, has_time: Bool = true) {
 
 fn play(edit world: World, watch: Watch, edit rng: Rng) {
   waited = watch.waited
-  if world.game.won_in is not none
-      or world.game.rolls - watch.inherited_rolls(world) >= most_rolls {
+  if world.game.won_in is not none or watch.spiders_rolls(world) >= most_rolls {
     if waited >= aiming_time { world.start(world.dune.next()) }
   } else if waited > 0 and world.aim is none {
     if instinct.choose(world.game, edit rng) is some(cell) { world.aim_at(cell) }

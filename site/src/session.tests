@@ -395,10 +395,10 @@ fn waste_rolls(edit session: Session, count: Int) {
 
 // Whether the spider's next move is a roll, and not another dune.
 fn does_it_roll(take session: Session) -> Bool {
-  (tries, rolls) = (session.world.tries, session.world.game.rolls)
+  (games_shown, rolls) = (session.world.games_shown, session.world.game.rolls)
   for _ in 0..10 * steps_per_second {
     session.step()
-    if session.world.tries != tries { return false }
+    if session.world.games_shown != games_shown { return false }
     if session.world.game.rolls != rolls { return true }
   }
 

@@ -9,8 +9,8 @@ import ./session { Session }
 import ./stones { Stone }
 
 // `stones` says which of them count, from left to right. `score` is the number of rolls that the
-// person's game was won in, and is none while they watch. `own_score` is none too if the spider
-// made any of those rolls.
+// person's game was won in, and is none while they watch. `unaided_score`, which is what sets a
+// record, is none too if the spider made any of those rolls.
 pub data Status {
   dune: Dune,
   stones: List<Bool>,
@@ -18,7 +18,7 @@ pub data Status {
   cheers: Int,
   rolls: Int,
   score: Int?,
-  own_score: Int?,
+  unaided_score: Int?,
   is_still: Bool,
   is_watching: Bool,
   is_hurried: Bool,
@@ -43,9 +43,9 @@ pub fn Status.new(session: Session) -> Status {
   }
 
   claim if result.score is some(rolls) and session.own_history().is_unaided(rolls) {
-    result.own_score == rolls
+    result.unaided_score == rolls
   } else {
-    result.own_score is none
+    result.unaided_score is none
   }
 
   claim never panics
@@ -60,7 +60,11 @@ pub fn Status.new(session: Session) -> Status {
     cheers: world.cheers.count,
     rolls: game.rolls,
     score,
-    own_score: if score is some(rolls) and world.history.is_unaided(rolls) { rolls } else { none },
+    unaided_score: if score is some(rolls) and world.history.is_unaided(rolls) {
+      rolls
+    } else {
+      none
+    },
     is_still: game.is_still(),
     is_watching: session.is_watching(),
     is_hurried: session.is_hurried,
@@ -75,13 +79,13 @@ pub fn Status.new(session: Session) -> Status {
 
 // The score to note in the records, if the last frame didn't have it already.
 pub fn Status.new_score(self, last: Status?) -> Int? {
-  claim result is none or result == @own_score
+  claim result is none or result == @unaided_score
 
   // No win is missed.
-  claim result == @own_score
-    or (last is some(it) and it.dune == @dune and it.own_score == @own_score)
+  claim result == @unaided_score
+    or (last is some(it) and it.dune == @dune and it.unaided_score == @unaided_score)
 
-  if last?.dune == @dune and last?.own_score == @own_score { none } else { @own_score }
+  if last?.dune == @dune and last?.unaided_score == @unaided_score { none } else { @unaided_score }
 }
 
 pub fn Status.bare_stones(self) -> Int { @stones.count(is_bare => is_bare) }

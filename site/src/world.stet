@@ -24,8 +24,8 @@ const stroll: F32 = 70
 const dash: F32 = 260
 
 // `aim` is the cell that the player is pointing at, and `order` is where the spider has been told
-// to roll from. `tries` counts the games that have been started, and `age` is this one's, in
-// seconds.
+// to roll from. `games_shown` goes up whenever another game is put on the screen, whether that's a
+// new dune or the person's game coming back after they've watched. `age` is the seconds since then.
 pub type World {
   pub readonly dune: Dune,
   pub readonly game: Game,
@@ -36,7 +36,7 @@ pub type World {
   pub readonly wasp: Wasp = Wasp {},
   pub readonly framing: Framing = Framing(16.0 / 9.0),
   pub readonly aim: Cell? = none,
-  pub readonly tries: Int = 1,
+  pub readonly games_shown: Int = 1,
   pub readonly age: F32 = 1,
   pub readonly order: Cell? = none,
   seconds: F64 = 0.0,
@@ -48,6 +48,8 @@ pub type World {
     @dune == old @dune and identical(@game, old @game) and identical(@history, old @history)
   }
 
+  // The session and the painter go by this count to tell that the game has been replaced.
+  claim every pub method except [start, take_up] { @games_shown == old @games_shown }
   // An order comes only from `roll`, and stands wherever the pointer goes afterward.
   claim every pub method except [start, take_up, take_back, step, roll, cancel_order] {
     @order == old @order
@@ -81,8 +83,16 @@ pub fn World.start(edit self, dune: Dune) {
 pub fn World.take_up(edit self, dune: Dune, take game: Game, take history: History) {
   proved require is_played_fairly(dune, game, history)
 
+  claim @games_shown == old @games_shown + 1
+
   fresh = around(dune, game, history)
-  self = World { ..fresh, framing: @framing, seconds: @seconds, tries: one_more(@tries), age: 0 }
+  self = World {
+    ..fresh,
+    framing: @framing,
+    seconds: @seconds,
+    games_shown: one_more(@games_shown),
+    age: 0,
+  }
 }
 
 pub fn World.sky(self) -> Sky { Sky(@seconds) }
@@ -154,10 +164,10 @@ pub fn World.take_back(edit self) {
   @cheers = Cheers(@game)
 }
 
-pub fn World.seal_history(edit self, inherited: Int) {
-  proved require @game.rolls == 0 or 0 <= inherited < @game.rolls
+pub fn World.seal_history(edit self, spiders_rolls: Int) {
+  proved require 0 <= spiders_rolls <= @game.rolls
 
-  @history.seal(@game, inherited)
+  @history.seal(@game, spiders_rolls)
 }
 
 // ## Moving
@@ -239,7 +249,7 @@ fn World.advanced(self) -> World {
 // Whether time has done no more to the rolls than carry out the order that there was.
 pub spec fn World.follows(self, earlier: World) -> Bool {
   @dune == earlier.dune
-    and @tries == earlier.tries
+    and @games_shown == earlier.games_shown
     and @history.is_sealed_like(earlier.history)
     and if @order == earlier.order {
       @history.matches(earlier.history)
