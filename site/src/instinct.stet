@@ -2,15 +2,40 @@
 // foresee the slides, so it rarely makes par.
 import random { Rng }
 import shading { Vec2, vec2 }
-import ./game { Game }
+import ./game { Game, steps_per_second }
 import ./grid { Cell }
+import ./tally { one_more }
 import ./terrain { center_of }
 import ./wheel
+import ./world { World }
 
+// The spider takes this many steps to aim, and the same to admire a dune that it has finished.
+const aiming_time = 3 * steps_per_second
+
+// It gives up on a dune after making this many rolls there in one watching.
+const most_rolls = 12
+
+// It compares this many places to roll from.
 const tries = 80
 
+// Does what comes next, after a step of the world: it aims, rolls or moves on to the next dune.
+// `rolls_made` are its own there in this watching, and `waited` is how long the dune has been
+// still.
+pub fn move_spider(edit world: World, rolls_made: Int, edit waited: Int, edit rng: Rng) {
+  is_idle = world.game.is_still() and world.can_roll()
+  waited = if is_idle { one_more(waited) } else { 0 }
+  if world.game.won_in is not none or rolls_made >= most_rolls {
+    if waited >= aiming_time { world.start(world.dune.next()) }
+  } else if waited > 0 and world.aim is none {
+    if choose(world.game, edit rng) is some(cell) { world.aim_at(cell) }
+  } else if waited >= aiming_time and world.has_reached_aim() {
+    world.roll()
+    world.stop_aiming()
+  }
+}
+
 // Where to release the wheel next, or none if every stone is bare.
-pub fn choose(game: Game, edit rng: Rng) -> Cell? {
+fn choose(game: Game, edit rng: Rng) -> Cell? {
   target = try sand_to_clear(game, edit rng)
   var best: Cell? = none, least_cost: F32 = 1000
   for _ in 0..tries {

@@ -28,12 +28,6 @@ pub type Input =
 // If nobody has touched the page after this many steps, the spider begins by itself.
 const patience = 10 * steps_per_second
 
-// The spider takes this many steps to aim, and the same to admire a dune that it has finished.
-const aiming_time = 3 * steps_per_second
-
-// It gives up on a dune after making this many rolls there in one watching.
-const most_rolls = 12
-
 // In a hurry, the wheel and the sand take this many steps to everything else's one.
 const hurried_pace = 4
 
@@ -222,7 +216,11 @@ pub fn Session.apply(edit self, input: Input) {
   claim terminates
 
   @untouched_for = none
-  if @is_watching() and input is not :hurry { return @interrupt(input) }
+  if @is_watching() { @apply_while_watching(input) } else { @apply_while_playing(input) }
+}
+
+fn Session.apply_while_playing(edit self, input: Input) {
+  proved require @untouched_for is none and not @is_watching()
 
   match input {
     :point(point) => @world.point_at(point)
@@ -236,6 +234,58 @@ pub fn Session.apply(edit self, input: Input) {
     :hurry => @is_hurried = not @is_hurried
     :play_on | :touch => {}
   }
+}
+
+// A passing pointer, a touch and Hurry leave the spider playing. Anything else ends the watching,
+// and costs the person no roll.
+fn Session.apply_while_watching(edit self, input: Input) {
+  proved require @is_watching()
+
+  match input {
+    :point(_) | :leave | :touch => {}
+    :hurry => @is_hurried = not @is_hurried
+    :nudge(_) | :roll | :take_back | :watch => {
+      watch = @stop_watching()
+      @world.take_up(watch.dune, watch.game, watch.history)
+    }
+
+    :start(dune) => {
+      _ = @stop_watching()
+      @world.start(dune)
+    }
+
+    :start_over => {
+      watch = @stop_watching()
+      @world.start(watch.dune)
+    }
+
+    :play_on => {
+      watch = @stop_watching()
+      @world.cancel_order()
+      @world.stop_aiming()
+      if watch.is_left_behind(@world) { @world.seal_history(watch.spiders_rolls(@world)) }
+    }
+  }
+}
+
+fn Session.start_watching(edit self) {
+  proved require @untouched_for is none
+
+  @watch = Watch {
+    dune: @world.dune,
+    game: @world.game,
+    history: @world.history,
+    games_shown: @world.games_shown,
+  }
+
+  @world.stop_aiming()
+}
+
+// Returns what was put aside, and leaves the spider's game on the screen.
+fn Session.stop_watching(edit self) -> Watch {
+  proved require @is_watching()
+
+  @watch.take() else panic("nobody is watching")
 }
 
 // Hurrying, and the time of day that it leaves behind, make no difference to what an input does.
@@ -259,36 +309,6 @@ fn Session.given(self, input: Input) -> Session {
   var later = copy self
   later.apply(input)
   later
-}
-
-fn Session.start_watching(edit self) {
-  proved require @untouched_for is none
-
-  @watch = Watch {
-    dune: @world.dune,
-    game: @world.game,
-    history: @world.history,
-    games_shown: @world.games_shown,
-  }
-
-  @world.stop_aiming()
-}
-
-// Anything but a passing pointer or a touch ends the watching, and costs the person no roll.
-fn Session.interrupt(edit self, input: Input) {
-  if input is :point(_) | :leave | :touch { return }
-  watch = @watch.take() else return
-  match input {
-    :start(dune) => @world.start(dune)
-    :start_over => @world.start(watch.dune)
-    :play_on => {
-      @world.cancel_order()
-      @world.stop_aiming()
-      if watch.is_left_behind(@world) { @world.seal_history(watch.spiders_rolls(@world)) }
-    }
-
-    else => @world.take_up(watch.dune, watch.game, watch.history)
-  }
 }
 
 // `has_time` is false if the machine can't keep up, and the step is then an ordinary one.
@@ -340,20 +360,7 @@ pub fn Session.step(edit self, has_time: Bool = true) {
   if edit @untouched_for is some(steps) { steps = one_more(steps) }
   if @untouched_for == patience { @apply(:watch) }
   if edit @watch is some(watch) {
-    is_idle = @world.game.is_still() and @world.can_roll()
-    watch.waited = if is_idle { one_more(watch.waited) } else { 0 }
-    play(edit @world, watch, edit @rng)
-  }
-}
-
-fn play(edit world: World, watch: Watch, edit rng: Rng) {
-  waited = watch.waited
-  if world.game.won_in is not none or watch.spiders_rolls(world) >= most_rolls {
-    if waited >= aiming_time { world.start(world.dune.next()) }
-  } else if waited > 0 and world.aim is none {
-    if instinct.choose(world.game, edit rng) is some(cell) { world.aim_at(cell) }
-  } else if waited >= aiming_time and world.has_reached_aim() {
-    world.roll()
-    world.stop_aiming()
+    rolls_made = watch.spiders_rolls(@world)
+    instinct.move_spider(edit @world, rolls_made, edit watch.waited, edit @rng)
   }
 }
