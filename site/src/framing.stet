@@ -32,6 +32,11 @@ pub fn Framing.place(self, point: Vec2) -> Vec2 { @camera.top_left + @turn(point
 // The point in the window for a place on the dune.
 pub fn Framing.point(self, place: Vec2) -> Vec2 { @turn((place - @camera.top_left) / @camera.size) }
 
+// `short_side` is the window's, in pixels.
+pub fn Framing.pixels_per_cell(self, short_side: Int) -> F64 {
+  F64(short_side) / F64(@camera.size.y)
+}
+
 pub fn Framing.nearest_in_view(self, at: Vec2) -> Vec2 {
   at.max(@camera.top_left + 1).min(@camera.top_left + @camera.size - 1)
 }

@@ -18,6 +18,15 @@ const colors = [
 const counted = rgb(0.25, 1.6, 1.3)
 const chalk = rgb(1.5, 1.4, 1.2)
 
+// In cells: how much larger a stone is drawn than it is, how far outside that its ring runs, and
+// how far the ring's line spreads to each side.
+const swelling = 0.2
+const ring_gap = 1.7
+const ring_spread = 0.36
+
+// How many cells a stone's ring reaches past its radius.
+pub const ring_reach = swelling + ring_gap + ring_spread
+
 // `bare` is the share of the stone that's bare, and `cheer` fades from 1.0 once it starts to count.
 pub data Gem { at: Vec2, radius: F32, color: Rgb, bare: F32, cheer: F32 }
 
@@ -26,7 +35,7 @@ pub fn of_game(game: Game, cheers: Cheers) -> List<Gem> {
     stone = game.stones[k]
     Gem {
       at: stone.center(),
-      radius: F32(stone.radius) + 0.2,
+      radius: F32(stone.radius) + swelling,
       color: colors[k % colors.size],
       bare: stone.bare_share(game.sand),
       cheer: cheers.strength(k),
@@ -64,10 +73,10 @@ fn Gem.shaped(self, at: Vec2) -> Vec2 {
 // when the stone counts.
 pub fn Gem.ring_color(self, at: Vec2, sky: Sky) -> Rgba {
   offset = at - @at
-  from_ring = (offset.length() - @radius - 1.7).abs()
-  line = smoothstep(0.36, 0.14, from_ring)
+  from_ring = (offset.length() - @radius - ring_gap).abs()
+  line = smoothstep(ring_spread, 0.14, from_ring)
   if @bare == 1 {
-    wave = (offset.length() - @radius - 1.7 - (1 - @cheer * @cheer) * 16).abs()
+    wave = (offset.length() - @radius - ring_gap - (1 - @cheer * @cheer) * 16).abs()
     burst = exp(-wave * wave * 1.5) * @cheer
     return counted.with_alpha(saturate(line * 0.9 + exp(-from_ring * 1.6) * 0.22 + burst))
   }

@@ -1,9 +1,10 @@
 // Tufts of dune grass, and pebbles. They keep to the back and the pan, clear of the game.
 import math { tau }
-import shading { Vec2, Vec3, direction, mix, noise, random, rgb, vec2 }
+import shading { Vec2, Vec3, direction, mix, random, rgb, vec2 }
 import ./grid { columns }
 import ./strokes { Stroke, limb }
 import ./terrain { Terrain }
+import ./wind
 
 const tuft_count = 22
 const blades_per_tuft = 26
@@ -24,7 +25,7 @@ pub fn strokes(terrain: Terrain, time: F32) -> List<Stroke> {
   var all = List.filled_by(pebble_count, number => pebble(terrain, number))
   for number in 0..tuft_count {
     root = tuft_at(terrain, number)
-    gust = noise(vec2(root.x / 30 - time * 0.3, time * 0.12))
+    gust = wind.gust(root.x, time)
     size = 4 + random(number) * 4.5
     for blade in 0..blades_per_tuft {
       add_blade(edit all, root, size, number * 100 + blade, gust, time)

@@ -13,7 +13,7 @@ fn is_score_in_the_way() -> Bool {
   status = stage.status else return false
   board = page.rect(".scoreboard") else return false
   (width, height) = Window.size()
-  radius = reach * F64(min(width, height)) / F64(status.framing.camera.size.y)
+  radius = reach * status.framing.pixels_per_cell(min(width, height))
   status.sights.any(place => {
     point = status.framing.point(place).to_f64()
     (x, y) = (point.x * F64(width), point.y * F64(height))

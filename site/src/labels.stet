@@ -1,7 +1,8 @@
 // Where a mark's number hangs, so that it hides no stone. Places are in pixels from the mark.
 import page { Rect }
-import ./grid { Cell }
 import ./framing { Framing }
+import ./gems
+import ./grid { Cell }
 import ./stones { Stone }
 import ./terrain { center_of }
 
@@ -9,14 +10,14 @@ const line_height = 13.0
 const digit_width = 8.0
 const shortest_thread = 8.0
 
-// How many cells a stone's ring reaches past its radius, with a little to spare.
-const ring_margin: F32 = 2.5
+// A number keeps this many cells from a stone, which clears its ring with a little to spare.
+const ring_margin = F32(gems.ring_reach + 0.24)
 
 pub data Label { number: Rect, thread: Rect }
 
 // The square around each stone's ring, as seen from a mark on `cell`. `short_side` is the window's.
 pub fn rings_from(cell: Cell, stones: [Stone], framing: Framing, short_side: Int) -> List<Rect> {
-  scale = F32(short_side) / framing.camera.size.y
+  scale = F32(framing.pixels_per_cell(short_side))
   stones.map(stone => {
     reach = F32(stone.radius) + ring_margin
     corner = (framing.turn(stone.center() - center_of(cell) - reach) * scale).to_f64()

@@ -86,6 +86,10 @@ fn Relief.height_at(self, uv: Vec2) -> F32 {
   @patches.sample(uv, (a, b, t) => Patch { height: mix(a.height, b.height, t) }).height
 }
 
+// Roughly the bed's height in a row, in cells. A Survey holds only the difference from this, since
+// a small number keeps its digits in a texture.
+fn mean_slope_height(y: F32) -> F32 { (120 - y) * 0.6 }
+
 // Two textures with a pixel for each cell, from which any shader can read the ground.
 pub data Survey { form: Texture, grains: Texture }
 
@@ -94,9 +98,7 @@ pub fn Relief.survey(self, edit frame: Frame, sky: Sky) -> Survey {
     pass.fill_with_alpha(:replace, pixel => {
       (x, y) = (pixel.column(), pixel.row())
       downhill = @downhill(x.clamp(1, columns - 2), y.clamp(1, rows - 2))
-
-      // Taking away the mean slope leaves a small number, which keeps its digits in a texture.
-      contour = @patches.at(x, y).bed - (120 - pixel.y) * 0.6
+      contour = @patches.at(x, y).bed - mean_slope_height(pixel.y)
       rgba(downhill.x, downhill.y, @sunshine(pixel.uv, sky), contour)
     })
   })
@@ -134,7 +136,7 @@ pub fn Survey.spot(self, at: Vec2) -> Spot {
     at,
     downhill: form.rg() * (1 - beyond),
     sunshine: mix(form.b, 1, beyond),
-    bed: form.a + (120 - at.y) * 0.6,
+    bed: form.a + mean_slope_height(at.y),
     cover: grains.r,
     depth: grains.g,
     flow: grains.b,

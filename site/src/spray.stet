@@ -10,12 +10,11 @@ import ./grid { columns, rows }
 import ./ground
 import ./relief { Relief }
 import ./sky { Sky }
+import ./wind
 
 const grain_count = 9000
 const dust_count = 900
 const wisp_count = 700
-
-const wind = vec2(13, 6.5)
 
 type Kind = grain | dust | wisp
 
@@ -55,22 +54,18 @@ fn Mote.try_to_start(edit self, relief: Relief, sky: Sky, seconds: F32) {
   @seed = @seed +% 4
   reach = vec2(columns, if @kind == :wisp { 30 } else { rows })
   at = vec2(random(@seed), random(@seed +% 1)) * reach
-  odds = if @kind == :wisp { gust(relief, at, sky.time) } else { relief.flow_at(at) * 1.5 }
+  odds = if @kind == :wisp { wisp_odds(relief, at, sky.time) } else { relief.flow_at(at) * 1.5 }
   if random(@seed +% 2) >= odds * seconds * 24 { return }
 
   (@at, @age, @chance) = (at, 0, random(@seed +% 3))
   scatter = direction(@chance * 700)
-  @velocity = if @kind == :wisp { wind } else { relief.downhill_at(at) * 26 + scatter * 7 }
+  @velocity = if @kind == :wisp { wind.velocity } else { relief.downhill_at(at) * 26 + scatter * 7 }
 }
 
-// Gusts travel along the crest, and lift dust only from its edge.
-fn gust(relief: Relief, at: Vec2, time: F32) -> F32 {
+// A gust lifts dust only from the edge of the crest.
+fn wisp_odds(relief: Relief, at: Vec2, time: F32) -> F32 {
   is_crest = relief.downhill_at(at).y < 0 and relief.downhill_at(at + vec2(0, 5)).y > 0.3
-  if is_crest {
-    smoothstep(0.45, 0.9, noise(vec2(at.x / 30 - time * 0.3, time * 0.12)))
-  } else {
-    0
-  }
+  if is_crest { smoothstep(0.45, 0.9, wind.gust(at.x, time)) } else { 0 }
 }
 
 fn Mote.fly(edit self, relief: Relief, seconds: F32) {
@@ -81,7 +76,7 @@ fn Mote.fly(edit self, relief: Relief, seconds: F32) {
     @age += seconds / lifetime
   } else {
     eddy = direction(noise(@at / 14) * 12) * 5
-    @velocity = @velocity.mix(wind * (0.4 + @chance * 0.6) + eddy, seconds * 1.6)
+    @velocity = @velocity.mix(wind.velocity * (0.4 + @chance * 0.6) + eddy, seconds * 1.6)
     @age += seconds / (1.6 + @chance * 1.6)
   }
 

@@ -10,6 +10,17 @@ import ./sound
 import ./status { Status }
 import ./world { step_seconds }
 
+// At 60 or 120 frames a second, frames would fall right on the ends of steps, and a little jitter
+// would give one frame no step and the next two. Starting a quarter of a step in keeps them clear.
+const head_start = step_seconds / 4.0
+
+// A hidden tab gets no frames, so a longer gap counts as this many seconds.
+const longest_frame = 6.0 * step_seconds
+
+// Hurrying stops once steps have used this share of a frame's time, or on a slow machine it would
+// hold up the day.
+const hurrying_share = 0.5
+
 pub var has_gpu: Bool? = none
 pub var status: Status? = none
 pub live can_take_back = @status?.can_take_back == true
@@ -50,24 +61,23 @@ pub fn play(canvas: HTMLCanvasElement) {
 fn play_while_gpu_lasts(edit session: Session, canvas: HTMLCanvasElement) {
   lost_before = @gpus_lost
   var painter = Painter(session.world)
-  var last_frame = await Window.next_frame(), unspent = step_seconds / 4.0
+  var last_frame = await Window.next_frame(), unspent = head_start
   loop {
     now = await Window.next_frame()
     if @gpus_lost != lost_before { return }
 
-    // A hidden tab gets no frames, so the gap is limited.
-    seconds = min((now - last_frame) / 1000.0, 6.0 * step_seconds)
+    seconds = min((now - last_frame) / 1000.0, longest_frame)
     last_frame = now
     graphics.resize_to_display(canvas, most_pixels: 2_500_000)
     session.resize(F32(max(canvas.width, 1)) / F32(max(canvas.height, 1)))
     for input in replace(edit @inputs, []) { session.apply(input) }
 
-    // Steps are all the same length, so a roll ends the same way on any screen. Hurrying stops once
-    // they've used half of the frame's time, or on a slow machine it would hold up the day.
+    // Steps are all the same length, so a roll ends the same way on any screen.
     unspent += seconds
     began = Clock.monotonic()
     while unspent >= step_seconds {
-      session.step(has_time: F64((Clock.monotonic() - began).ms()) < seconds * 500.0)
+      spent_ms = F64((Clock.monotonic() - began).ms())
+      session.step(has_time: spent_ms < hurrying_share * seconds * 1000.0)
       unspent -= step_seconds
     }
 
