@@ -8,6 +8,22 @@ import ./page_tests/helpers {
 
 with test_tabs
 
+test "README.md's example clears One Blow, by the mouse or by the keys" {
+  set_time_limit(10m)
+  tab = open_at(:one_blow)
+
+  // The lowest ring is in column 79, and the crest above it is near row 19.
+  if each((79, 20), (77, 24), (82, 27), none) is some((column, row)) {
+    press_cell(tab, column, row)
+  } else {
+    tab.press("r")
+    for _ in 0..24 { tab.press("left") }
+    tab.press("space")
+  }
+
+  expect becomes_true(25s, () => message(tab) == "Cleared in 1 roll. That's par.")
+}
+
 test "the page keeps the score and the count of grains through a whole dune" {
   set_time_limit(10m)
   tab = open_page()
